@@ -1,0 +1,18 @@
+# Notes
+
+## Open questions
+SPEC.md leaves these open. Each has the answer that the package gives today.
+- **Does a run at the end of a straight sequence have to reach its minimum?** Yes. Nothing is assumed about what lies beyond the ends.
+- **Do "two rests afterward" have to fit before the end of a straight sequence?** No. Only the positions that exist have to be rests, so a row may end on a night.
+- **Are those rests owed after any run of nights, or only after three?** After any run, unless the rule gives the length from which it applies.
+- **How long is the run in a circle that's all nights?** It's one run, as long as the circle. It never ends, so no rests are owed. A caller who repeats the circle as a rota should add a total that rules it out.
+- **Are the rotations of a circle different completions?** Yes, since positions are numbered, and may be known or have their own costs.
+- **What has a cost?** A symbol at a position. Changing from one symbol to another has none.
+
+## What must always hold
+1. A completion that I'm given obeys every one of my rules.
+2. A position that I filled in is never changed.
+3. A symbol is listed at a position exactly when some valid completion puts it there.
+4. No valid completion costs less than the one that I'm given, and I'm given one whenever there is one.
+5. The number of completions is exact, however large it is.
+6. In a circle, a run that crosses the join counts as one run.
