@@ -1,0 +1,40 @@
+// Reads a row such as "N..R", where each letter is a symbol and a dot is still to be filled.
+fn cells(row: Str) -> List<Text?> {
+  row.char_list().map(letter => if letter == '.' { none } else { some("{letter}") })
+}
+
+// A row of days, nights and rests.
+fn shifts(row: Str) -> Puzzle { Puzzle { symbols: ["D", "N", "R"], known: cells(row) } }
+
+fn count(puzzle: Puzzle) -> Text { fill(puzzle).count.decimal() }
+
+// Writes the possible symbols as a word for each position.
+fn possible(puzzle: Puzzle) -> Text {
+  fill(puzzle).possible.map(symbols => symbols.join("")).join(" ")
+}
+
+test "with no rules, only the known positions are fixed" {
+  expect possible(shifts("N..R")) == "N DNR DNR R"
+  expect count(shifts("N..R")) == "9"
+}
+
+test "a count can be larger than an Int" {
+  expect count(shifts(".".repeat(50))) == "717897987691852588770249"
+}
+
+test "an empty sequence has one completion" {
+  expect count(shifts("")) == "1"
+  expect count(Puzzle { symbols: [], known: [] }) == "1"
+}
+
+test "with no symbols, nothing can fill a position" {
+  answer = fill(Puzzle { symbols: [], known: cells("..") })
+  expect answer.count.is_zero()
+  expect answer.possible.size == 2 and answer.possible.all(symbols => symbols.is_empty())
+}
+
+test "repeated and misspelled symbols are refused" {
+  expect fill(Puzzle { symbols: ["D", "N", "D"], known: [] }) fails :repeated_symbol("D")
+  expect fill(shifts("D.X")) fails :unknown_symbol("X")
+  expect "{Mistake.unknown_symbol("X")}" == `"X" isn't one of the puzzle's symbols`
+}
