@@ -6,8 +6,11 @@ pub module
 import big { Nat }
 import ./graph { Graph }
 import ./puzzle as puzzles
+import ./rules/total { TotalTracker }
+import ./unroll { unroll }
 
 pub type Puzzle = puzzles.Puzzle
+pub type Rule = puzzles.Rule
 pub type Mistake = puzzles.Mistake
 
 pub data Answer {
@@ -29,7 +32,23 @@ pub fn fill(puzzle: Puzzle) -> Answer fails Mistake {
 
 fn completions(puzzle: Puzzle) -> Graph {
   known = puzzle.known.map(cell => cell.map(symbol => number_of(symbol, puzzle.symbols)))
-  Graph.of_known(known, puzzle.symbols.size)
+  var graph = Graph.of_known(known, puzzle.symbols.size)
+  for rule in puzzle.rules { graph = with_rule(graph, rule, puzzle) }
+  graph
+}
+
+// Returns the graph of the rows that obey this rule too.
+fn with_rule(graph: Graph, rule: Rule, puzzle: Puzzle) -> Graph {
+  length = puzzle.known.size
+  match rule {
+    :total(symbols, min, max) =>
+      unroll(graph, TotalTracker { group: members(symbols, puzzle), min, max, length })
+  }
+}
+
+// Says, for each of the puzzle's symbols, whether it's in the group.
+fn members(group: [Text], puzzle: Puzzle) -> List<Bool> {
+  puzzle.symbols.map(symbol => group.has(symbol))
 }
 
 fn number_of(symbol: Str, symbols: [Text]) -> Size {

@@ -4,7 +4,9 @@ fn cells(row: Str) -> List<Text?> {
 }
 
 // A row of days, nights and rests.
-fn shifts(row: Str) -> Puzzle { Puzzle { symbols: ["D", "N", "R"], known: cells(row) } }
+fn shifts(row: Str, rules: [Rule] = []) -> Puzzle {
+  Puzzle { symbols: ["D", "N", "R"], known: cells(row), rules }
+}
 
 fn count(puzzle: Puzzle) -> Text { fill(puzzle).count.decimal() }
 
@@ -37,4 +39,24 @@ test "repeated and misspelled symbols are refused" {
   expect fill(Puzzle { symbols: ["D", "N", "D"], known: [] }) fails :repeated_symbol("D")
   expect fill(shifts("D.X")) fails :unknown_symbol("X")
   expect "{Mistake.unknown_symbol("X")}" == `"X" isn't one of the puzzle's symbols`
+}
+
+test "a total counts the known positions too" {
+  expect possible(shifts("N.N.", [:total(["N"], min: 0, max: 2)])) == "N DR N DR"
+  expect possible(shifts("D..R", [:total(["N"], min: 2, max: none)])) == "D N N R"
+}
+
+test "a total can be of several symbols" {
+  expect count(shifts("....", [:total(["D", "N"], min: 3, max: 3)])) == "32"
+}
+
+test "rules that can't all be met leave nothing possible, even where a symbol is known" {
+  puzzle = shifts("D..", [:total(["N"], min: 2, max: none), :total(["R"], min: 1, max: none)])
+  expect count(puzzle) == "0"
+  expect fill(puzzle).possible.all(symbols => symbols.is_empty())
+}
+
+test "a rule with a mistake is refused" {
+  expect fill(shifts("..", [:total(["n"], min: 0, max: 1)])) fails :unknown_symbol("n")
+  expect fill(shifts("..", [:total(["N"], min: 2, max: 1)])) fails :min_above_max(2, 1)
 }

@@ -4,15 +4,26 @@ pub data Puzzle {
   symbols: List<Text>,
   // Has an item for each position of the sequence, which is none where it's still to be filled.
   known: List<Text?>,
+  rules: List<Rule> = [],
 }
 
-pub type Mistake = repeated_symbol(Text) | unknown_symbol(Text)
+// A rule names a group of symbols, and treats all of a group's symbols alike. A `max` of none is
+// no limit.
+pub type Rule =
+  // From `min` to `max` positions hold one of these symbols.
+  | total(symbols: List<Text>, min: Size, max: Size?)
+
+pub type Mistake =
+  | repeated_symbol(Text)
+  | unknown_symbol(Text)
+  | min_above_max(min: Size, max: Size)
 
 pub Mistake is Shown {
   fn text(self) -> Text {
     match self {
       :repeated_symbol(symbol) => "the symbol \"{symbol}\" is listed twice"
       :unknown_symbol(symbol) => "\"{symbol}\" isn't one of the puzzle's symbols"
+      :min_above_max(min, max) => "a rule's minimum of {min} is above its maximum of {max}"
     }
   }
 }
@@ -27,8 +38,25 @@ pub fn Puzzle.check(self) fails Mistake {
   for cell in @known {
     if cell is some(symbol) { @check_symbol(symbol) }
   }
+
+  for rule in @rules {
+    match rule {
+      :total(symbols, min, max) => {
+        @check_group(symbols)
+        check_limits(min, max)
+      }
+    }
+  }
+}
+
+fn Puzzle.check_group(self, group: [Text]) fails Mistake {
+  for symbol in group { @check_symbol(symbol) }
 }
 
 fn Puzzle.check_symbol(self, symbol: Str) fails Mistake {
   if not @symbols.has(symbol) { fail :unknown_symbol(symbol) }
+}
+
+fn check_limits(min: Size, max: Size?) fails Mistake {
+  if max is some(most) and min > most { fail :min_above_max(min, most) }
 }

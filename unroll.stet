@@ -1,0 +1,69 @@
+// Unrolls a rule along a graph, which leaves the rows that obey it.
+//
+// Rules go in one at a time, and the graph is trimmed after each. So a step costs the same however
+// many rules there are, and a state that an earlier rule has doomed is never multiplied by a later.
+import ./graph { Graph, Layer, Node }
+
+// Checks one rule while it reads a row from left to right. Rows with equal memories share a node,
+// so a memory should hold nothing that the rest of the row doesn't need.
+pub trait Tracker {
+  type Memory: Key + Plain
+
+  // The memory before anything has been read.
+  start(self) -> Self.Memory
+
+  // Reads the symbol at this position. Returns none if the rule can no longer be obeyed.
+  next(self, memory: Self.Memory, at: Size, symbol: Size) -> Self.Memory?
+
+  // Whether a whole row that left this memory obeys the rule.
+  can_end(self, memory: Self.Memory) -> Bool
+}
+
+// What a node of the new graph stands for: a node of the old one, and what the tracker remembers.
+data State<Memory: Key + Plain> { node: Node, memory: Memory }
+
+// Returns the graph of the rows that are in this one and obey the tracker's rule.
+pub fn unroll<T: Tracker>(graph: Graph, tracker: T) -> Graph {
+  start = graph.start else return graph
+  var states: List<State<T.Memory>> = [State { node: start, memory: tracker.start() }]
+  var layers = List<Layer>()
+  for at, layer in graph.layers {
+    (unrolled, following) = unroll_layer(layer, at, states, tracker)
+    layers.push(unrolled)
+    states = following
+  }
+
+  Graph.trimmed(layers, states.map(state => tracker.can_end(state.memory)))
+}
+
+// Returns the layer whose nodes are these states, and the states that its edges lead to.
+fn unroll_layer<T: Tracker>(
+  layer: Layer,
+  at: Size,
+  states: [State<T.Memory>],
+  tracker: T,
+) -> (Layer, List<State<T.Memory>>) {
+  var following = Set<State<T.Memory>>(), next = List<List<Node?>>()
+  for symbol, old_edges in layer.next {
+    var edges = List<Node?>()
+    for state in states {
+      if old_edges[state.node] is some(node)
+          and tracker.next(state.memory, at, symbol) is some(memory) {
+        edges.push(node_for(State { node, memory }, edit following))
+      } else {
+        edges.push(none)
+      }
+    }
+
+    next.push(edges)
+  }
+
+  (Layer { width: states.size, next }, following.into_list())
+}
+
+// Numbers the states in the order that they're first reached.
+fn node_for<S: Key + Plain>(state: S, edit states: Set<S>) -> Node {
+  if states.position(state) is some(node) { return Node(node) }
+  states.add(state)
+  Node(states.size - 1)
+}
