@@ -6,11 +6,13 @@ pub module
 import big { Nat }
 import ./graph { Graph }
 import ./puzzle as puzzles
+import ./rules/run_length { RunTracker }
 import ./rules/total { TotalTracker }
 import ./unroll { unroll }
 
 pub type Puzzle = puzzles.Puzzle
 pub type Rule = puzzles.Rule
+pub type Shape = puzzles.Shape
 pub type Mistake = puzzles.Mistake
 
 pub data Answer {
@@ -40,7 +42,10 @@ fn completions(puzzle: Puzzle) -> Graph {
 // Returns the graph of the rows that obey this rule too.
 fn with_rule(graph: Graph, rule: Rule, puzzle: Puzzle) -> Graph {
   length = puzzle.known.size
+  shape = puzzle.shape
   match rule {
+    :run_length(symbols, min, max) =>
+      unroll(graph, RunTracker { group: members(symbols, puzzle), min, max, length, shape })
     :total(symbols, min, max) =>
       unroll(graph, TotalTracker { group: members(symbols, puzzle), min, max, length })
   }

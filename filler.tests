@@ -8,6 +8,8 @@ fn shifts(row: Str, rules: [Rule] = []) -> Puzzle {
   Puzzle { symbols: ["D", "N", "R"], known: cells(row), rules }
 }
 
+fn circle(row: Str, rules: [Rule]) -> Puzzle { Puzzle { ..shifts(row, rules), shape: :circular } }
+
 fn count(puzzle: Puzzle) -> Text { fill(puzzle).count.decimal() }
 
 // Writes the possible symbols as a word for each position.
@@ -59,4 +61,39 @@ test "rules that can't all be met leave nothing possible, even where a symbol is
 test "a rule with a mistake is refused" {
   expect fill(shifts("..", [:total(["n"], min: 0, max: 1)])) fails :unknown_symbol("n")
   expect fill(shifts("..", [:total(["N"], min: 2, max: 1)])) fails :min_above_max(2, 1)
+}
+
+test "a run can't be too long or too short" {
+  rules: List<Rule> = [:run_length(["N"], min: 2, max: 3)]
+  expect possible(shifts(".NNN.", rules)) == "DR N N N DR"
+  expect possible(shifts("DN...", rules)) == "D N N DNR DR"
+}
+
+test "a run at either end of a straight row has to reach its minimum" {
+  rules: List<Rule> = [:run_length(["N"], min: 2, max: none)]
+  expect possible(shifts(".R.", rules)) == "DR R DR"
+}
+
+test "a run can mix the symbols of its group" {
+  expect possible(shifts("DN.", [:run_length(["D", "N"], min: 1, max: 2)])) == "D N R"
+}
+
+test "a run that crosses the join is one run" {
+  rules: List<Rule> = [:run_length(["N"], min: 3, max: 3)]
+  expect count(circle("NNRRN", rules)) == "1" and count(shifts("NNRRN", rules)) == "0"
+  expect count(circle("NNNRNNN", rules)) == "0" and count(shifts("NNNRNNN", rules)) == "1"
+  expect possible(circle("NR....", rules)) == "N R DR DR N N"
+}
+
+test "a circle of one symbol is one run, as long as the circle" {
+  rules: List<Rule> = [:run_length(["N"], min: 3, max: 4)]
+  counts = List.filled_by(5, extra => count(circle("N".repeat(extra + 1), rules)))
+  expect counts == ["0", "0", "1", "1", "0"]
+}
+
+test "rows with no two nights running are counted by the Fibonacci and Lucas numbers" {
+  rules: List<Rule> = [:run_length(["N"], min: 1, max: 1)]
+  row = Puzzle { symbols: ["N", "R"], known: cells(".".repeat(100)), rules }
+  expect count(row) == "927372692193078999176"
+  expect count(Puzzle { ..row, shape: :circular }) == "792070839848372253127"
 }

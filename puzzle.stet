@@ -5,11 +5,17 @@ pub data Puzzle {
   // Has an item for each position of the sequence, which is none where it's still to be filled.
   known: List<Text?>,
   rules: List<Rule> = [],
+  shape: Shape = :straight,
 }
+
+// In a circle, the first position follows the last.
+pub type Shape = straight | circular
 
 // A rule names a group of symbols, and treats all of a group's symbols alike. A `max` of none is
 // no limit.
 pub type Rule =
+  // Each unbroken run of these symbols is from `min` to `max` long. There needn't be any.
+  | run_length(symbols: List<Text>, min: Size, max: Size?)
   // From `min` to `max` positions hold one of these symbols.
   | total(symbols: List<Text>, min: Size, max: Size?)
 
@@ -41,7 +47,7 @@ pub fn Puzzle.check(self) fails Mistake {
 
   for rule in @rules {
     match rule {
-      :total(symbols, min, max) => {
+      :run_length(symbols, min, max) | :total(symbols, min, max) => {
         @check_group(symbols)
         check_limits(min, max)
       }

@@ -1,6 +1,6 @@
 // Compares the package with a model that tries every row. The model is written from the words of
 // SPEC.md and NOTES.md, and calls nothing of the package's.
-import filler { Puzzle, Rule }
+import filler { Puzzle, Rule, Shape }
 import random
 
 fn all_rows(symbols: [Text], length: Size) -> List<List<Text>> {
@@ -16,15 +16,34 @@ fn is_within(number: Int, min: Size, max: Size?) -> Bool {
   number >= min and (max is not some(most) or number <= most)
 }
 
-fn obeys(row: [Text], rule: Rule) -> Bool {
+data Run { last: Size, length: Size }
+
+fn runs(row: [Text], group: [Text], shape: Shape) -> List<Run> {
+  var found = List<Run>(), length = 0
+  for at, symbol in row {
+    length = if group.has(symbol) { length + 1 } else { 0 }
+    is_last = at == row.size - 1 or not group.has(row[at + 1])
+    if length > 0 and is_last { found.push(Run { last: at, length }) }
+  }
+
+  if shape is :circular and found.size > 1 and group.has(row[0]) and group.has(row[row.size - 1]) {
+    found[0].length += found.remove(found.size - 1).length
+  }
+
+  found
+}
+
+fn obeys(row: [Text], rule: Rule, shape: Shape) -> Bool {
   match rule {
+    :run_length(symbols, min, max) =>
+      runs(row, symbols, shape).all(run => is_within(run.length, min, max))
     :total(symbols, min, max) => is_within(row.count(symbol => symbols.has(symbol)), min, max)
   }
 }
 
 fn is_valid(row: [Text], puzzle: Puzzle) -> Bool {
   (every at, cell in puzzle.known { cell is none or cell == row[at] })
-    and puzzle.rules.all(rule => obeys(row, rule))
+    and puzzle.rules.all(rule => obeys(row, rule, puzzle.shape))
 }
 
 // Returns the number of completions.
@@ -48,7 +67,10 @@ fn random_rule(edit rng: random.Rng, symbols: [Text], length: Size) -> Rule {
   group = random_group(edit rng, symbols)
   min = rng.below(if rng.below(4) == 0 { length + 3 } else { 3 })
   max: Size? = if rng.below(3) == 0 { none } else { min + rng.below(length + 2) }
-  :total(group, min, max)
+  match rng.below(2) {
+    0 => :run_length(group, min, max)
+    else => :total(group, min, max)
+  }
 }
 
 fn random_puzzle(seed: u64) -> Puzzle {
@@ -60,6 +82,7 @@ fn random_puzzle(seed: u64) -> Puzzle {
     symbols,
     known: List.filled_by(length, _ => if rng.below(5) == 0 { rng.choice(symbols) } else { none }),
     rules: List.filled_by(rng.below(5), _ => random_rule(edit rng, symbols, length)),
+    shape: if rng.below(2) == 0 { :straight } else { :circular },
   }
 }
 
@@ -71,4 +94,23 @@ test "a fixed batch of puzzles gets the model's answers, and many of them have a
   counts = List.filled_by(1000, seed => expect_as_the_model_says(random_puzzle(u64(seed))))
   expect counts.count(count => count > 1) > 250
   expect counts.count(count => count == 0) > 100
+}
+
+// Tries a rule by itself on each whole row, so that a slip can't hide among a row's neighbors.
+fn expect_rule_as_the_model_says(rule: Rule, symbols: [Text], longest: Size) {
+  for shape in Shape.all {
+    for length in 0..=longest {
+      for row in all_rows(symbols, length) {
+        puzzle = Puzzle { symbols, known: row.map(symbol => some(symbol)), rules: [rule], shape }
+        expect filler.fill(puzzle).count.is_zero() != obeys(row, rule, shape)
+      }
+    }
+  }
+}
+
+test "every small limit on runs and totals, on every short row" {
+  min = each(0..=4)
+  max: Size? = if each(true, false) { none } else { min + each(0..=3) }
+  rule: Rule = each(:run_length(["a"], min, max), :total(["a"], min, max))
+  expect_rule_as_the_model_says(rule, ["a", "b"], longest: 7)
 }
