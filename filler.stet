@@ -6,6 +6,7 @@ pub module
 import big { Nat }
 import ./graph { Graph }
 import ./puzzle as puzzles
+import ./rules/never_next { NeighborTracker }
 import ./rules/run_length { RunTracker }
 import ./rules/total { TotalTracker }
 import ./unroll { unroll }
@@ -46,6 +47,11 @@ fn with_rule(graph: Graph, rule: Rule, puzzle: Puzzle) -> Graph {
   match rule {
     :run_length(symbols, min, max) =>
       unroll(graph, RunTracker { group: members(symbols, puzzle), min, max, length, shape })
+    :never_next(first, second) => unroll(graph, NeighborTracker {
+      first: members(first, puzzle),
+      second: members(second, puzzle),
+      shape,
+    })
     :total(symbols, min, max) =>
       unroll(graph, TotalTracker { group: members(symbols, puzzle), min, max, length })
   }

@@ -60,6 +60,7 @@ test "rules that can't all be met leave nothing possible, even where a symbol is
 
 test "a rule with a mistake is refused" {
   expect fill(shifts("..", [:total(["n"], min: 0, max: 1)])) fails :unknown_symbol("n")
+  expect fill(shifts("..", [:never_next(["N"], ["d"])])) fails :unknown_symbol("d")
   expect fill(shifts("..", [:total(["N"], min: 2, max: 1)])) fails :min_above_max(2, 1)
 }
 
@@ -96,4 +97,18 @@ test "rows with no two nights running are counted by the Fibonacci and Lucas num
   row = Puzzle { symbols: ["N", "R"], known: cells(".".repeat(100)), rules }
   expect count(row) == "927372692193078999176"
   expect count(Puzzle { ..row, shape: :circular }) == "792070839848372253127"
+}
+
+test "a pair of neighbors is only forbidden in its own order" {
+  expect possible(shifts(".N.", [:never_next(["N"], ["D"])])) == "DNR N NR"
+}
+
+test "the ends of a circle are neighbors" {
+  rules: List<Rule> = [:never_next(["N"], ["D"])]
+  expect possible(shifts("D..", rules)) == "D DNR DNR"
+  expect possible(circle("D..", rules)) == "D DNR DR"
+}
+
+test "in a circle of one position, a symbol is its own neighbor" {
+  expect possible(circle(".", [:never_next(["N"], ["N"])])) == "DR"
 }

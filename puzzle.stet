@@ -16,6 +16,8 @@ pub type Shape = straight | circular
 pub type Rule =
   // Each unbroken run of these symbols is from `min` to `max` long. There needn't be any.
   | run_length(symbols: List<Text>, min: Size, max: Size?)
+  // No symbol of `first` is directly followed by one of `second`. The other order is still allowed.
+  | never_next(first: List<Text>, second: List<Text>)
   // From `min` to `max` positions hold one of these symbols.
   | total(symbols: List<Text>, min: Size, max: Size?)
 
@@ -50,6 +52,10 @@ pub fn Puzzle.check(self) fails Mistake {
       :run_length(symbols, min, max) | :total(symbols, min, max) => {
         @check_group(symbols)
         check_limits(min, max)
+      }
+      :never_next(first, second) => {
+        @check_group(first)
+        @check_group(second)
       }
     }
   }

@@ -33,10 +33,21 @@ fn runs(row: [Text], group: [Text], shape: Shape) -> List<Run> {
   found
 }
 
+// The symbols that come after a position, up to `count` of them.
+fn symbols_after(row: [Text], at: Size, count: Size, shape: Shape) -> List<Text> {
+  match shape {
+    :straight => row[at + 1..].first_items(count)
+    :circular => List.filled_by(count, step => row[(at + 1 + step) % row.size])
+  }
+}
+
 fn obeys(row: [Text], rule: Rule, shape: Shape) -> Bool {
   match rule {
     :run_length(symbols, min, max) =>
       runs(row, symbols, shape).all(run => is_within(run.length, min, max))
+    :never_next(first, second) => every at, symbol in row {
+      not (first.has(symbol) and symbols_after(row, at, 1, shape).any(next => second.has(next)))
+    }
     :total(symbols, min, max) => is_within(row.count(symbol => symbols.has(symbol)), min, max)
   }
 }
@@ -67,8 +78,9 @@ fn random_rule(edit rng: random.Rng, symbols: [Text], length: Size) -> Rule {
   group = random_group(edit rng, symbols)
   min = rng.below(if rng.below(4) == 0 { length + 3 } else { 3 })
   max: Size? = if rng.below(3) == 0 { none } else { min + rng.below(length + 2) }
-  match rng.below(2) {
+  match rng.below(3) {
     0 => :run_length(group, min, max)
+    1 => :never_next(group, random_group(edit rng, symbols))
     else => :total(group, min, max)
   }
 }
@@ -113,4 +125,13 @@ test "every small limit on runs and totals, on every short row" {
   max: Size? = if each(true, false) { none } else { min + each(0..=3) }
   rule: Rule = each(:run_length(["a"], min, max), :total(["a"], min, max))
   expect_rule_as_the_model_says(rule, ["a", "b"], longest: 7)
+}
+
+// Of these four symbols, one is in each group alone, one is in both, and one is in neither.
+test "forbidden neighbors, on every short row" {
+  expect_rule_as_the_model_says(
+    :never_next(["a", "b"], ["b", "c"]),
+    ["a", "b", "c", "d"],
+    longest: 5,
+  )
 }

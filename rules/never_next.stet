@@ -1,0 +1,25 @@
+// Tracks that no symbol of one group is directly followed by a symbol of another.
+import ../puzzle { Shape }
+import ../unroll { Tracker }
+
+pub data NeighborTracker { first: List<Bool>, second: List<Bool>, shape: Shape }
+
+// `opens_with_second` is only set in a circle, where that symbol follows the last one.
+pub data Ends { ends_with_first: Bool, opens_with_second: Bool }
+
+pub NeighborTracker is Tracker {
+  fn start(self) -> Ends { Ends { ends_with_first: false, opens_with_second: false } }
+
+  fn next(self, memory: Ends, at: Size, symbol: Size) -> Ends? {
+    if memory.ends_with_first and @second[symbol] { return none }
+    opens_circle = at == 0 and @shape is :circular
+    Ends {
+      ends_with_first: @first[symbol],
+      opens_with_second: if opens_circle { @second[symbol] } else { memory.opens_with_second },
+    }
+  }
+
+  fn can_end(self, memory: Ends) -> Bool {
+    not (memory.ends_with_first and memory.opens_with_second)
+  }
+}
