@@ -6,6 +6,7 @@ pub module
 import big { Nat }
 import ./graph { Graph }
 import ./puzzle as puzzles
+import ./rules/after_run { AfterTracker }
 import ./rules/never_next { NeighborTracker }
 import ./rules/run_length { RunTracker }
 import ./rules/total { TotalTracker }
@@ -47,6 +48,14 @@ fn with_rule(graph: Graph, rule: Rule, puzzle: Puzzle) -> Graph {
   match rule {
     :run_length(symbols, min, max) =>
       unroll(graph, RunTracker { group: members(symbols, puzzle), min, max, length, shape })
+    :after_run(symbols, from_length, then, count) => unroll(graph, AfterTracker {
+      nights: members(symbols, puzzle),
+      long_run: max(from_length, 1),
+      rests: members(then, puzzle),
+      earned: min(count, length),
+      length,
+      shape,
+    })
     :never_next(first, second) => unroll(graph, NeighborTracker {
       first: members(first, puzzle),
       second: members(second, puzzle),

@@ -61,6 +61,7 @@ test "rules that can't all be met leave nothing possible, even where a symbol is
 test "a rule with a mistake is refused" {
   expect fill(shifts("..", [:total(["n"], min: 0, max: 1)])) fails :unknown_symbol("n")
   expect fill(shifts("..", [:never_next(["N"], ["d"])])) fails :unknown_symbol("d")
+  expect fill(shifts("..", [:after_run(["N"], 1, ["r"], 2)])) fails :unknown_symbol("r")
   expect fill(shifts("..", [:total(["N"], min: 2, max: 1)])) fails :min_above_max(2, 1)
 }
 
@@ -111,4 +112,33 @@ test "the ends of a circle are neighbors" {
 
 test "in a circle of one position, a symbol is its own neighbor" {
   expect possible(circle(".", [:never_next(["N"], ["N"])])) == "DR"
+}
+
+const two_rests: Rule = :after_run(["N"], from_length: 1, then: ["R"], count: 2)
+
+test "no more than three nights running, and two rests afterward" {
+  rules: List<Rule> = [:run_length(["N"], min: 1, max: 3), two_rests]
+  expect possible(shifts(".NNN...", rules)) == "DR N N N R R DNR"
+  expect possible(shifts("N...D", rules)) == "N NR R DR D"
+}
+
+test "rests can be owed only after a long run" {
+  rules: List<Rule> = [:after_run(["N"], from_length: 3, then: ["R"], count: 2)]
+  expect count(shifts("NND", rules)) == "1"
+  expect count(shifts("NNND", rules)) == "0" and count(shifts("NNNNRD", rules)) == "0"
+}
+
+test "rests are cut off by the end of a straight row, but go on across a join" {
+  expect possible(shifts("...NR", [two_rests])) == "DNR DNR DNR N R"
+  expect possible(circle("...NR", [two_rests])) == "R DNR DNR N R"
+}
+
+test "a run that's only long across the join earns its rests" {
+  rules: List<Rule> = [:after_run(["N"], from_length: 3, then: ["R"], count: 2)]
+  expect possible(circle("NR..DNN", rules)) == "N R R DNR D N N"
+  expect possible(circle("NR..DDN", rules)) == "N R DNR DNR D D N"
+}
+
+test "a circle of nights never ends, so it owes no rests" {
+  expect possible(circle("N.", [two_rests])) == "N N"
 }

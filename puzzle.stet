@@ -16,6 +16,9 @@ pub type Shape = straight | circular
 pub type Rule =
   // Each unbroken run of these symbols is from `min` to `max` long. There needn't be any.
   | run_length(symbols: List<Text>, min: Size, max: Size?)
+  // When a run of these symbols ends, and was at least `from_length` long, the next `count`
+  // positions hold symbols of `then`. Those that would be past the end of a straight row needn't.
+  | after_run(symbols: List<Text>, from_length: Size, then: List<Text>, count: Size)
   // No symbol of `first` is directly followed by one of `second`. The other order is still allowed.
   | never_next(first: List<Text>, second: List<Text>)
   // From `min` to `max` positions hold one of these symbols.
@@ -53,7 +56,7 @@ pub fn Puzzle.check(self) fails Mistake {
         @check_group(symbols)
         check_limits(min, max)
       }
-      :never_next(first, second) => {
+      :after_run(first, _, second, _) | :never_next(first, second) => {
         @check_group(first)
         @check_group(second)
       }

@@ -45,6 +45,11 @@ fn obeys(row: [Text], rule: Rule, shape: Shape) -> Bool {
   match rule {
     :run_length(symbols, min, max) =>
       runs(row, symbols, shape).all(run => is_within(run.length, min, max))
+    :after_run(symbols, from_length, then, count) => runs(row, symbols, shape).all(run => {
+      ends = run.length < row.size
+      is_paid = symbols_after(row, run.last, count, shape).all(symbol => then.has(symbol))
+      is_paid or not ends or run.length < from_length
+    })
     :never_next(first, second) => every at, symbol in row {
       not (first.has(symbol) and symbols_after(row, at, 1, shape).any(next => second.has(next)))
     }
@@ -78,9 +83,10 @@ fn random_rule(edit rng: random.Rng, symbols: [Text], length: Size) -> Rule {
   group = random_group(edit rng, symbols)
   min = rng.below(if rng.below(4) == 0 { length + 3 } else { 3 })
   max: Size? = if rng.below(3) == 0 { none } else { min + rng.below(length + 2) }
-  match rng.below(3) {
+  match rng.below(4) {
     0 => :run_length(group, min, max)
     1 => :never_next(group, random_group(edit rng, symbols))
+    2 => :after_run(group, min, random_group(edit rng, symbols), rng.below(length + 3))
     else => :total(group, min, max)
   }
 }
@@ -134,4 +140,10 @@ test "forbidden neighbors, on every short row" {
     ["a", "b", "c", "d"],
     longest: 5,
   )
+}
+
+test "what follows a run, on every short row" {
+  rule: Rule =
+    :after_run(["a", "b"], from_length: each(0..=4), then: ["b", "c"], count: each(0..=6))
+  expect_rule_as_the_model_says(rule, ["a", "b", "c", "d"], longest: 5)
 }

@@ -1,0 +1,84 @@
+// Tracks that each long enough run of one group is followed by some symbols of another. The
+// comments call them nights and rests, though the two groups may overlap.
+import ../puzzle { Shape }
+import ../unroll { Tracker }
+
+pub data AfterTracker {
+  nights: List<Bool>,
+  // The shortest run that earns rests.
+  long_run: Size,
+  rests: List<Bool>,
+  // How many it earns. More than the row's length would only ask for the same positions again.
+  earned: Size,
+  length: Size,
+  shape: Shape,
+} where long_run >= 1, earned <= length
+
+// Each of these counts stops at `long_run` or `earned`, since it makes no difference beyond that.
+pub data Debt {
+  // The nights that end here.
+  nights: Size = 0,
+  // The rests that have to come next.
+  owed: Size = 0,
+  // How a circle opens, which its end has to fit. In a straight row this never changes.
+  opening: Opening = Opening {},
+}
+
+pub data Opening {
+  // The rests from the first position on, which pay what's owed at the end.
+  rests: Size = 0,
+  // The nights from the first position on.
+  nights: Size = 0,
+  // The rests after those nights, which the nights at the end may yet make into a long run.
+  rests_after_nights: Size = 0,
+}
+
+pub AfterTracker is Tracker {
+  fn start(self) -> Debt { Debt {} }
+
+  fn next(self, memory: Debt, at: Size, symbol: Size) -> Debt? {
+    ends_long_run = memory.nights == @long_run and not @nights[symbol]
+    owed = if ends_long_run { @earned } else { memory.owed }
+    if owed > 0 and not @rests[symbol] { return none }
+    Debt {
+      nights: if @nights[symbol] { min(memory.nights + 1, @long_run) } else { 0 },
+      owed: max(owed - 1, 0),
+      opening: if @shape is :circular {
+        @extended(memory.opening, at, symbol)
+      } else {
+        memory.opening
+      },
+    }
+  }
+
+  fn can_end(self, memory: Debt) -> Bool {
+    @shape is :straight or (memory.owed <= memory.opening.rests and @is_join_rested(memory))
+  }
+}
+
+// A count only grows while it reaches up to this position.
+fn AfterTracker.extended(self, opening: Opening, at: Size, symbol: Size) -> Opening {
+  var next = opening
+  if @rests[symbol] and next.rests == at < @earned { next.rests += 1 }
+  if @nights[symbol] and next.nights == at < @long_run { next.nights += 1 }
+
+  // A run that's long by itself has been dealt with like any other.
+  is_counting = next.nights < @long_run and next.nights + next.rests_after_nights == at
+  if @rests[symbol] and is_counting and next.rests_after_nights < @earned {
+    next.rests_after_nights += 1
+  }
+
+  next
+}
+
+// If a run only becomes long across the join, whether it has its rests.
+fn AfterTracker.is_join_rested(self, memory: Debt) -> Bool {
+  opening = memory.opening
+  is_endless = opening.nights == @length
+  is_long_when_joined = opening.nights < @long_run <= opening.nights + memory.nights
+  if is_endless or not is_long_when_joined { return true }
+
+  // If the groups overlap, those rests can run on to the end, and across the join.
+  reaches_join = opening.nights + opening.rests_after_nights == @length
+  opening.rests_after_nights + (if reaches_join { opening.rests } else { 0 }) >= @earned
+}
