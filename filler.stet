@@ -15,9 +15,16 @@ import ./unroll { unroll }
 pub type Puzzle = puzzles.Puzzle
 pub type Rule = puzzles.Rule
 pub type Shape = puzzles.Shape
+pub type Cost = puzzles.Cost
 pub type Mistake = puzzles.Mistake
 
+// The cost is an i128, so that no sum of Ints can overflow it.
+pub data Completion { symbols: List<Text>, cost: i128 }
+
 pub data Answer {
+  // This is none if there's no completion. A tie goes to the one whose symbol comes earlier in the
+  // puzzle's list, at the first position where they differ.
+  cheapest: Completion?,
   // The number of valid completions.
   count: Nat,
   // For each position, the symbols that some valid completion has there, in the puzzle's order.
@@ -29,6 +36,7 @@ pub fn fill(puzzle: Puzzle) -> Answer fails Mistake {
   puzzle.check()
   graph = completions(puzzle)
   Answer {
+    cheapest: cheapest(graph, puzzle),
     count: graph.count(),
     possible: List.filled_by(puzzle.known.size, at => possible_at(graph, puzzle.symbols, at)),
   }
@@ -82,4 +90,24 @@ fn possible_at(graph: Graph, symbols: [Text], at: Size) -> List<Text> {
   }
 
   possible
+}
+
+fn cheapest(graph: Graph, puzzle: Puzzle) -> Completion? {
+  route = try graph.cheapest(prices(puzzle))
+  Completion { symbols: route.symbols.map(number => puzzle.symbols[number]), cost: route.cost }
+}
+
+// Returns what each symbol costs at each position, as `result[position][symbol]`.
+fn prices(puzzle: Puzzle) -> List<List<i128>> {
+  var table = List.filled(puzzle.known.size, List.filled(puzzle.symbols.size, i128(0)))
+  for cost in puzzle.costs {
+    symbol = number_of(cost.symbol, puzzle.symbols)
+    if cost.position is some(at) {
+      table[at][symbol] += cost.amount
+    } else {
+      for edit row in table { row[symbol] += cost.amount }
+    }
+  }
+
+  table
 }

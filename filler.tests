@@ -17,6 +17,12 @@ fn possible(puzzle: Puzzle) -> Text {
   fill(puzzle).possible.map(symbols => symbols.join("")).join(" ")
 }
 
+// Writes the cheapest completion and its cost.
+fn cheapest_with(puzzle: Puzzle, costs: [Cost]) -> Text {
+  best = fill(Puzzle { ..puzzle, costs }).cheapest else return "none"
+  "{best.symbols.join("")} {best.cost}"
+}
+
 test "with no rules, only the known positions are fixed" {
   expect possible(shifts("N..R")) == "N DNR DNR R"
   expect count(shifts("N..R")) == "9"
@@ -55,6 +61,7 @@ test "a total can be of several symbols" {
 test "rules that can't all be met leave nothing possible, even where a symbol is known" {
   puzzle = shifts("D..", [:total(["N"], min: 2, max: none), :total(["R"], min: 1, max: none)])
   expect count(puzzle) == "0"
+  expect fill(puzzle).cheapest is none
   expect fill(puzzle).possible.all(symbols => symbols.is_empty())
 }
 
@@ -141,4 +148,42 @@ test "a run that's only long across the join earns its rests" {
 
 test "a circle of nights never ends, so it owes no rests" {
   expect possible(circle("N.", [two_rests])) == "N N"
+}
+
+test "with no costs, the earliest symbols that fit are used" {
+  expect cheapest_with(shifts("..NR..", [two_rests]), []) == "DDNRRD 0"
+  expect cheapest_with(shifts(""), []) == " 0"
+}
+
+test "costs add up, and a known position is paid for and kept" {
+  costs = [
+    Cost { symbol: "D", amount: 5 },
+    Cost { symbol: "N", amount: 9 },
+    Cost { symbol: "R", amount: 7 },
+    Cost { symbol: "D", amount: 3, position: 1 },
+  ]
+
+  expect cheapest_with(shifts("..N"), costs) == "DRN 21"
+}
+
+test "a bargain is passed up if what has to follow it is dear" {
+  costs = [Cost { symbol: "N", amount: -3, position: 0 }, Cost { symbol: "R", amount: 2 }]
+  rules: List<Rule> = [:run_length(["N"], min: 1, max: 1), two_rests]
+  expect cheapest_with(shifts("...", rules), costs) == "DDD 0"
+  expect cheapest_with(shifts("..", rules), costs) == "NR -1"
+}
+
+test "the largest and smallest costs add up exactly" {
+  costs = [
+    Cost { symbol: "D", amount: Int.max_value() },
+    Cost { symbol: "N", amount: Int.min_value() },
+  ]
+  expect cheapest_with(shifts("DDD"), costs) == "DDD 27670116110564327421"
+  expect cheapest_with(shifts("..."), costs) == "NNN -27670116110564327424"
+}
+
+test "a cost with a mistake is refused" {
+  expect cheapest_with(shifts(".."), [Cost { symbol: "d", amount: 1 }]) fails :unknown_symbol("d")
+  past_the_end = Cost { symbol: "D", amount: 1, position: 2 }
+  expect cheapest_with(shifts(".."), [past_the_end]) fails :no_such_position(2)
 }

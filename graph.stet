@@ -87,3 +87,41 @@ fn Layer.ways_from(self, node: Size, following: [Nat]) -> Nat {
 
   total
 }
+
+pub data Route { symbols: List<Size>, cost: i128 }
+
+// The first edge of the cheapest way from a node to the end, and what all of that way costs.
+data Choice { symbol: Size, cost: i128 }
+
+// Returns the cheapest row, given each `prices[position][symbol]`. Of several that cost the same,
+// it's the one with the lower symbol where they first differ.
+pub fn Graph.cheapest(self, prices: [List<i128>]) -> Route? {
+  start = try @start
+  var costs: List<i128> = [0], best_symbols = List.filled(@layers.size, List<Size>())
+  for at, layer in reverse @layers {
+    choices = List.filled_by(layer.width, node => layer.best_from(node, prices[at], costs))
+    costs = choices.map(choice => choice.cost)
+    best_symbols[at] = choices.map(choice => choice.symbol)
+  }
+
+  var symbols = List<Size>(), node = start
+  for at, layer in @layers {
+    symbol = best_symbols[at][node]
+    symbols.push(symbol)
+    node = layer.next[symbol][node] else panic("a chosen symbol has an edge")
+  }
+
+  Route { symbols, cost: costs[start] }
+}
+
+// Takes the least cost of reaching the end from each node of the following layer.
+fn Layer.best_from(self, node: Size, prices: [i128], following: [i128]) -> Choice {
+  var best: Choice? = none
+  for symbol, edges in @next {
+    target = edges[node] else continue
+    cost = prices[symbol] + following[target]
+    if best is not some(earlier) or cost < earlier.cost { best = Choice { symbol, cost } }
+  }
+
+  best else panic("a trimmed graph has no dead ends")
+}

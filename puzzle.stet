@@ -6,6 +6,7 @@ pub data Puzzle {
   known: List<Text?>,
   rules: List<Rule> = [],
   shape: Shape = :straight,
+  costs: List<Cost> = [],
 }
 
 // In a circle, the first position follows the last.
@@ -24,10 +25,15 @@ pub type Rule =
   // From `min` to `max` positions hold one of these symbols.
   | total(symbols: List<Text>, min: Size, max: Size?)
 
+// What it costs to use a symbol at one position, counted from 0, or at any position if that's none.
+// The costs that apply are added up, at known positions too. A negative one is a preference.
+pub data Cost { symbol: Text, amount: Int, position: Size? = none }
+
 pub type Mistake =
   | repeated_symbol(Text)
   | unknown_symbol(Text)
   | min_above_max(min: Size, max: Size)
+  | no_such_position(Size)
 
 pub Mistake is Shown {
   fn text(self) -> Text {
@@ -35,6 +41,7 @@ pub Mistake is Shown {
       :repeated_symbol(symbol) => "the symbol \"{symbol}\" is listed twice"
       :unknown_symbol(symbol) => "\"{symbol}\" isn't one of the puzzle's symbols"
       :min_above_max(min, max) => "a rule's minimum of {min} is above its maximum of {max}"
+      :no_such_position(at) => "a cost is for position {at}, which is past the sequence's end"
     }
   }
 }
@@ -61,6 +68,11 @@ pub fn Puzzle.check(self) fails Mistake {
         @check_group(second)
       }
     }
+  }
+
+  for cost in @costs {
+    @check_symbol(cost.symbol)
+    if cost.position is some(at) and at >= @known.size { fail :no_such_position(at) }
   }
 }
 

@@ -1,8 +1,9 @@
 // Compares the package with a model that tries every row. The model is written from the words of
 // SPEC.md and NOTES.md, and calls nothing of the package's.
-import filler { Puzzle, Rule, Shape }
+import filler { Completion, Cost, Puzzle, Rule, Shape }
 import random
 
+// They come in dictionary order, by the order of the symbols.
 fn all_rows(symbols: [Text], length: Size) -> List<List<Text>> {
   var rows: List<List<Text>> = [[]]
   for _ in 0..length {
@@ -62,10 +63,23 @@ fn is_valid(row: [Text], puzzle: Puzzle) -> Bool {
     and puzzle.rules.all(rule => obeys(row, rule, puzzle.shape))
 }
 
+fn cost_of(row: [Text], costs: [Cost]) -> Int {
+  costs.sum(cost => {
+    charged = if cost.position is some(at) { row[at..=at] } else { row }
+    cost.amount * charged.count(symbol => symbol == cost.symbol)
+  })
+}
+
+fn first_cheapest(rows: [List<Text>], costs: [Cost]) -> Completion? {
+  least = try rows.map(row => cost_of(row, costs)).min()
+  Completion { symbols: try rows.first_where(row => cost_of(row, costs) == least), cost: least }
+}
+
 // Returns the number of completions.
 fn expect_as_the_model_says(puzzle: Puzzle) -> Size {
   valid = all_rows(puzzle.symbols, puzzle.known.size).filter(row => is_valid(row, puzzle))
   answer = filler.fill(puzzle)
+  expect answer.cheapest == first_cheapest(valid, puzzle.costs)
   expect answer.count.decimal() == "{valid.size}"
   expect answer.possible == List.filled_by(puzzle.known.size, at => {
     puzzle.symbols.filter(symbol => valid.any(row => row[at] == symbol))
@@ -91,6 +105,15 @@ fn random_rule(edit rng: random.Rng, symbols: [Text], length: Size) -> Rule {
   }
 }
 
+// The amounts are small, so that there are ties.
+fn random_cost(edit rng: random.Rng, symbols: [Text], length: Size) -> Cost {
+  Cost {
+    symbol: symbols[rng.below(symbols.size)],
+    amount: rng.below(9) - 4,
+    position: if length > 0 and rng.below(4) > 0 { rng.below(length) } else { none },
+  }
+}
+
 fn random_puzzle(seed: u64) -> Puzzle {
   var rng = random.new(seed)
   all_symbols: List<Text> = ["c", "a", "d", "b"]
@@ -101,6 +124,7 @@ fn random_puzzle(seed: u64) -> Puzzle {
     known: List.filled_by(length, _ => if rng.below(5) == 0 { rng.choice(symbols) } else { none }),
     rules: List.filled_by(rng.below(5), _ => random_rule(edit rng, symbols, length)),
     shape: if rng.below(2) == 0 { :straight } else { :circular },
+    costs: List.filled_by(rng.below(12), _ => random_cost(edit rng, symbols, length)),
   }
 }
 
