@@ -45,7 +45,10 @@ pub fn fill(puzzle: Puzzle) -> Answer fails Mistake {
 fn completions(puzzle: Puzzle) -> Graph {
   known = puzzle.known.map(cell => cell.map(symbol => number_of(symbol, puzzle.symbols)))
   var graph = Graph.of_known(known, puzzle.symbols.size)
-  for rule in puzzle.rules { graph = with_rule(graph, rule, puzzle) }
+
+  // Totals widen the graph the most, so they go last, and the other rules work on a narrow one.
+  rules = puzzle.rules.sorted_by(rule => rule is :total(_, _, _))
+  for rule in rules { graph = with_rule(graph, rule, puzzle) }
   graph
 }
 
