@@ -10,13 +10,14 @@ import ./rules/after_run { AfterTracker }
 import ./rules/never_next { NeighborTracker }
 import ./rules/run_length { RunTracker }
 import ./rules/total { TotalTracker }
-import ./unroll { unroll }
+import ./unroll as unrolling { unroll }
 
 pub type Puzzle = puzzles.Puzzle
 pub type Rule = puzzles.Rule
 pub type Shape = puzzles.Shape
 pub type Cost = puzzles.Cost
 pub type Mistake = puzzles.Mistake
+pub type TooManyStates = unrolling.TooManyStates
 
 // The cost is an i128, so that no sum of Ints can overflow it.
 pub data Completion { symbols: List<Text>, cost: i128 }
@@ -32,9 +33,12 @@ pub data Answer {
 }
 
 // Solves a puzzle. One that has no completion isn't a mistake, and gets a count of zero.
-pub fn fill(puzzle: Puzzle) -> Answer fails Mistake {
+//
+// Time and memory go by the number of states in the graph, which each total multiplies. Give
+// `max_states` to fail on a puzzle that needs more, as you should if it comes from someone else.
+pub fn fill(puzzle: Puzzle, max_states: Size? = none) -> Answer fails Mistake | TooManyStates {
   puzzle.check()
-  graph = completions(puzzle)
+  graph = completions(puzzle, max_states)
   Answer {
     cheapest: cheapest(graph, puzzle),
     count: graph.count(),
@@ -42,24 +46,29 @@ pub fn fill(puzzle: Puzzle) -> Answer fails Mistake {
   }
 }
 
-fn completions(puzzle: Puzzle) -> Graph {
+fn completions(puzzle: Puzzle, max_states: Size?) -> Graph {
   known = puzzle.known.map(cell => cell.map(symbol => number_of(symbol, puzzle.symbols)))
   var graph = Graph.of_known(known, puzzle.symbols.size)
 
   // Totals widen the graph the most, so they go last, and the other rules work on a narrow one.
   rules = puzzle.rules.sorted_by(rule => rule is :total(_, _, _))
-  for rule in rules { graph = with_rule(graph, rule, puzzle) }
+  for rule in rules { graph = with_rule(graph, rule, puzzle, max_states) }
   graph
 }
 
 // Returns the graph of the rows that obey this rule too.
-fn with_rule(graph: Graph, rule: Rule, puzzle: Puzzle) -> Graph {
+fn with_rule(graph: Graph, rule: Rule, puzzle: Puzzle, max_states: Size?) -> Graph {
   length = puzzle.known.size
   shape = puzzle.shape
   match rule {
-    :run_length(symbols, min, max) =>
-      unroll(graph, RunTracker { group: members(symbols, puzzle), min, max, length, shape })
-    :after_run(symbols, from_length, then, count) => unroll(graph, AfterTracker {
+    :run_length(symbols, min, max) => unroll(graph, max_states, RunTracker {
+      group: members(symbols, puzzle),
+      min,
+      max,
+      length,
+      shape,
+    })
+    :after_run(symbols, from_length, then, count) => unroll(graph, max_states, AfterTracker {
       nights: members(symbols, puzzle),
       long_run: max(from_length, 1),
       rests: members(then, puzzle),
@@ -67,13 +76,13 @@ fn with_rule(graph: Graph, rule: Rule, puzzle: Puzzle) -> Graph {
       length,
       shape,
     })
-    :never_next(first, second) => unroll(graph, NeighborTracker {
+    :never_next(first, second) => unroll(graph, max_states, NeighborTracker {
       first: members(first, puzzle),
       second: members(second, puzzle),
       shape,
     })
     :total(symbols, min, max) =>
-      unroll(graph, TotalTracker { group: members(symbols, puzzle), min, max, length })
+      unroll(graph, max_states, TotalTracker { group: members(symbols, puzzle), min, max, length })
   }
 }
 

@@ -187,3 +187,29 @@ test "a cost with a mistake is refused" {
   past_the_end = Cost { symbol: "D", amount: 1, position: 2 }
   expect cheapest_with(shifts(".."), [past_the_end]) fails :no_such_position(2)
 }
+
+test "a puzzle may use all of max_states, and no more" {
+  // Before each position, there have been no nights or one, except before the first.
+  puzzle = shifts("....", [:total(["N"], min: 1, max: 1)])
+  expect fill(puzzle, max_states: 7) == fill(puzzle)
+  expect fill(puzzle, max_states: 6) fails TooManyStates { max_states: 6 }
+}
+
+test "a puzzle that would need a trillion states is refused early" {
+  symbols = List.filled_by(40, number => "{number}")
+  rules = symbols.map(symbol => Rule.total([symbol], min: 0, max: 1))
+  all_different = Puzzle { symbols, known: List.filled(40, none), rules }
+  expect fill(all_different, max_states: 10_000) fails TooManyStates { .. }
+}
+
+test "a limit that's loose or nearly decided needs few states" {
+  rules: List<Rule> = [
+    :total(["N"], min: 0, max: 999),
+    :total(["D", "N"], min: 1000, max: none),
+    :run_length(["D"], min: 1, max: 1000),
+  ]
+
+  // A position has at most five states for the runs of days, and one for a row of only nights.
+  answer = fill(circle(".".repeat(1000), rules), max_states: 6000)
+  expect answer.count.add(Nat.from_u64(1)) == Nat.from_u64(2).pow(1000)
+}

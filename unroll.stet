@@ -22,12 +22,23 @@ pub trait Tracker {
 // What a node of the new graph stands for: a node of the old one, and what the tracker remembers.
 data State<Memory: Key + Plain> { node: Node, memory: Memory }
 
+pub data TooManyStates { max_states: Size }
+
+pub TooManyStates is Shown {
+  fn text(self) -> Text {
+    "the rules need more states than max_states, which is {@max_states}"
+  }
+}
+
 // Returns the graph of the rows that are in this one and obey the tracker's rule.
-pub fn unroll<T: Tracker>(graph: Graph, tracker: T) -> Graph {
+pub fn unroll<T: Tracker>(graph: Graph, max_states: Size?, tracker: T) -> Graph
+    fails TooManyStates {
   start = graph.start else return graph
   var states: List<State<T.Memory>> = [State { node: start, memory: tracker.start() }]
-  var layers = List<Layer>()
+  var layers = List<Layer>(), state_count = 0
   for at, layer in graph.layers {
+    state_count += states.size
+    if max_states is some(most) and state_count > most { fail TooManyStates { max_states: most } }
     (unrolled, following) = unroll_layer(layer, at, states, tracker)
     layers.push(unrolled)
     states = following
