@@ -3,25 +3,58 @@
 // A symbol is a number here, which is its place in the puzzle's list.
 import big { Nat }
 
+part proofs/graph
+
 // A state, by its number among those at the same position.
 pub type Node = u32
 
 // The edges that read one position. `next[symbol][node]` is the node of the following layer that
 // this symbol leads to, or none if it can't be used there.
 pub data Layer { width: Size, next: List<List<Node?>> }
+  where every edges in next { edges.size == width }
 
 // Every node is on some path, and all paths end at the one node that follows the last layer. With
 // no paths, there's no start and every layer is empty.
 pub type Graph { pub readonly start: Node?, pub readonly layers: List<Layer> }
+  claim has_no_orphans(@layers, @start), has_no_dead_ends(@layers)
 
 // Returns the graph of all the rows that keep the known symbols.
 pub fn Graph.of_known(known: [Size?], symbol_count: Size) -> Graph {
-  layers = known.map(cell => Layer {
-    width: 1,
-    next: List.filled_by(symbol_count, symbol => only_edge(cell is none or cell == symbol)),
-  })
+  proved require every cell in known {
+    if cell is some(symbol) { symbol < symbol_count }
+  }
 
-  Graph.trimmed(layers, [true])
+  claim result.layers.size == known.size
+  claim every row: List<Size> { result.has(row) == keeps_known(known, symbol_count, row) }
+
+  if symbol_count == 0 and not known.is_empty() {
+    return Graph { start: none, layers: List.filled(known.size, Layer { width: 0, next: [] }) }
+  }
+
+  layers = known.map(cell => known_layer(cell, symbol_count))
+  prove every row: List<Size> {
+    if row.size == known.size {
+      (reached(layers, 0, row) is not none) == keeps_known(known, symbol_count, row)
+    }
+  } by {
+    known_path(layers, known, symbol_count, row, row.size)
+  }
+
+  prove every at, layer in layers {
+    layer.step(0, known[at] else 0) == some(0) and layer.leads_to(0) and layer.has_exit(0)
+  }
+
+  Graph { start: 0, layers }
+}
+
+fn known_layer(cell: Size?, symbol_count: Size) -> Layer {
+  claim result.width == 1, result.next.size == symbol_count
+  claim every symbol in 0..symbol_count {
+    result.next[symbol][0] == if fits(cell, symbol_count, symbol) { some(Node(0)) } else { none }
+  }
+
+  next = List.filled_by(symbol_count, symbol => only_edge(cell is none or cell == symbol))
+  Layer { width: 1, next }
 }
 
 fn only_edge(is_allowed: Bool) -> List<Node?> {
@@ -32,12 +65,40 @@ fn only_edge(is_allowed: Bool) -> List<Node?> {
 // be reached. It works back from the other end, and drops the nodes that lead nowhere. `can_end`
 // has an item for each node that follows the last layer.
 pub fn Graph.trimmed(take layers: List<Layer>, can_end: [Bool]) -> Graph {
+  proved require has_no_orphans(layers, 0)
+  claim result.layers.size == layers.size
+  claim every row: List<Size> {
+    result.has(row)
+      == (row.size == layers.size
+        and reached(layers, 0, row) is some(last)
+        and last < can_end.size
+        and can_end[last])
+  }
+
+  spec unrolled = layers
   var kept = take layers
   var renumbered: List<Node?> = can_end.map(is_end => if is_end { Node(0) } else { none })
+  spec ends = renumbered
+  spec var history = range_list(0, kept.size + 1).map(_ => ends)
   for at in reverse 0..kept.size {
+    invariant kept.size == unrolled.size, history.size == kept.size + 1
+    invariant history[at] == renumbered, history[kept.size] == ends
+    invariant every i in 0..at { kept[i] == unrolled[i] }
+    invariant every i in at..kept.size { is_trim(unrolled[i], kept[i], history[i], history[i + 1]) }
+
     (layer, numbers) = kept[at].without_dead_ends(renumbered)
     kept[at] = layer
     renumbered = numbers
+    spec history = history.with_item_at(at, renumbered)
+  }
+
+  proof trim_is_tidy(unrolled, kept, history)
+  prove every row: List<Size> {
+    if row.size == kept.size {
+      reached(kept, renamed(0, history[0]), row) == renamed(reached(unrolled, 0, row), ends)
+    }
+  } by {
+    trim_keeps_paths(unrolled, kept, history, row)
   }
 
   Graph { start: renumbered[0], layers: kept }
@@ -46,8 +107,25 @@ pub fn Graph.trimmed(take layers: List<Layer>, can_end: [Bool]) -> Graph {
 // Takes the new number of each node in the following layer, which is none if it was dropped.
 // Returns what's left of this layer, and the new numbers of its own nodes.
 fn Layer.without_dead_ends(self, following: [Node?]) -> (Layer, List<Node?>) {
+  claim is_trim(self, result.0, result.1, following)
+
   var survivors = List<Size>(), numbers = List<Node?>()
   for node in 0..@width {
+    invariant numbers.size == node
+    invariant every number, earlier in survivors {
+      earlier < node and numbers[earlier] is some(n) and n == number
+    }
+
+    invariant every earlier, number in numbers {
+      if number is some(n) {
+        n < survivors.size
+          and survivors[n] == earlier
+          and any edges in @next { renamed(edges[earlier], following) is not none }
+      } else {
+        every edges in @next { renamed(edges[earlier], following) is none }
+      }
+    }
+
     if @next.any(edges => redirected(edges[node], following) is not none) {
       numbers.push(Node(survivors.size))
       survivors.push(node)
@@ -124,4 +202,63 @@ fn Layer.best_from(self, node: Size, prices: [i128], following: [i128]) -> Choic
   }
 
   best else panic("a trimmed graph has no dead ends")
+}
+
+// The claims are written in these terms.
+
+// Whether this row is one of the graph's.
+pub spec fn Graph.has(self, row: [Size]) -> Bool {
+  row.size == @layers.size and reached(@layers, @start, row) is not none
+}
+
+// The node that the first symbols of a row lead to.
+pub spec fn reached(layers: [Layer], start: Node?, prefix: [Size]) -> Node? {
+  if prefix.size == 0 { return start }
+  if prefix.size > layers.size { return none }
+  last = prefix.size - 1
+  layers[last].step(reached(layers, start, prefix[..last]), prefix[last])
+}
+
+pub spec fn Layer.step(self, from: Node?, symbol: Int) -> Node? {
+  if from is some(node) and node < @width and 0 <= symbol < @next.size {
+    @next[symbol][node]
+  } else {
+    none
+  }
+}
+
+pub spec fn Layer.leads_to(self, target: Int) -> Bool {
+  any symbol in 0..@next.size {
+    any node in 0..@width { @next[symbol][node] is some(to) and to == target }
+  }
+}
+
+spec fn Layer.has_exit(self, node: Node) -> Bool {
+  any symbol in 0..@next.size { @step(node, symbol) is not none }
+}
+
+// Every node is the start, or has an edge that leads to it.
+pub spec fn has_no_orphans(layers: [Layer], start: Node?) -> Bool {
+  every at, layer in layers {
+    every node in 0..layer.width {
+      if at == 0 { start is some(first) and first == node } else { layers[at - 1].leads_to(node) }
+    }
+  }
+}
+
+// Every edge but those of the last layer is followed by another.
+spec fn has_no_dead_ends(layers: [Layer]) -> Bool {
+  every at in 1..layers.size {
+    every node: Node {
+      if layers[at - 1].leads_to(node) { layers[at].has_exit(node) }
+    }
+  }
+}
+
+pub spec fn keeps_known(known: [Size?], symbol_count: Size, row: [Size]) -> Bool {
+  row.size == known.size and every at in 0..row.size { fits(known[at], symbol_count, row[at]) }
+}
+
+pub spec fn fits(cell: Size?, symbol_count: Size, symbol: Size) -> Bool {
+  symbol < symbol_count and (cell is none or cell == symbol)
 }

@@ -2,7 +2,7 @@
 //
 // Rules go in one at a time, and the graph is trimmed after each. So a step costs the same however
 // many rules there are, and a state that an earlier rule has doomed is never multiplied by a later.
-import ./graph { Graph, Layer, Node }
+import ./graph { Graph, Layer, Node, has_no_orphans }
 
 // Checks one rule while it reads a row from left to right. Rows with equal memories share a node,
 // so a memory should hold nothing that the rest of the row doesn't need.
@@ -37,6 +37,13 @@ pub fn unroll<T: Tracker>(graph: Graph, max_states: Size?, tracker: T) -> Graph
   var states: List<State<T.Memory>> = [State { node: start, memory: tracker.start() }]
   var layers = List<Layer>(), state_count = 0
   for at, layer in graph.layers {
+    invariant layers.size == at, has_no_orphans(layers, 0)
+    invariant if at == 0 {
+      states.size == 1
+    } else {
+      every node in 0..states.size { layers[at - 1].leads_to(node) }
+    }
+
     state_count += states.size
     if max_states is some(most) and state_count > most { fail TooManyStates { max_states: most } }
     (unrolled, following) = unroll_layer(layer, at, states, tracker)
@@ -54,10 +61,22 @@ fn unroll_layer<T: Tracker>(
   states: [State<T.Memory>],
   tracker: T,
 ) -> (Layer, List<State<T.Memory>>) {
+  claim result.0.width == states.size
+  claim every node in 0..result.1.size { result.0.leads_to(node) }
+
   var following = Set<State<T.Memory>>(), next = List<List<Node?>>()
   for symbol, old_edges in layer.next {
+    invariant next.size == symbol, every edges in next { edges.size == states.size }
+    invariant every node in 0..following.size {
+      any edges in next { has_edge_to(edges, node) }
+    }
+
+    spec earlier = following.size
     var edges = List<Node?>()
-    for state in states {
+    for from, state in states {
+      invariant edges.size == from
+      invariant every node in earlier..following.size { has_edge_to(edges, node) }
+
       if old_edges[state.node] is some(node)
           and tracker.next(state.memory, at, symbol) is some(memory) {
         edges.push(node_for(State { node, memory }, edit following))
@@ -74,7 +93,14 @@ fn unroll_layer<T: Tracker>(
 
 // Numbers the states in the order that they're first reached.
 fn node_for<S: Key + Plain>(state: S, edit states: Set<S>) -> Node {
+  claim states.size == old states.size
+    or (states.size == old states.size + 1 and result == old states.size)
+
   if states.position(state) is some(node) { return Node(node) }
   states.add(state)
   Node(states.size - 1)
+}
+
+spec fn has_edge_to(edges: [Node?], node: Int) -> Bool {
+  any from in 0..edges.size { edges[from] is some(to) and to == node }
 }
