@@ -142,15 +142,46 @@ fn redirected(edge: Node?, numbers: [Node?]) -> Node? { numbers[try edge] }
 
 // Whether some row has this symbol at this position. Any edge will do, as they're all on paths.
 pub fn Graph.is_possible(self, at: Size, symbol: Size) -> Bool {
+  require at < @layers.size, symbol < @layers[at].next.size
+  claim result == any row: List<Size> { @has(row) and row[at] == symbol }
+
+  prove every row: List<Size> {
+    if @has(row) and row[at] == symbol {
+      @layers[at].step(reached(@layers, @start, row[..at]), symbol) is not none
+    }
+  } by {
+    stays_on_path(@layers, @start, row, at + 1)
+  }
+
+  prove every node in 0..@layers[at].width {
+    if @layers[at].next[symbol][node] is not none {
+      any row: List<Size> { @has(row) and row[at] == symbol }
+    }
+  } by {
+    edge_is_on_path(self, at, Node(node), symbol)
+  }
+
   @layers[at].next[symbol].any(edge => edge is not none)
 }
 
 // Returns the number of rows.
 pub fn Graph.count(self) -> Nat {
+  claim result.value() == paths(@layers, 0, @start)
+
   start = @start else return Nat.zero()
   var ways: List<Nat> = [Nat.from_u64(1)]
-  for layer in reverse @layers {
+  for at, layer in reverse @layers {
+    invariant every node: Node {
+      if node < ways.size { ways[node].value() == paths(@layers, at, node) }
+    }
+
+    spec following = ways
     ways = List.filled_by(layer.width, node => layer.ways_from(node, ways))
+    prove every node: Node {
+      if node < ways.size { ways[node].value() == paths(@layers, at, node) }
+    } by {
+      paths_add_up(@layers, at, node, following)
+    }
   }
 
   ways[start]
@@ -158,8 +189,17 @@ pub fn Graph.count(self) -> Nat {
 
 // Takes the number of paths to the end from each node of the following layer.
 fn Layer.ways_from(self, node: Size, following: [Nat]) -> Nat {
+  claim result.value()
+    == range_list(0, @next.size).sum(symbol => ways_after(@next[symbol][node], following))
+  claim every edges in @next {
+    if edges[node] is some(target) { target < following.size }
+  }
+
   var total = Nat.zero()
-  for edges in @next {
+  for done, edges in @next {
+    invariant total.value()
+      == range_list(0, done).sum(symbol => ways_after(@next[symbol][node], following))
+
     if edges[node] is some(target) { total = total.add(following[target]) }
   }
 
@@ -174,19 +214,54 @@ data Choice { symbol: Size, cost: i128 }
 // Returns the cheapest row, given each `prices[position][symbol]`. Of several that cost the same,
 // it's the one with the lower symbol where they first differ.
 pub fn Graph.cheapest(self, prices: [List<i128>]) -> Route? {
+  claim if result is some(route) {
+    @has(route.symbols) and route.cost == price_of(route.symbols, prices)
+  }
+
+  claim every row: List<Size> {
+    if @has(row) {
+      result is some(route) and route.cost <= price_of(row, prices)
+    }
+  }
+
+  prove every row: List<Size> {
+    if @has(row) { @start is not none }
+  } by {
+    stays_on_path(@layers, @start, row, 0)
+  }
+
   start = try @start
   var costs: List<i128> = [0], best_symbols = List.filled(@layers.size, List<Size>())
+  spec var history = range_list(0, @layers.size + 1).map(_ => costs)
   for at, layer in reverse @layers {
+    invariant best_symbols.size == @layers.size, history.size == @layers.size + 1
+    invariant history[at] == costs, history[@layers.size] == [0]
+    invariant every i in at..@layers.size {
+      are_best(@layers[i], prices.get(i) else [], history[i + 1], history[i], best_symbols[i])
+    }
+
     choices = List.filled_by(layer.width, node => layer.best_from(node, prices[at], costs))
     costs = choices.map(choice => choice.cost)
     best_symbols[at] = choices.map(choice => choice.symbol)
+    spec history = history.with_item_at(at, costs)
   }
 
   var symbols = List<Size>(), node = start
   for at, layer in @layers {
+    invariant symbols.size == at, reached(@layers, start, symbols) == node
+    invariant if start < costs.size {
+      node < history[at].size and price_of(symbols, prices) + history[at][node] == costs[start]
+    }
+
     symbol = best_symbols[at][node]
     symbols.push(symbol)
     node = layer.next[symbol][node] else panic("a chosen symbol has an edge")
+  }
+
+  prove every row: List<Size> {
+    if @has(row) and start < costs.size { costs[start] <= price_of(row, prices) }
+  } by {
+    none_is_cheaper(@layers, start, prices, history, best_symbols, row)
   }
 
   Route { symbols, cost: costs[start] }
@@ -194,8 +269,16 @@ pub fn Graph.cheapest(self, prices: [List<i128>]) -> Route? {
 
 // Takes the least cost of reaching the end from each node of the following layer.
 fn Layer.best_from(self, node: Size, prices: [i128], following: [i128]) -> Choice {
+  claim is_best(self, node, prices, following, result.symbol, result.cost, @next.size)
+
   var best: Choice? = none
   for symbol, edges in @next {
+    invariant if best is some(choice) {
+      is_best(self, node, prices, following, choice.symbol, choice.cost, symbol)
+    } else {
+      every earlier in 0..symbol { @next[earlier][node] is none }
+    }
+
     target = edges[node] else continue
     cost = prices[symbol] + following[target]
     if best is not some(earlier) or cost < earlier.cost { best = Choice { symbol, cost } }
@@ -217,6 +300,24 @@ pub spec fn reached(layers: [Layer], start: Node?, prefix: [Size]) -> Node? {
   if prefix.size > layers.size { return none }
   last = prefix.size - 1
   layers[last].step(reached(layers, start, prefix[..last]), prefix[last])
+}
+
+// The number of paths to the end from a node of this layer.
+pub spec fn paths(layers: [Layer], at: Int, node: Node?) -> Int {
+  require at >= 0
+  decreases layers.size - at
+
+  if node is none { return 0 }
+  if at >= layers.size { return 1 }
+  range_list(0, layers[at].next.size)
+    .sum(symbol => paths(layers, at + 1, layers[at].step(node, symbol)))
+}
+
+pub spec fn price_of(row: [Size], prices: [List<i128>]) -> Int {
+  if row.size == 0 { return 0 }
+  last = row.size - 1
+  price_of(row[..last], prices)
+    + if last < prices.size and row[last] < prices[last].size { prices[last][row[last]] } else { 0 }
 }
 
 pub spec fn Layer.step(self, from: Node?, symbol: Int) -> Node? {

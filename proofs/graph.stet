@@ -112,3 +112,168 @@ proof fn trims_meet(
     }
   }
 }
+
+// A row that gets to the end has a node at each position on the way.
+pub proof fn stays_on_path(layers: [Layer], start: Node?, row: [Size], at: Int) {
+  require 0 <= at <= row.size
+  decreases row.size - at
+  claim if reached(layers, start, row) is not none { reached(layers, start, row[..at]) is not none }
+
+  if at < row.size { stays_on_path(layers, start, row, at + 1) }
+}
+
+proof fn node_is_reached(layers: [Layer], start: Node?, at: Size, node: Node) {
+  require has_no_orphans(layers, start),
+    at < layers.size <= Size.max_items(),
+    node < layers[at].width
+  decreases at
+  claim any prefix: List<Size> { prefix.size == at and reached(layers, start, prefix) == node }
+
+  if at == 0 {
+    prove reached(layers, start, []) == node
+    return
+  }
+
+  layer = layers[at - 1]
+  prove every symbol in 0..layer.next.size {
+    every from in 0..layer.width {
+      if layer.next[symbol][from] == node {
+        any prefix: List<Size> { prefix.size == at and reached(layers, start, prefix) == node }
+      }
+    }
+  } by {
+    node_is_reached(layers, start, at - 1, Node(from))
+    prove every shorter: List<Size> {
+      if shorter.size == at - 1 and reached(layers, start, shorter) == Node(from) {
+        reached(layers, start, shorter + [Size(symbol)]) == node
+      }
+    }
+  }
+}
+
+proof fn path_goes_on(graph: Graph, prefix: [Size]) {
+  require 0 < prefix.size <= graph.layers.size,
+    reached(graph.layers, graph.start, prefix) is not none
+  decreases graph.layers.size - prefix.size
+  claim any row: List<Size> { graph.has(row) and prefix.is_prefix_of(row) }
+
+  if prefix.size == graph.layers.size {
+    prove graph.has(prefix)
+    return
+  }
+
+  layer = graph.layers[prefix.size]
+  if reached(graph.layers, graph.start, prefix) is some(node) {
+    prove graph.layers[prefix.size - 1].leads_to(node)
+    prove layer.has_exit(node)
+    prove every symbol in 0..layer.next.size {
+      if layer.step(node, symbol) is not none {
+        any row: List<Size> { graph.has(row) and prefix.is_prefix_of(row) }
+      }
+    } by {
+      path_goes_on(graph, prefix + [Size(symbol)])
+    }
+  }
+}
+
+proof fn edge_is_on_path(graph: Graph, at: Size, node: Node, symbol: Size) {
+  require at < graph.layers.size, graph.layers[at].step(node, symbol) is not none
+  claim any row: List<Size> { graph.has(row) and row[at] == symbol }
+
+  node_is_reached(graph.layers, graph.start, at, node)
+  prove every prefix: List<Size> {
+    if prefix.size == at and reached(graph.layers, graph.start, prefix) == node {
+      any row: List<Size> { graph.has(row) and row[at] == symbol }
+    }
+  } by {
+    path_goes_on(graph, prefix + [symbol])
+  }
+}
+
+spec fn ways_after(edge: Node?, ways: [Nat]) -> Int {
+  if edge is some(target) and target < ways.size { ways[target].value() } else { 0 }
+}
+
+proof fn paths_add_up(layers: [Layer], at: Size, node: Node, following: [Nat]) {
+  require at < layers.size, node < layers[at].width
+  require every target: Node {
+    if target < following.size { following[target].value() == paths(layers, at + 1, target) }
+  }
+
+  require every edges in layers[at].next {
+    if edges[node] is some(target) { target < following.size }
+  }
+
+  claim paths(layers, at, node) == range_list(0, layers[at].next.size)
+    .sum(symbol => ways_after(layers[at].next[symbol][node], following))
+}
+
+// What it costs to get to the end by this edge, if there is one.
+spec fn cost_by(layer: Layer, node: Int, symbol: Int, prices: [i128], following: [i128]) -> Int? {
+  if not (0 <= node < layer.width and 0 <= symbol < min(layer.next.size, prices.size)) {
+    return none
+  }
+
+  if layer.next[symbol][node] is some(target) and target < following.size {
+    prices[symbol] + following[target]
+  } else {
+    none
+  }
+}
+
+// Of the node's edges for the first `tried` symbols, this symbol's has the least cost.
+spec fn is_best(
+  layer: Layer,
+  node: Int,
+  prices: [i128],
+  following: [i128],
+  symbol: Size,
+  cost: i128,
+  tried: Int,
+) -> Bool {
+  cost_by(layer, node, symbol, prices, following) is some(least)
+    and least == cost
+    and every other in 0..min(tried, layer.next.size) {
+      layer.next[other][node] is none
+        or (cost_by(layer, node, other, prices, following) is some(its) and cost <= its)
+    }
+}
+
+spec fn are_best(
+  layer: Layer,
+  prices: [i128],
+  following: [i128],
+  costs: [i128],
+  symbols: [Size],
+) -> Bool {
+  costs.size == layer.width and symbols.size == layer.width and every node in 0..layer.width {
+    is_best(layer, node, prices, following, symbols[node], costs[node], layer.next.size)
+  }
+}
+
+proof fn none_is_cheaper(
+  layers: [Layer],
+  start: Node,
+  prices: [List<i128>],
+  costs: [List<i128>],
+  symbols: [List<Size>],
+  prefix: [Size],
+) {
+  require costs.size == layers.size + 1,
+    symbols.size == layers.size,
+    prefix.size <= layers.size,
+    start < costs[0].size
+  require every at, layer in layers {
+    are_best(layer, prices.get(at) else [], costs[at + 1], costs[at], symbols[at])
+  }
+
+  decreases prefix.size
+  claim if reached(layers, start, prefix) is some(node) {
+    node < costs[prefix.size].size
+      and costs[0][start] <= price_of(prefix, prices) + costs[prefix.size][node]
+  }
+
+  if prefix.size > 0 {
+    none_is_cheaper(layers, start, prices, costs, symbols, prefix[..prefix.size - 1])
+  }
+}
