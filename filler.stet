@@ -58,7 +58,7 @@ fn completions(puzzle: Puzzle, max_states: Size?) -> Graph {
 
 // Returns the graph of the rows that obey this rule too.
 fn with_rule(graph: Graph, rule: Rule, puzzle: Puzzle, max_states: Size?) -> Graph {
-  length = puzzle.known.size
+  length = graph.layers.size
   shape = puzzle.shape
   match rule {
     :run_length(symbols, min, max) => unroll(graph, max_states, RunTracker {

@@ -2,21 +2,43 @@
 //
 // Rules go in one at a time, and the graph is trimmed after each. So a step costs the same however
 // many rules there are, and a state that an earlier rule has doomed is never multiplied by a later.
-import ./graph { Graph, Layer, Node, has_no_orphans }
+import ./graph { Graph, Layer, Node, has_no_orphans, reached, stays_on_path }
+
+part proofs/unroll
 
 // Checks one rule while it reads a row from left to right. Rows with equal memories share a node,
 // so a memory should hold nothing that the rest of the row doesn't need.
 pub trait Tracker {
   type Memory: Key + Plain
 
+  // Whether it was set up for rows of this length.
+  spec is_for(self, length: Int) -> Bool
+
+  // Whether the row obeys the rule.
+  spec allows(self, row: [Size]) -> Bool
+
+  // Whether this is the memory that the row's first `at` symbols leave.
+  spec describes(self, memory: Self.Memory, row: [Size], at: Int) -> Bool
+
   // The memory before anything has been read.
   start(self) -> Self.Memory
+    claim every row: List<Size> {
+      if @is_for(row.size) { @describes(result, row, 0) }
+    }
 
   // Reads the symbol at this position. Returns none if the rule can no longer be obeyed.
   next(self, memory: Self.Memory, at: Size, symbol: Size) -> Self.Memory?
+    claim every row: List<Size> {
+      if @describes(memory, row, at) and at < row.size and row[at] == symbol {
+        if result is some(later) { @describes(later, row, at + 1) } else { not @allows(row) }
+      }
+    }
 
   // Whether a whole row that left this memory obeys the rule.
   can_end(self, memory: Self.Memory) -> Bool
+    claim every row: List<Size> {
+      if @describes(memory, row, row.size) { result == @allows(row) }
+    }
 }
 
 // What a node of the new graph stands for: a node of the old one, and what the tracker remembers.
@@ -33,6 +55,22 @@ pub TooManyStates is Shown {
 // Returns the graph of the rows that are in this one and obey the tracker's rule.
 pub fn unroll<T: Tracker>(graph: Graph, max_states: Size?, tracker: T) -> Graph
     fails TooManyStates {
+  proved require tracker.is_for(graph.layers.size)
+  claim if succeeds {
+    result.layers.size == graph.layers.size
+      and every at, layer in result.layers { layer.next.size == graph.layers[at].next.size }
+  }
+
+  claim if succeeds {
+    every row: List<Size> { result.has(row) == (graph.has(row) and tracker.allows(row)) }
+  }
+
+  prove every row: List<Size> {
+    if graph.has(row) { graph.start is not none }
+  } by {
+    stays_on_path(graph.layers, graph.start, row, 0)
+  }
+
   start = graph.start else return graph
   var states: List<State<T.Memory>> = [State { node: start, memory: tracker.start() }]
   var layers = List<Layer>(), state_count = 0
@@ -44,9 +82,22 @@ pub fn unroll<T: Tracker>(graph: Graph, max_states: Size?, tracker: T) -> Graph
       every node in 0..states.size { layers[at - 1].leads_to(node) }
     }
 
+    invariant every i in 0..at { layers[i].next.size == graph.layers[i].next.size }
+    invariant every row: List<Size> {
+      if row.size == graph.layers.size { is_tracked(graph, tracker, layers, states, row) }
+    }
+
     state_count += states.size
     if max_states is some(most) and state_count > most { fail TooManyStates { max_states: most } }
     (unrolled, following) = unroll_layer(layer, at, states, tracker)
+    prove every row: List<Size> {
+      if row.size == graph.layers.size {
+        is_tracked(graph, tracker, layers + [unrolled], following, row)
+      }
+    } by {
+      one_more_layer(graph, tracker, layers, states, unrolled, following, row)
+    }
+
     layers.push(unrolled)
     states = following
   }
@@ -61,7 +112,7 @@ fn unroll_layer<T: Tracker>(
   states: [State<T.Memory>],
   tracker: T,
 ) -> (Layer, List<State<T.Memory>>) {
-  claim result.0.width == states.size
+  claim is_unrolled(layer, at, states, tracker, result.0, result.1)
   claim every node in 0..result.1.size { result.0.leads_to(node) }
 
   var following = Set<State<T.Memory>>(), next = List<List<Node?>>()
@@ -71,11 +122,21 @@ fn unroll_layer<T: Tracker>(
       any edges in next { has_edge_to(edges, node) }
     }
 
-    spec earlier = following.size
+    invariant every done in 0..symbol {
+      every from in 0..states.size {
+        is_edge(layer, at, states[from], done, tracker, next[done][from], following.keys())
+      }
+    }
+
+    spec earlier = following.keys()
     var edges = List<Node?>()
     for from, state in states {
       invariant edges.size == from
-      invariant every node in earlier..following.size { has_edge_to(edges, node) }
+      invariant earlier.is_prefix_of(following.keys())
+      invariant every node in earlier.size..following.size { has_edge_to(edges, node) }
+      invariant every done in 0..from {
+        is_edge(layer, at, states[done], symbol, tracker, edges[done], following.keys())
+      }
 
       if old_edges[state.node] is some(node)
           and tracker.next(state.memory, at, symbol) is some(memory) {
@@ -93,14 +154,12 @@ fn unroll_layer<T: Tracker>(
 
 // Numbers the states in the order that they're first reached.
 fn node_for<S: Key + Plain>(state: S, edit states: Set<S>) -> Node {
+  claim (old states).keys().is_prefix_of(states.keys())
+  claim result < states.size and states.keys()[result] == state
   claim states.size == old states.size
     or (states.size == old states.size + 1 and result == old states.size)
 
   if states.position(state) is some(node) { return Node(node) }
   states.add(state)
   Node(states.size - 1)
-}
-
-spec fn has_edge_to(edges: [Node?], node: Int) -> Bool {
-  any from in 0..edges.size { edges[from] is some(to) and to == node }
 }

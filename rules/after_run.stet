@@ -1,7 +1,13 @@
 // Tracks that each long enough run of one group is followed by some symbols of another. The
 // comments call them nights and rests, though the two groups may overlap.
+import ../meaning { are_marked_from, is_marked, is_run, runs_are_followed }
+import ./proofs/marks {
+  end_has_run, marked_nearby, marks_of, run_before, run_ended_by, run_from, run_has_end,
+}
 import ../puzzle { Shape }
 import ../unroll { Tracker }
+
+part proofs/after_run
 
 pub data AfterTracker {
   nights: List<Bool>,
@@ -34,6 +40,16 @@ pub data Opening {
 }
 
 pub AfterTracker is Tracker {
+  spec fn is_for(self, length: Int) -> Bool { length == @length }
+
+  spec fn allows(self, row: [Size]) -> Bool {
+    runs_are_followed(marks_of(row, @nights), @long_run, marks_of(row, @rests), @earned, @shape)
+  }
+
+  spec fn describes(self, memory: Debt, row: [Size], at: Int) -> Bool {
+    @remembers(memory, marks_of(row, @nights), marks_of(row, @rests), at)
+  }
+
   fn start(self) -> Debt { Debt {} }
 
   fn next(self, memory: Debt, at: Size, symbol: Size) -> Debt? {

@@ -1,4 +1,6 @@
 // Tracks that no symbol of one group is directly followed by a symbol of another.
+import ../meaning { is_never_next }
+import ./proofs/marks { marks_of }
 import ../puzzle { Shape }
 import ../unroll { Tracker }
 
@@ -8,6 +10,21 @@ pub data NeighborTracker { first: List<Bool>, second: List<Bool>, shape: Shape }
 pub data Ends { ends_with_first: Bool, opens_with_second: Bool }
 
 pub NeighborTracker is Tracker {
+  spec fn is_for(self, _length: Int) -> Bool { true }
+
+  spec fn allows(self, row: [Size]) -> Bool {
+    is_never_next(marks_of(row, @first), marks_of(row, @second), @shape)
+  }
+
+  spec fn describes(self, memory: Ends, row: [Size], at: Int) -> Bool {
+    first = marks_of(row, @first)
+    second = marks_of(row, @second)
+    0 <= at <= row.size
+      and memory.ends_with_first == (at > 0 and first[at - 1])
+      and memory.opens_with_second == (at > 0 and @shape is :circular and second[0])
+      and every i in 1..at { not (first[i - 1] and second[i]) }
+  }
+
   fn start(self) -> Ends { Ends { ends_with_first: false, opens_with_second: false } }
 
   fn next(self, memory: Ends, at: Size, symbol: Size) -> Ends? {

@@ -1,6 +1,12 @@
 // Tracks how long each run of a group's symbols is.
+import ../meaning { is_run, is_within, runs_fit }
+import ./proofs/marks {
+  end_has_run, last_run_is_run, marks_of, run_before, run_ended_by, run_from, run_has_end,
+}
 import ../puzzle { Shape }
 import ../unroll { Tracker }
+
+part proofs/run_length
 
 pub data RunTracker { group: List<Bool>, min: Size, max: Size?, length: Size, shape: Shape }
 
@@ -13,11 +19,28 @@ pub data Runs {
 }
 
 pub RunTracker is Tracker {
+  spec fn is_for(self, length: Int) -> Bool { length == @length }
+
+  spec fn allows(self, row: [Size]) -> Bool { runs_fit(marks_of(row, @group), @shape, @min, @max) }
+
+  spec fn describes(self, memory: Runs, row: [Size], at: Int) -> Bool {
+    @remembers(memory, marks_of(row, @group), at)
+  }
+
   fn start(self) -> Runs {
     Runs { current: 0, opening: if @shape is :circular { none } else { 0 } }
   }
 
   fn next(self, memory: Runs, _at: Size, symbol: Size) -> Runs? {
+    prove every row: List<Size> {
+      if @allows(row) {
+        @all_fit(marks_of(row, @group)) and @none_is_too_long(marks_of(row, @group))
+      }
+    } by {
+      scan_is_enough(self, marks_of(row, @group))
+      never_too_long(self, marks_of(row, @group))
+    }
+
     if @group[symbol] {
       if @is_too_long(memory.current + 1) { return none }
       return Runs { ..memory, current: min(memory.current + 1, @longest_to_count()) }
@@ -29,6 +52,10 @@ pub RunTracker is Tracker {
   }
 
   fn can_end(self, memory: Runs) -> Bool {
+    prove every row: List<Size> { @allows(row) == @all_fit(marks_of(row, @group)) } by {
+      scan_is_enough(self, marks_of(row, @group))
+    }
+
     joined = memory.current + (memory.opening else 0)
     not @is_too_short(joined) and not @is_too_long(joined)
   }

@@ -1,4 +1,6 @@
 // Tracks how many positions hold a symbol of a group.
+import ../meaning { total_fits }
+import ./proofs/marks { marks_of }
 import ../unroll { Tracker }
 
 pub data TotalTracker { group: List<Bool>, min: Size, max: Size?, length: Size }
@@ -8,6 +10,17 @@ pub data TotalTracker { group: List<Bool>, min: Size, max: Size?, length: Size }
 pub data Remainder { needed: Size, allowed: Size }
 
 pub TotalTracker is Tracker {
+  spec fn is_for(self, length: Int) -> Bool { length == @length }
+
+  spec fn allows(self, row: [Size]) -> Bool { total_fits(marks_of(row, @group), @min, @max) }
+
+  spec fn describes(self, memory: Remainder, row: [Size], at: Int) -> Bool {
+    if not 0 <= at <= row.size == @length { return false }
+    used = marks_of(row, @group)[..at].count(mark => mark)
+    memory.needed == max(@min - used, 0)
+      and memory.allowed == min((@max else @length) - used, @length - at)
+  }
+
   fn start(self) -> Remainder {
     Remainder { needed: @min, allowed: min(@max else @length, @length) }
   }

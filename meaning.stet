@@ -1,0 +1,64 @@
+// What the rules mean, in the terms that the claims use. None of this is ever run.
+//
+// A rule is judged on a row's *marks*, which say whether each position holds one of its group.
+import ./puzzle { Shape }
+
+// A circle goes on in both directions. Nothing is marked beyond the ends of a straight row.
+pub spec fn is_marked(marks: [Bool], shape: Shape, at: Int) -> Bool {
+  opaque
+  match shape {
+    :straight => 0 <= at < marks.size and marks[at]
+    :circular => marks.size > 0 and marks[at.floor_mod(marks.size)]
+  }
+}
+
+// These positions are all marked, and are the whole row or have no marked neighbor.
+pub spec fn is_run(marks: [Bool], shape: Shape, start: Int, length: Int) -> Bool {
+  0 <= start < marks.size
+    and 1 <= length <= marks.size
+    and (every at in start..start + length { is_marked(marks, shape, at) })
+    and (length == marks.size
+      or not (is_marked(marks, shape, start - 1) or is_marked(marks, shape, start + length)))
+}
+
+pub spec fn is_within(number: Int, min: Size, max: Size?) -> Bool {
+  number >= min and (max is not some(most) or number <= most)
+}
+
+pub spec fn runs_fit(marks: [Bool], shape: Shape, min: Size, max: Size?) -> Bool {
+  every start in 0..marks.size {
+    every length in 1..=marks.size {
+      if is_run(marks, shape, start, length) { is_within(length, min, max) }
+    }
+  }
+}
+
+// A run that fills the whole row never ends, so nothing has to follow it.
+pub spec fn runs_are_followed(
+  marks: [Bool],
+  from_length: Size,
+  then: [Bool],
+  count: Size,
+  shape: Shape,
+) -> Bool {
+  every start in 0..marks.size {
+    every length in from_length..marks.size {
+      if is_run(marks, shape, start, length) { are_marked_from(then, shape, start + length, count) }
+    }
+  }
+}
+
+// The end of a straight row lets off the positions that would be beyond it.
+pub spec fn are_marked_from(marks: [Bool], shape: Shape, from: Int, count: Int) -> Bool {
+  every at in from..from + count {
+    is_marked(marks, shape, at) or (shape is :straight and at >= marks.size)
+  }
+}
+
+pub spec fn is_never_next(first: [Bool], second: [Bool], shape: Shape) -> Bool {
+  every at in 0..first.size { not (first[at] and is_marked(second, shape, at + 1)) }
+}
+
+pub spec fn total_fits(marks: [Bool], min: Size, max: Size?) -> Bool {
+  is_within(marks.count(mark => mark), min, max)
+}

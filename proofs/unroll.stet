@@ -1,0 +1,93 @@
+// The lemmas behind the claims in unroll.stet.
+part of unroll
+
+spec fn has_edge_to(edges: [Node?], node: Int) -> Bool {
+  any from in 0..edges.size { edges[from] is some(to) and to == node }
+}
+
+// This edge is the right one for every row that gets to this state and goes on with this symbol.
+spec fn is_edge<T: Tracker>(
+  layer: Layer,
+  at: Size,
+  state: State<T.Memory>,
+  symbol: Int,
+  tracker: T,
+  edge: Node?,
+  following: [State<T.Memory>],
+) -> Bool {
+  every row: List<Size> {
+    if at < row.size and row[at] == symbol and tracker.describes(state.memory, row, at) {
+      if edge is some(to) {
+        to < following.size
+          and layer.step(state.node, symbol) == following[to].node
+          and tracker.describes(following[to].memory, row, at + 1)
+      } else {
+        layer.step(state.node, symbol) is none or not tracker.allows(row)
+      }
+    }
+  }
+}
+
+spec fn is_unrolled<T: Tracker>(
+  layer: Layer,
+  at: Size,
+  states: [State<T.Memory>],
+  tracker: T,
+  unrolled: Layer,
+  following: [State<T.Memory>],
+) -> Bool {
+  unrolled.width == states.size
+    and unrolled.next.size == layer.next.size
+    and every symbol in 0..layer.next.size {
+      every from in 0..states.size {
+        is_edge(layer, at, states[from], symbol, tracker, unrolled.next[symbol][from], following)
+      }
+    }
+}
+
+// The layers so far lead this row to the state that stands for it, or have rightly dropped it.
+spec fn is_tracked<T: Tracker>(
+  graph: Graph,
+  tracker: T,
+  layers: [Layer],
+  states: [State<T.Memory>],
+  row: [Size],
+) -> Bool {
+  if layers.size > row.size { return false }
+  prefix = row[..layers.size]
+  if reached(layers, 0, prefix) is some(node) {
+    node < states.size
+      and reached(graph.layers, graph.start, prefix) == states[node].node
+      and tracker.describes(states[node].memory, row, layers.size)
+  } else {
+    not (graph.has(row) and tracker.allows(row))
+  }
+}
+
+proof fn later_layers_are_ignored(layers: [Layer], later: Layer, prefix: [Size]) {
+  require prefix.size <= layers.size
+  decreases prefix.size
+  claim reached(layers + [later], 0, prefix) == reached(layers, 0, prefix)
+
+  if prefix.size > 0 {
+    later_layers_are_ignored(layers, later, prefix[..prefix.size - 1])
+  }
+}
+
+proof fn one_more_layer<T: Tracker>(
+  graph: Graph,
+  tracker: T,
+  layers: [Layer],
+  states: [State<T.Memory>],
+  unrolled: Layer,
+  following: [State<T.Memory>],
+  row: List<Size>,
+) {
+  require layers.size < row.size, row.size == graph.layers.size
+  require is_tracked(graph, tracker, layers, states, row)
+  require is_unrolled(graph.layers[layers.size], layers.size, states, tracker, unrolled, following)
+  claim is_tracked(graph, tracker, layers + [unrolled], following, row)
+
+  later_layers_are_ignored(layers, unrolled, row[..layers.size])
+  stays_on_path(graph.layers, graph.start, row, layers.size + 1)
+}

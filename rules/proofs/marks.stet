@@ -1,0 +1,98 @@
+// Restates meaning.stet in the terms of a scan from left to right, as the trackers make.
+import ../../meaning { is_marked, is_run }
+import ../../puzzle { Shape }
+
+// The marks of a row of numbered symbols.
+pub spec fn marks_of(row: [Size], group: [Bool]) -> [Bool] {
+  row.map(symbol => symbol < group.size and group[symbol])
+}
+
+// Says what `is_marked` is within a turn of the row, without dividing.
+pub spec fn is_marked_nearby(marks: [Bool], shape: Shape, at: Int) -> Bool {
+  require -marks.size <= at < 2 * marks.size
+
+  if 0 <= at < marks.size { return marks[at] }
+  shape is :circular and marks[if at < 0 { at + marks.size } else { at - marks.size }]
+}
+
+pub proof fn marked_nearby(marks: [Bool], shape: Shape) {
+  claim every at in -marks.size..2 * marks.size {
+    is_marked(marks, shape, at) == is_marked_nearby(marks, shape, at)
+  }
+}
+
+// The number of marks in a row that end just before this position.
+pub spec fn run_before(marks: [Bool], at: Int) -> Int {
+  require 0 <= at <= marks.size
+  decreases at
+  claim 0 <= result <= at
+  claim every i in at - result..at { marks[i] }
+  claim result == at or not marks[at - result - 1]
+
+  if at > 0 and marks[at - 1] { run_before(marks, at - 1) + 1 } else { 0 }
+}
+
+// The number of marks in a row from this position on.
+pub spec fn run_from(marks: [Bool], at: Int) -> Int {
+  require 0 <= at <= marks.size
+  decreases marks.size - at
+  claim 0 <= result <= marks.size - at
+  claim every i in at..at + result { marks[i] }
+  claim at + result == marks.size or not marks[at + result]
+
+  if at < marks.size and marks[at] { run_from(marks, at + 1) + 1 } else { 0 }
+}
+
+// The length of the run that this unmarked position ends, with its part before the join if any.
+pub spec fn run_ended_by(marks: [Bool], shape: Shape, end: Int) -> Int {
+  require 0 <= end < marks.size
+
+  before = run_before(marks, end)
+  if shape is :circular and before == end { before + run_before(marks, marks.size) } else { before }
+}
+
+// An unmarked position ends a run, unless that would be empty.
+pub proof fn end_has_run(marks: [Bool], shape: Shape, end: Int) {
+  require 0 <= end < marks.size, not marks[end]
+
+  spec length = run_ended_by(marks, shape, end)
+  claim length < marks.size
+  claim if length > 0 {
+    is_run(
+      marks,
+      shape,
+      if length <= end { end - length } else { end - length + marks.size },
+      length,
+    )
+  }
+
+  marked_nearby(marks, shape)
+}
+
+// A run stops at an unmarked position, or at the end of a straight row, or else fills the row.
+pub proof fn run_has_end(marks: [Bool], shape: Shape, start: Int, length: Int) {
+  require is_run(marks, shape, start, length)
+
+  spec end = if start + length < marks.size { start + length } else { start + length - marks.size }
+  claim if length == marks.size or (shape is :straight and start + length >= marks.size) {
+    run_before(marks, marks.size) == length and (shape is :circular or start + length == marks.size)
+  } else {
+    not marks[end] and run_ended_by(marks, shape, end) == length
+  }
+
+  marked_nearby(marks, shape)
+  prove every at in start..min(start + length, marks.size) { marks[at] }
+  prove every at in 0..start + length - marks.size {
+    is_marked(marks, shape, at + marks.size) and marks[at]
+  }
+}
+
+// So do the marks at the end of a straight row, and those that fill a circle.
+pub proof fn last_run_is_run(marks: [Bool], shape: Shape) {
+  spec length = run_before(marks, marks.size)
+  claim if length > 0 and (shape is :straight or length == marks.size) {
+    is_run(marks, shape, marks.size - length, length)
+  }
+
+  marked_nearby(marks, shape)
+}

@@ -1,0 +1,80 @@
+// Why a RunTracker's memory is enough.
+part of run_length
+
+spec fn RunTracker.fits(self, run: Int) -> Bool { run == 0 or is_within(run, @min, @max) }
+
+// The runs that have ended before this position fit, apart from one that opens a circle.
+spec fn RunTracker.ended_runs_fit(self, marks: [Bool], at: Int) -> Bool {
+  require at <= marks.size
+
+  every end in 0..at {
+    if not marks[end] and (@shape is :straight or run_before(marks, end) < end) {
+      @fits(run_before(marks, end))
+    }
+  }
+}
+
+spec fn RunTracker.all_fit(self, marks: [Bool]) -> Bool {
+  last = run_before(marks, marks.size)
+  opening = if @shape is :circular and last < marks.size { run_from(marks, 0) } else { 0 }
+  @ended_runs_fit(marks, marks.size) and @fits(last + opening)
+}
+
+spec fn RunTracker.none_is_too_long(self, marks: [Bool]) -> Bool {
+  every at in 0..=marks.size { is_within(run_before(marks, at), 0, @max) }
+}
+
+spec fn RunTracker.remembers(self, memory: Runs, marks: [Bool], at: Int) -> Bool {
+  if not 0 <= at <= marks.size == @length { return false }
+  current = run_before(marks, at)
+  opening = if @shape is :circular { run_from(marks, 0) } else { 0 }
+  @ended_runs_fit(marks, at)
+    and is_within(current, 0, @max)
+    and memory.current == min(current, @longest_to_count())
+    and if memory.opening is some(counted) {
+      (@shape is :straight or opening < at)
+        and is_within(opening, 0, @max)
+        and counted == min(opening, @longest_to_count())
+    } else {
+      @shape is :circular and current == at
+    }
+}
+
+proof fn scan_is_enough(tracker: RunTracker, marks: [Bool]) {
+  claim runs_fit(marks, tracker.shape, tracker.min, tracker.max) == tracker.all_fit(marks)
+
+  shape = tracker.shape
+  if runs_fit(marks, shape, tracker.min, tracker.max) {
+    prove tracker.ended_runs_fit(marks, marks.size) by {
+      prove every end in 0..marks.size {
+        if not marks[end] { tracker.fits(run_ended_by(marks, shape, end)) }
+      } by {
+        end_has_run(marks, shape, end)
+      }
+    }
+
+    last_run_is_run(marks, shape)
+    if run_from(marks, 0) < marks.size { end_has_run(marks, shape, run_from(marks, 0)) }
+    prove tracker.all_fit(marks)
+  }
+
+  if tracker.all_fit(marks) {
+    prove every start in 0..marks.size {
+      every length in 1..=marks.size {
+        if is_run(marks, shape, start, length) { tracker.fits(length) }
+      }
+    } by {
+      run_has_end(marks, shape, start, length)
+    }
+  }
+}
+
+proof fn never_too_long(tracker: RunTracker, marks: [Bool]) {
+  claim if tracker.all_fit(marks) { tracker.none_is_too_long(marks) }
+
+  if tracker.all_fit(marks) {
+    prove every at in 0..=marks.size { is_within(run_before(marks, at), 0, tracker.max) } by {
+      prove run_before(marks, at) <= run_before(marks, at + run_from(marks, at))
+    }
+  }
+}
