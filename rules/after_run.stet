@@ -3,6 +3,7 @@
 import ../meaning { are_marked_from, is_marked, is_run, runs_are_followed }
 import ./proofs/marks {
   end_has_run, marked_nearby, marks_of, run_before, run_ended_by, run_from, run_has_end,
+  turn_changes_nothing,
 }
 import ../puzzle { Shape }
 import ../unroll { Tracker }
@@ -53,6 +54,18 @@ pub AfterTracker is Tracker {
   fn start(self) -> Debt { Debt {} }
 
   fn next(self, memory: Debt, at: Size, symbol: Size) -> Debt? {
+    prove every row: List<Size> {
+      if @describes(memory, row, at)
+          and at < row.size
+          and @allows(row)
+          and @rests_end(marks_of(row, @nights), at + 1) > at {
+        marks_of(row, @rests)[at]
+      }
+    } by {
+      scan_is_enough(self, marks_of(row, @nights), marks_of(row, @rests))
+      unpaid_is_refused(self, memory, marks_of(row, @nights), marks_of(row, @rests), at)
+    }
+
     ends_long_run = memory.nights == @long_run and not @nights[symbol]
     owed = if ends_long_run { @earned } else { memory.owed }
     if owed > 0 and not @rests[symbol] { return none }
@@ -68,6 +81,17 @@ pub AfterTracker is Tracker {
   }
 
   fn can_end(self, memory: Debt) -> Bool {
+    prove every row: List<Size> {
+      if @describes(memory, row, row.size) {
+        @allows(row)
+          == (@shape is :straight
+            or (memory.owed <= memory.opening.rests and @is_join_rested(memory)))
+      }
+    } by {
+      scan_is_enough(self, marks_of(row, @nights), marks_of(row, @rests))
+      join_is_judged(self, memory, marks_of(row, @nights), marks_of(row, @rests))
+    }
+
     @shape is :straight or (memory.owed <= memory.opening.rests and @is_join_rested(memory))
   }
 }

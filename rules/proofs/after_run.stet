@@ -58,3 +58,108 @@ spec fn AfterTracker.remembers(self, memory: Debt, nights: [Bool], rests: [Bool]
     and @is_paid_before(nights, rests, at)
     and (@shape is :straight or @opens_with(memory.opening, nights, rests, at))
 }
+
+// Whether the rests that a run earns by ending here are all there.
+spec fn AfterTracker.is_paid(self, rests: [Bool], end: Int) -> Bool {
+  require 0 <= end < rests.size, rests.size == @length
+
+  (every at in end..min(end + @earned, @length) { rests[at] })
+    and (@shape is :straight or every at in 0..end + @earned - @length { rests[at] })
+}
+
+spec fn AfterTracker.is_all_paid(self, nights: [Bool], rests: [Bool]) -> Bool {
+  require nights.size == @length, rests.size == @length
+
+  every end in 0..@length {
+    if not nights[end] and run_ended_by(nights, @shape, end) >= @long_run { @is_paid(rests, end) }
+  }
+}
+
+proof fn paid_is_marked(tracker: AfterTracker, rests: [Bool], end: Int) {
+  require 0 <= end < rests.size, rests.size == tracker.length
+
+  spec (shape, earned, length) = (tracker.shape, tracker.earned, tracker.length)
+  claim are_marked_from(rests, shape, end, earned) == tracker.is_paid(rests, end)
+  claim if shape is :circular {
+    are_marked_from(rests, shape, end + length, earned) == tracker.is_paid(rests, end)
+  }
+
+  marked_nearby(rests, shape)
+  prove every at in 0..length { is_marked(rests, shape, at) == rests[at] }
+  if shape is :circular {
+    prove every at in 0..length { is_marked(rests, shape, at + length) == rests[at] }
+    prove are_marked_from(rests, shape, end, earned) == tracker.is_paid(rests, end)
+    turn_changes_nothing(rests, end, earned)
+  }
+}
+
+proof fn scan_is_enough(tracker: AfterTracker, nights: [Bool], rests: [Bool]) {
+  require nights.size == tracker.length, rests.size == tracker.length
+
+  spec shape = tracker.shape
+  claim runs_are_followed(nights, tracker.long_run, rests, tracker.earned, shape)
+    == tracker.is_all_paid(nights, rests)
+
+  if runs_are_followed(nights, tracker.long_run, rests, tracker.earned, shape) {
+    prove every end in 0..nights.size {
+      if not nights[end] and run_ended_by(nights, shape, end) >= tracker.long_run {
+        tracker.is_paid(rests, end)
+      }
+    } by {
+      end_has_run(nights, shape, end)
+      paid_is_marked(tracker, rests, end)
+    }
+  }
+
+  if tracker.is_all_paid(nights, rests) {
+    prove every start in 0..nights.size {
+      every length in tracker.long_run..nights.size {
+        if is_run(nights, shape, start, length) {
+          are_marked_from(rests, shape, start + length, tracker.earned)
+        }
+      }
+    } by {
+      run_has_end(nights, shape, start, length)
+      paid_is_marked(
+        tracker,
+        rests,
+        if start + length < nights.size { start + length } else { start + length - nights.size },
+      )
+    }
+  }
+}
+
+// What the last memory says about the rests that cross the join, and about the run that does.
+proof fn join_is_judged(tracker: AfterTracker, memory: Debt, nights: [Bool], rests: [Bool]) {
+  require tracker.remembers(memory, nights, rests, tracker.length)
+  claim tracker.is_all_paid(nights, rests)
+    == (tracker.shape is :straight
+      or (memory.owed <= memory.opening.rests and tracker.is_join_rested(memory)))
+
+  if tracker.shape is :straight { return }
+  length = tracker.length
+  run = run_from(nights, 0)
+  is_inside_paid = every end in 0..length {
+    if tracker.earns_rests(nights, end) { tracker.is_paid(rests, end) }
+  }
+
+  is_long_when_joined = run < length and run < tracker.long_run <= run + run_before(nights, length)
+  if run < length { prove run_before(nights, run) == run and not nights[run] }
+  prove tracker.is_all_paid(nights, rests)
+    == (is_inside_paid and (not is_long_when_joined or tracker.is_paid(rests, run)))
+  prove is_inside_paid == (memory.owed <= memory.opening.rests)
+  prove tracker.is_join_rested(memory) == (not is_long_when_joined or tracker.is_paid(rests, run))
+}
+
+proof fn unpaid_is_refused(
+  tracker: AfterTracker,
+  memory: Debt,
+  nights: [Bool],
+  rests: [Bool],
+  at: Int,
+) {
+  require tracker.remembers(memory, nights, rests, at), at < tracker.length
+  claim if tracker.is_all_paid(nights, rests) and tracker.rests_end(nights, at + 1) > at {
+    rests[at]
+  }
+}

@@ -1,5 +1,5 @@
 // Restates meaning.stet in the terms of a scan from left to right, as the trackers make.
-import ../../meaning { is_marked, is_run }
+import ../../meaning { are_marked_from, is_marked, is_run }
 import ../../puzzle { Shape }
 
 // The marks of a row of numbered symbols.
@@ -95,4 +95,18 @@ pub proof fn last_run_is_run(marks: [Bool], shape: Shape) {
   }
 
   marked_nearby(marks, shape)
+}
+
+pub proof fn turn_changes_nothing(marks: [Bool], from: Int, count: Int) {
+  require marks.size > 0
+  claim are_marked_from(marks, :circular, from + marks.size, count)
+    == are_marked_from(marks, :circular, from, count)
+
+  prove every at in from..from + count {
+    is_marked(marks, :circular, at + marks.size) == is_marked(marks, :circular, at)
+  }
+
+  prove every at in from + marks.size..from + marks.size + count {
+    is_marked(marks, :circular, at - marks.size) == is_marked(marks, :circular, at)
+  }
 }
