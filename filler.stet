@@ -4,20 +4,17 @@
 pub module
 
 import big { Nat }
+import ./completions { completions }
 import ./graph { Graph }
 import ./puzzle as puzzles
-import ./rules/after_run { AfterTracker }
-import ./rules/never_next { NeighborTracker }
-import ./rules/run_length { RunTracker }
-import ./rules/total { TotalTracker }
-import ./unroll as unrolling { unroll }
+import ./unroll
 
 pub type Puzzle = puzzles.Puzzle
 pub type Rule = puzzles.Rule
 pub type Shape = puzzles.Shape
 pub type Cost = puzzles.Cost
 pub type Mistake = puzzles.Mistake
-pub type TooManyStates = unrolling.TooManyStates
+pub type TooManyStates = unroll.TooManyStates
 
 // The cost is an i128, so that no sum of Ints can overflow it.
 pub data Completion { symbols: List<Text>, cost: i128 }
@@ -46,55 +43,6 @@ pub fn fill(puzzle: Puzzle, max_states: Size? = none) -> Answer fails Mistake | 
   }
 }
 
-fn completions(puzzle: Puzzle, max_states: Size?) -> Graph {
-  known = puzzle.known.map(cell => cell.map(symbol => number_of(symbol, puzzle.symbols)))
-  var graph = Graph.of_known(known, puzzle.symbols.size)
-
-  // Totals widen the graph the most, so they go last, and the other rules work on a narrow one.
-  rules = puzzle.rules.sorted_by(rule => rule is :total(_, _, _))
-  for rule in rules { graph = with_rule(graph, rule, puzzle, max_states) }
-  graph
-}
-
-// Returns the graph of the rows that obey this rule too.
-fn with_rule(graph: Graph, rule: Rule, puzzle: Puzzle, max_states: Size?) -> Graph {
-  length = graph.layers.size
-  shape = puzzle.shape
-  match rule {
-    :run_length(symbols, min, max) => unroll(graph, max_states, RunTracker {
-      group: members(symbols, puzzle),
-      min,
-      max,
-      length,
-      shape,
-    })
-    :after_run(symbols, from_length, then, count) => unroll(graph, max_states, AfterTracker {
-      nights: members(symbols, puzzle),
-      long_run: max(from_length, 1),
-      rests: members(then, puzzle),
-      earned: min(count, length),
-      length,
-      shape,
-    })
-    :never_next(first, second) => unroll(graph, max_states, NeighborTracker {
-      first: members(first, puzzle),
-      second: members(second, puzzle),
-      shape,
-    })
-    :total(symbols, min, max) =>
-      unroll(graph, max_states, TotalTracker { group: members(symbols, puzzle), min, max, length })
-  }
-}
-
-// Says, for each of the puzzle's symbols, whether it's in the group.
-fn members(group: [Text], puzzle: Puzzle) -> List<Bool> {
-  puzzle.symbols.map(symbol => group.has(symbol))
-}
-
-fn number_of(symbol: Str, symbols: [Text]) -> Size {
-  symbols.find(symbol) else panic("a puzzle's symbols are checked first")
-}
-
 fn possible_at(graph: Graph, symbols: [Text], at: Size) -> List<Text> {
   var possible = List<Text>()
   for number, symbol in symbols {
@@ -113,7 +61,7 @@ fn cheapest(graph: Graph, puzzle: Puzzle) -> Completion? {
 fn prices(puzzle: Puzzle) -> List<List<i128>> {
   var table = List.filled(puzzle.known.size, List.filled(puzzle.symbols.size, i128(0)))
   for cost in puzzle.costs {
-    symbol = number_of(cost.symbol, puzzle.symbols)
+    symbol = puzzle.number_of(cost.symbol)
     if cost.position is some(at) {
       table[at][symbol] += cost.amount
     } else {

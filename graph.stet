@@ -25,6 +25,7 @@ pub fn Graph.of_known(known: [Size?], symbol_count: Size) -> Graph {
   }
 
   claim result.layers.size == known.size
+  claim every layer in result.layers { layer.next.size == symbol_count }
   claim every row: List<Size> { result.has(row) == keeps_known(known, symbol_count, row) }
 
   if symbol_count == 0 and not known.is_empty() {

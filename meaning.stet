@@ -1,7 +1,56 @@
-// What the rules mean, in the terms that the claims use. None of this is ever run.
-//
-// A rule is judged on a row's *marks*, which say whether each position holds one of its group.
-import ./puzzle { Shape }
+// What a puzzle means, in the terms that the claims use. None of this is ever run.
+import ./puzzle { Puzzle, Rule, Shape }
+
+pub spec fn is_well_formed(puzzle: Puzzle) -> Bool {
+  symbols = puzzle.symbols
+  (every at in 0..symbols.size {
+    every earlier in 0..at { symbols[earlier] != symbols[at] }
+  })
+    and (every cell in puzzle.known {
+      if cell is some(symbol) { symbols.has(symbol) }
+    })
+    and (every rule in puzzle.rules { is_sound(rule, symbols) })
+    and every cost in puzzle.costs {
+      symbols.has(cost.symbol) and (cost.position is not some(at) or at < puzzle.known.size)
+    }
+}
+
+spec fn is_sound(rule: Rule, symbols: [Text]) -> Bool {
+  match rule {
+    :run_length(group, min, max) | :total(group, min, max) =>
+      are_among(group, symbols) and is_within(min, 0, max)
+    :after_run(first, _, second, _) | :never_next(first, second) =>
+      are_among(first, symbols) and are_among(second, symbols)
+  }
+}
+
+spec fn are_among(group: [Text], symbols: [Text]) -> Bool {
+  every symbol in group { symbols.has(symbol) }
+}
+
+pub spec fn is_completion(puzzle: Puzzle, row: [Text]) -> Bool {
+  is_filled_in(puzzle, row) and every rule in puzzle.rules { obeys(row, rule, puzzle.shape) }
+}
+
+// The row has one of the puzzle's symbols at each position, and keeps those that are known.
+pub spec fn is_filled_in(puzzle: Puzzle, row: [Text]) -> Bool {
+  row.size == puzzle.known.size and every at, cell in puzzle.known {
+    puzzle.symbols.has(row[at]) and (cell is none or cell == row[at])
+  }
+}
+
+pub spec fn obeys(row: [Text], rule: Rule, shape: Shape) -> Bool {
+  match rule {
+    :run_length(symbols, min, max) => runs_fit(marks(row, symbols), shape, min, max)
+    :after_run(symbols, from_length, then, count) =>
+      runs_are_followed(marks(row, symbols), from_length, marks(row, then), count, shape)
+    :never_next(first, second) => is_never_next(marks(row, first), marks(row, second), shape)
+    :total(symbols, min, max) => total_fits(marks(row, symbols), min, max)
+  }
+}
+
+// A rule is judged on a row's marks, which say whether each position holds one of its group.
+pub spec fn marks(row: [Text], group: [Text]) -> [Bool] { row.map(symbol => group.has(symbol)) }
 
 // A circle goes on in both directions. Nothing is marked beyond the ends of a straight row.
 pub spec fn is_marked(marks: [Bool], shape: Shape, at: Int) -> Bool {

@@ -1,4 +1,5 @@
 // What a caller asks, and the mistakes for which a question is refused.
+import ./meaning { is_well_formed }
 
 pub data Puzzle {
   symbols: List<Text>,
@@ -49,6 +50,8 @@ pub Mistake is Shown {
 // Fails with the first mistake. Left alone, a misspelled name would look like a puzzle that has no
 // completion, and a repeated one would count each completion twice.
 pub fn Puzzle.check(self) fails Mistake {
+  claim succeeds == is_well_formed(self)
+
   for at, symbol in @symbols {
     if @symbols[..at].has(symbol) { fail :repeated_symbol(symbol) }
   }
@@ -86,4 +89,9 @@ fn Puzzle.check_symbol(self, symbol: Str) fails Mistake {
 
 fn check_limits(min: Size, max: Size?) fails Mistake {
   if max is some(most) and min > most { fail :min_above_max(min, most) }
+}
+
+// Returns a symbol's place in the list.
+pub fn Puzzle.number_of(self, symbol: Str) -> Size {
+  @symbols.find(symbol) else panic("a puzzle's symbols are checked first")
 }

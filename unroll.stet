@@ -56,6 +56,7 @@ pub TooManyStates is Shown {
 pub fn unroll<T: Tracker>(graph: Graph, max_states: Size?, tracker: T) -> Graph
     fails TooManyStates {
   proved require tracker.is_for(graph.layers.size)
+  claim if fails { max_states is not none }
   claim if succeeds {
     result.layers.size == graph.layers.size
       and every at, layer in result.layers { layer.next.size == graph.layers[at].next.size }

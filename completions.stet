@@ -1,0 +1,135 @@
+// Builds the graph of a puzzle's completions, where symbols go by their numbers.
+import ./graph { Graph, keeps_known }
+import ./meaning {
+  are_marked_from, is_completion, is_filled_in, is_marked, is_well_formed, marks, obeys,
+  runs_are_followed,
+}
+import ./puzzle { Puzzle, Rule, Shape }
+import ./rules/after_run { AfterTracker }
+import ./rules/never_next { NeighborTracker }
+import ./rules/proofs/marks as scanning { marks_of }
+import ./rules/run_length { RunTracker }
+import ./rules/total { TotalTracker }
+import ./unroll { TooManyStates, Tracker, unroll }
+
+part proofs/completions
+
+pub fn completions(puzzle: Puzzle, max_states: Size?) -> Graph fails TooManyStates {
+  proved require is_well_formed(puzzle)
+  claim if succeeds { is_graph_of(puzzle, result) } else { max_states is not none }
+
+  known = puzzle.known.map(cell => cell.map(symbol => puzzle.number_of(symbol)))
+  var graph = Graph.of_known(known, puzzle.symbols.size)
+
+  // Totals widen the graph the most, so they go last, and the other rules work on a narrow one.
+  rules = puzzle.rules.sorted_by(rule => rule is :total(_, _, _))
+  for done, rule in rules {
+    invariant has_size_of(puzzle, graph)
+    invariant every row: List<Size> {
+      graph.has(row)
+        == (keeps_known(known, puzzle.symbols.size, row)
+          and every i in 0..done { obeys(spelled(puzzle, row), rules[i], puzzle.shape) })
+    }
+
+    graph = with_rule(graph, rule, puzzle, max_states)
+  }
+
+  prove every row: List<Size> {
+    graph.has(row) == (is_numbered(puzzle, row) and is_completion(puzzle, spelled(puzzle, row)))
+  } by {
+    known_is_kept(puzzle, known, row)
+    order_is_ignored(puzzle, rules, spelled(puzzle, row))
+  }
+
+  graph
+}
+
+// Returns the graph of the rows that obey this rule too.
+fn with_rule(graph: Graph, rule: Rule, puzzle: Puzzle, max_states: Size?) -> Graph {
+  claim if fails { max_states is not none }
+  claim if succeeds and has_size_of(puzzle, graph) { has_size_of(puzzle, result) }
+  claim if succeeds {
+    every row: List<Size> {
+      if is_numbered(puzzle, row) {
+        result.has(row) == (graph.has(row) and obeys(spelled(puzzle, row), rule, puzzle.shape))
+      } else {
+        graph.has(row) or not result.has(row)
+      }
+    }
+  }
+
+  length = graph.layers.size
+  shape = puzzle.shape
+  match rule {
+    :run_length(symbols, min, max) => unroll(graph, max_states, RunTracker {
+      group: members(symbols, puzzle),
+      min,
+      max,
+      length,
+      shape,
+    })
+    :after_run(symbols, from_length, then, count) => {
+      tracker = AfterTracker {
+        nights: members(symbols, puzzle),
+        long_run: max(from_length, 1),
+        rests: members(then, puzzle),
+        earned: min(count, length),
+        length,
+        shape,
+      }
+
+      prove every row: List<Size> {
+        if is_numbered(puzzle, row) and row.size == length {
+          tracker.allows(row) == obeys(spelled(puzzle, row), rule, shape)
+        }
+      } by {
+        one_turn_is_enough(
+          marks_of(row, tracker.nights),
+          from_length,
+          marks_of(row, tracker.rests),
+          count,
+          shape,
+        )
+      }
+
+      unroll(graph, max_states, tracker)
+    }
+    :never_next(first, second) => unroll(graph, max_states, NeighborTracker {
+      first: members(first, puzzle),
+      second: members(second, puzzle),
+      shape,
+    })
+    :total(symbols, min, max) =>
+      unroll(graph, max_states, TotalTracker { group: members(symbols, puzzle), min, max, length })
+  }
+}
+
+// Says, for each of the puzzle's symbols, whether it's in the group.
+fn members(group: [Text], puzzle: Puzzle) -> List<Bool> {
+  claim every row: List<Size> {
+    if is_numbered(puzzle, row) { marks_of(row, result) == marks(spelled(puzzle, row), group) }
+  }
+
+  puzzle.symbols.map(symbol => group.has(symbol))
+}
+
+// The claims are written in these terms.
+
+pub spec fn spelled(puzzle: Puzzle, row: [Size]) -> [Text] {
+  row.map(number => if number < puzzle.symbols.size { puzzle.symbols[number] } else { "" })
+}
+
+pub spec fn is_numbered(puzzle: Puzzle, row: [Size]) -> Bool {
+  every number in row { number < puzzle.symbols.size }
+}
+
+pub spec fn has_size_of(puzzle: Puzzle, graph: Graph) -> Bool {
+  graph.layers.size == puzzle.known.size
+    and every layer in graph.layers { layer.next.size == puzzle.symbols.size }
+}
+
+pub spec fn is_graph_of(puzzle: Puzzle, graph: Graph) -> Bool {
+  has_size_of(puzzle, graph) and every row: List<Size> {
+    graph.has(row) == (is_numbered(puzzle, row) and is_completion(puzzle, spelled(puzzle, row)))
+  }
+}
