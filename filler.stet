@@ -4,10 +4,13 @@
 pub module
 
 import big { Nat }
-import ./completions { completions }
-import ./graph { Graph }
+import ./completions { completions, is_graph_of, is_numbered, spelled }
+import ./graph { Graph, paths, price_of, reached, stays_on_path }
+import ./meaning { charge, cost_of, count_from, is_completion, is_well_formed }
 import ./puzzle as puzzles
 import ./unroll
+
+part proofs/filler
 
 pub type Puzzle = puzzles.Puzzle
 pub type Rule = puzzles.Rule
@@ -34,40 +37,135 @@ pub data Answer {
 // Time and memory go by the number of states in the graph, which each total multiplies. Give
 // `max_states` to fail on a puzzle that needs more, as you should if it comes from someone else.
 pub fn fill(puzzle: Puzzle, max_states: Size? = none) -> Answer fails Mistake | TooManyStates {
+  claim (fails Mistake(_)) == not is_well_formed(puzzle)
+  claim if is_well_formed(puzzle) and max_states is none { succeeds }
+  claim if succeeds { is_cheapest(puzzle, result.cheapest) }
+  claim if succeeds {
+    result.count.value() == count_from(puzzle, [], puzzle.known.size)
+  }
+
+  claim if succeeds {
+    result.possible.size == puzzle.known.size
+      and every at, symbols in result.possible { are_possible(puzzle, at, symbols) }
+  }
+
+  // Known positions are never changed.
+  claim if succeeds {
+    every at, cell in puzzle.known {
+      if cell is some(symbol) {
+        (result.cheapest is not some(best) or best.symbols[at] == symbol)
+          and every other in result.possible[at] { other == symbol }
+      }
+    }
+  }
+
   puzzle.check()
   graph = completions(puzzle, max_states)
+  proof paths_are_counted(puzzle, graph, [])
   Answer {
     cheapest: cheapest(graph, puzzle),
     count: graph.count(),
-    possible: List.filled_by(puzzle.known.size, at => possible_at(graph, puzzle.symbols, at)),
+    possible: List.filled_by(puzzle.known.size, at => possible_at(graph, puzzle, at)),
   }
 }
 
-fn possible_at(graph: Graph, symbols: [Text], at: Size) -> List<Text> {
+fn possible_at(graph: Graph, puzzle: Puzzle, at: Size) -> List<Text> {
+  proved require is_graph_of(puzzle, graph), at < puzzle.known.size
+  claim are_possible(puzzle, at, result)
+
   var possible = List<Text>()
-  for number, symbol in symbols {
+  for number, symbol in puzzle.symbols {
+    invariant every listed in possible { is_possible(puzzle, at, listed) }
+    invariant every row: List<Size> {
+      if graph.has(row) and row[at] < number { possible.has(puzzle.symbols[row[at]]) }
+    }
+
     if graph.is_possible(at, number) { possible.push(symbol) }
+  }
+
+  prove every row: List<Text> {
+    if is_completion(puzzle, row) { possible.has(row[at]) }
+  } by {
+    completion_is_path(puzzle, graph, row)
   }
 
   possible
 }
 
 fn cheapest(graph: Graph, puzzle: Puzzle) -> Completion? {
-  route = try graph.cheapest(prices(puzzle))
+  proved require is_well_formed(puzzle), is_graph_of(puzzle, graph)
+  claim is_cheapest(puzzle, result)
+
+  table = prices(puzzle)
+  prove every row: List<Size> {
+    if graph.has(row) {
+      price_of(row, table) == cost_of(spelled(puzzle, row), puzzle.costs)
+    }
+  } by {
+    price_is_cost(puzzle, table, row)
+  }
+
+  prove every row: List<Text> {
+    if is_completion(puzzle, row) {
+      graph.has(numbered(puzzle, row)) and spelled(puzzle, numbered(puzzle, row)) == row
+    }
+  } by {
+    completion_is_path(puzzle, graph, row)
+  }
+
+  route = try graph.cheapest(table)
   Completion { symbols: route.symbols.map(number => puzzle.symbols[number]), cost: route.cost }
 }
 
 // Returns what each symbol costs at each position, as `result[position][symbol]`.
 fn prices(puzzle: Puzzle) -> List<List<i128>> {
+  proved require is_well_formed(puzzle)
+  claim are_prices(puzzle, puzzle.costs, result)
+
   var table = List.filled(puzzle.known.size, List.filled(puzzle.symbols.size, i128(0)))
-  for cost in puzzle.costs {
+  for done, cost in puzzle.costs {
+    invariant are_prices(puzzle, puzzle.costs[..done], table)
+
+    spec before = table
     symbol = puzzle.number_of(cost.symbol)
     if cost.position is some(at) {
       table[at][symbol] += cost.amount
     } else {
-      for edit row in table { row[symbol] += cost.amount }
+      for at in 0..table.size {
+        invariant table.size == before.size
+        invariant every i in 0..table.size {
+          is_raised(before[i], table[i], symbol, if i < at { cost.amount } else { 0 })
+        }
+
+        table[at][symbol] += cost.amount
+      }
     }
+
+    proof one_more_cost(puzzle, done, symbol, before, table)
   }
 
   table
+}
+
+// The claims are written in these terms, and in those of meaning.stet.
+
+// There's one if the puzzle has any completion. Then it is one, and none costs less.
+spec fn is_cheapest(puzzle: Puzzle, cheapest: Completion?) -> Bool {
+  best = cheapest else return every row: List<Text> { not is_completion(puzzle, row) }
+  is_completion(puzzle, best.symbols)
+    and best.cost == cost_of(best.symbols, puzzle.costs)
+    and every row: List<Text> {
+      if is_completion(puzzle, row) { best.cost <= cost_of(row, puzzle.costs) }
+    }
+}
+
+// These are exactly the symbols that some completion has at this position.
+spec fn are_possible(puzzle: Puzzle, at: Int, symbols: [Text]) -> Bool {
+  every symbol: Text { symbols.has(symbol) == is_possible(puzzle, at, symbol) }
+}
+
+spec fn is_possible(puzzle: Puzzle, at: Int, symbol: Text) -> Bool {
+  any row: List<Text> {
+    is_completion(puzzle, row) and 0 <= at < row.size and row[at] == symbol
+  }
 }

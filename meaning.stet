@@ -1,5 +1,5 @@
 // What a puzzle means, in the terms that the claims use. None of this is ever run.
-import ./puzzle { Puzzle, Rule, Shape }
+import ./puzzle { Cost, Puzzle, Rule, Shape }
 
 pub spec fn is_well_formed(puzzle: Puzzle) -> Bool {
   symbols = puzzle.symbols
@@ -37,6 +37,27 @@ pub spec fn is_filled_in(puzzle: Puzzle, row: [Text]) -> Bool {
   row.size == puzzle.known.size and every at, cell in puzzle.known {
     puzzle.symbols.has(row[at]) and (cell is none or cell == row[at])
   }
+}
+
+// Tries every way to add `more` symbols to the prefix, and counts those that give a completion.
+pub spec fn count_from(puzzle: Puzzle, prefix: [Text], more: Int) -> Int {
+  decreases more
+
+  if more <= 0 { return Int(is_completion(puzzle, prefix)) }
+  puzzle.symbols.sum(symbol => count_from(puzzle, prefix + [symbol], more - 1))
+}
+
+pub spec fn cost_of(row: [Text], costs: [Cost]) -> Int {
+  range_list(0, row.size).sum(at => charge(costs, at, row[at]))
+}
+
+// What it costs to have this symbol at this position.
+pub spec fn charge(costs: [Cost], at: Int, symbol: Text) -> Int {
+  costs.sum(cost => if cost.symbol == symbol and (cost.position is not some(only) or only == at) {
+    cost.amount
+  } else {
+    0
+  })
 }
 
 pub spec fn obeys(row: [Text], rule: Rule, shape: Shape) -> Bool {

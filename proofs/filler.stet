@@ -1,0 +1,81 @@
+// The lemmas behind the claims in filler.stet.
+part of filler
+
+spec fn numbered(puzzle: Puzzle, row: [Text]) -> [Size] {
+  row.map(symbol => Size(puzzle.symbols.find(symbol) else 0))
+}
+
+proof fn completion_is_path(puzzle: Puzzle, graph: Graph, row: List<Text>) {
+  require is_graph_of(puzzle, graph), is_completion(puzzle, row)
+  claim spelled(puzzle, numbered(puzzle, row)) == row
+  claim graph.has(numbered(puzzle, row))
+}
+
+proof fn paths_are_counted(puzzle: Puzzle, graph: Graph, prefix: [Size]) {
+  require is_graph_of(puzzle, graph), is_numbered(puzzle, prefix), prefix.size <= puzzle.known.size
+  decreases puzzle.known.size - prefix.size
+
+  spec more = puzzle.known.size - prefix.size
+  spec node = reached(graph.layers, graph.start, prefix)
+  claim paths(graph.layers, prefix.size, node) == count_from(puzzle, spelled(puzzle, prefix), more)
+
+  if prefix.size == puzzle.known.size {
+    prove graph.has(prefix) == is_completion(puzzle, spelled(puzzle, prefix))
+    return
+  }
+
+  prove every symbol in 0..puzzle.symbols.size {
+    paths(graph.layers, prefix.size + 1, graph.layers[prefix.size].step(node, symbol))
+      == count_from(puzzle, spelled(puzzle, prefix) + [puzzle.symbols[symbol]], more - 1)
+  } by {
+    paths_are_counted(puzzle, graph, prefix + [Size(symbol)])
+    prove spelled(puzzle, prefix + [Size(symbol)])
+      == spelled(puzzle, prefix) + [puzzle.symbols[symbol]]
+  }
+}
+
+spec fn are_prices(puzzle: Puzzle, costs: [Cost], table: [List<i128>]) -> Bool {
+  table.size == puzzle.known.size and every at, prices in table {
+    prices.size == puzzle.symbols.size
+      and every number, symbol in puzzle.symbols { prices[number] == charge(costs, at, symbol) }
+  }
+}
+
+spec fn is_raised(before: [i128], after: [i128], symbol: Size, amount: Int) -> Bool {
+  after.size == before.size and every i in 0..after.size {
+    after[i] == before[i] + if i == symbol { amount } else { 0 }
+  }
+}
+
+proof fn one_more_cost(
+  puzzle: Puzzle,
+  done: Size,
+  symbol: Size,
+  before: [List<i128>],
+  after: [List<i128>],
+) {
+  require is_well_formed(puzzle), done < puzzle.costs.size, symbol < puzzle.symbols.size
+
+  spec cost = puzzle.costs[done]
+
+  require puzzle.symbols[symbol] == cost.symbol, after.size == before.size
+  require are_prices(puzzle, puzzle.costs[..done], before)
+  require every at in 0..after.size {
+    is_raised(
+      before[at],
+      after[at],
+      symbol,
+      if cost.position is not some(only) or only == at { cost.amount } else { 0 },
+    )
+  }
+
+  claim are_prices(puzzle, puzzle.costs[..done + 1], after)
+}
+
+proof fn price_is_cost(puzzle: Puzzle, table: [List<i128>], row: [Size]) {
+  require are_prices(puzzle, puzzle.costs, table), is_numbered(puzzle, row), row.size <= table.size
+  decreases row.size
+  claim price_of(row, table) == cost_of(spelled(puzzle, row), puzzle.costs)
+
+  if row.size > 0 { price_is_cost(puzzle, table, row[..row.size - 1]) }
+}
