@@ -24,7 +24,6 @@ pub fn completions(puzzle: Puzzle, max_states: Size?) -> Graph fails TooManyStat
   // Totals widen the graph the most, so they go last, and the other rules work on a narrow one.
   rules = puzzle.rules.sorted_by(rule => rule is :total(_, _, _))
   for done, rule in rules {
-    invariant has_size_of(puzzle, graph)
     invariant every row: List<Size> {
       graph.has(row)
         == (keeps_known(known, puzzle.symbols.size, row)
@@ -38,7 +37,6 @@ pub fn completions(puzzle: Puzzle, max_states: Size?) -> Graph fails TooManyStat
     graph.has(row) == (is_numbered(puzzle, row) and is_completion(puzzle, spelled(puzzle, row)))
   } by {
     known_is_kept(puzzle, known, row)
-    order_is_ignored(puzzle, rules, spelled(puzzle, row))
   }
 
   graph

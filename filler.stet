@@ -5,7 +5,7 @@ pub module
 
 import big { Nat }
 import ./completions { completions, is_graph_of, is_numbered, spelled }
-import ./graph { Graph, paths, price_of, reached, stays_on_path }
+import ./graph { Graph, paths, price_of, reached }
 import ./meaning { charge, cost_of, count_from, is_completion, is_well_formed }
 import ./puzzle as puzzles
 import ./unroll
@@ -109,8 +109,6 @@ fn cheapest(graph: Graph, puzzle: Puzzle) -> Completion? {
     if is_completion(puzzle, row) {
       graph.has(numbered(puzzle, row)) and spelled(puzzle, numbered(puzzle, row)) == row
     }
-  } by {
-    completion_is_path(puzzle, graph, row)
   }
 
   route = try graph.cheapest(table)
@@ -126,22 +124,12 @@ fn prices(puzzle: Puzzle) -> List<List<i128>> {
   for done, cost in puzzle.costs {
     invariant are_prices(puzzle, puzzle.costs[..done], table)
 
-    spec before = table
     symbol = puzzle.number_of(cost.symbol)
     if cost.position is some(at) {
       table[at][symbol] += cost.amount
     } else {
-      for at in 0..table.size {
-        invariant table.size == before.size
-        invariant every i in 0..table.size {
-          is_raised(before[i], table[i], symbol, if i < at { cost.amount } else { 0 })
-        }
-
-        table[at][symbol] += cost.amount
-      }
+      for edit row in table { row[symbol] += cost.amount }
     }
-
-    proof one_more_cost(puzzle, done, symbol, before, table)
   }
 
   table

@@ -113,10 +113,6 @@ fn Layer.without_dead_ends(self, following: [Node?]) -> (Layer, List<Node?>) {
   var survivors = List<Size>(), numbers = List<Node?>()
   for node in 0..@width {
     invariant numbers.size == node
-    invariant every number, earlier in survivors {
-      earlier < node and numbers[earlier] is some(n) and n == number
-    }
-
     invariant every earlier, number in numbers {
       if number is some(n) {
         n < survivors.size
@@ -172,10 +168,6 @@ pub fn Graph.count(self) -> Nat {
   start = @start else return Nat.zero()
   var ways: List<Nat> = [Nat.from_u64(1)]
   for at, layer in reverse @layers {
-    invariant every node: Node {
-      if node < ways.size { ways[node].value() == paths(@layers, at, node) }
-    }
-
     spec following = ways
     ways = List.filled_by(layer.width, node => layer.ways_from(node, ways))
     prove every node: Node {
@@ -235,7 +227,6 @@ pub fn Graph.cheapest(self, prices: [List<i128>]) -> Route? {
   var costs: List<i128> = [0], best_symbols = List.filled(@layers.size, List<Size>())
   spec var history = range_list(0, @layers.size + 1).map(_ => costs)
   for at, layer in reverse @layers {
-    invariant best_symbols.size == @layers.size, history.size == @layers.size + 1
     invariant history[at] == costs, history[@layers.size] == [0]
     invariant every i in at..@layers.size {
       are_best(@layers[i], prices.get(i) else [], history[i + 1], history[i], best_symbols[i])

@@ -2,7 +2,7 @@
 // import this file, which is only here for its proof.
 import ./meaning { is_completion, marks, runs_fit }
 import ./puzzle { Puzzle }
-import ./rules/proofs/marks as scanning { end_has_run, last_run_is_run, run_ended_by, run_from }
+import ./rules/proofs/marks as scanning { end_has_run, run_from }
 
 // Wherever you start in a circle, even just before the join, you get a break within `max` nights.
 pub proof fn nobody_works_past_the_limit(
@@ -19,13 +19,10 @@ pub proof fn nobody_works_past_the_limit(
 
   spec worked = marks(row, nights)
   prove runs_fit(worked, :circular, min, max)
-  last_run_is_run(worked, :circular)
-  prove run_from(worked, 0) < row.size
   spec to_join = run_from(worked, start)
   spec crosses = start + to_join == row.size
   spec end = if crosses { run_from(worked, 0) } else { start + to_join }
   spec step = if crosses { to_join + end } else { to_join }
   end_has_run(worked, :circular, end)
-  prove step <= run_ended_by(worked, :circular, end) <= max
   prove (start + step) % row.size == end
 }

@@ -15,12 +15,6 @@ proof fn known_is_kept(puzzle: Puzzle, known: [Size?], row: [Size]) {
     == (is_numbered(puzzle, row) and is_filled_in(puzzle, spelled(puzzle, row)))
 }
 
-proof fn order_is_ignored(puzzle: Puzzle, rules: [Rule], row: [Text]) {
-  require is_permutation(rules, puzzle.rules)
-  claim (every i in 0..rules.size { obeys(row, rules[i], puzzle.shape) })
-    == every rule in puzzle.rules { obeys(row, rule, puzzle.shape) }
-}
-
 proof fn one_turn_covers_all(then: [Bool], shape: Shape, from: Int, count: Int) {
   require from >= 0, count >= then.size > 0
   claim are_marked_from(then, shape, from, count) == are_marked_from(then, shape, from, then.size)
@@ -28,8 +22,6 @@ proof fn one_turn_covers_all(then: [Bool], shape: Shape, from: Int, count: Int) 
   if shape is :circular and are_marked_from(then, shape, from, then.size) {
     prove every at in from..from + count { is_marked(then, shape, at) } by {
       prove is_marked(then, shape, from + (at - from).floor_mod(then.size))
-      prove (from + (at - from).floor_mod(then.size)).floor_mod(then.size)
-        == at.floor_mod(then.size)
     }
   }
 }

@@ -41,37 +41,6 @@ spec fn are_prices(puzzle: Puzzle, costs: [Cost], table: [List<i128>]) -> Bool {
   }
 }
 
-spec fn is_raised(before: [i128], after: [i128], symbol: Size, amount: Int) -> Bool {
-  after.size == before.size and every i in 0..after.size {
-    after[i] == before[i] + if i == symbol { amount } else { 0 }
-  }
-}
-
-proof fn one_more_cost(
-  puzzle: Puzzle,
-  done: Size,
-  symbol: Size,
-  before: [List<i128>],
-  after: [List<i128>],
-) {
-  require is_well_formed(puzzle), done < puzzle.costs.size, symbol < puzzle.symbols.size
-
-  spec cost = puzzle.costs[done]
-
-  require puzzle.symbols[symbol] == cost.symbol, after.size == before.size
-  require are_prices(puzzle, puzzle.costs[..done], before)
-  require every at in 0..after.size {
-    is_raised(
-      before[at],
-      after[at],
-      symbol,
-      if cost.position is not some(only) or only == at { cost.amount } else { 0 },
-    )
-  }
-
-  claim are_prices(puzzle, puzzle.costs[..done + 1], after)
-}
-
 proof fn price_is_cost(puzzle: Puzzle, table: [List<i128>], row: [Size]) {
   require are_prices(puzzle, puzzle.costs, table), is_numbered(puzzle, row), row.size <= table.size
   decreases row.size

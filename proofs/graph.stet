@@ -104,13 +104,6 @@ proof fn trims_meet(
   prove every node in 0..second.width {
     if second_numbers[node] is some(n) { first_trimmed.leads_to(n) }
   }
-
-  prove every node in 0..second_trimmed.width { first_trimmed.leads_to(node) }
-  prove every symbol in 0..first_trimmed.next.size {
-    every node in 0..first_trimmed.width {
-      if first_trimmed.next[symbol][node] is some(to) { second_trimmed.has_exit(to) }
-    }
-  }
 }
 
 // A row that gets to the end has a node at each position on the way.
@@ -157,15 +150,10 @@ proof fn path_goes_on(graph: Graph, prefix: [Size]) {
   decreases graph.layers.size - prefix.size
   claim any row: List<Size> { graph.has(row) and prefix.is_prefix_of(row) }
 
-  if prefix.size == graph.layers.size {
-    prove graph.has(prefix)
-    return
-  }
+  if prefix.size == graph.layers.size { return }
 
   layer = graph.layers[prefix.size]
   if reached(graph.layers, graph.start, prefix) is some(node) {
-    prove graph.layers[prefix.size - 1].leads_to(node)
-    prove layer.has_exit(node)
     prove every symbol in 0..layer.next.size {
       if layer.step(node, symbol) is not none {
         any row: List<Size> { graph.has(row) and prefix.is_prefix_of(row) }

@@ -64,16 +64,6 @@ spec fn is_tracked<T: Tracker>(
   }
 }
 
-proof fn later_layers_are_ignored(layers: [Layer], later: Layer, prefix: [Size]) {
-  require prefix.size <= layers.size
-  decreases prefix.size
-  claim reached(layers + [later], 0, prefix) == reached(layers, 0, prefix)
-
-  if prefix.size > 0 {
-    later_layers_are_ignored(layers, later, prefix[..prefix.size - 1])
-  }
-}
-
 proof fn one_more_layer<T: Tracker>(
   graph: Graph,
   tracker: T,
@@ -88,6 +78,5 @@ proof fn one_more_layer<T: Tracker>(
   require is_unrolled(graph.layers[layers.size], layers.size, states, tracker, unrolled, following)
   claim is_tracked(graph, tracker, layers + [unrolled], following, row)
 
-  later_layers_are_ignored(layers, unrolled, row[..layers.size])
   stays_on_path(graph.layers, graph.start, row, layers.size + 1)
 }

@@ -2,8 +2,7 @@
 // comments call them nights and rests, though the two groups may overlap.
 import ../meaning { are_marked_from, is_marked, is_run, runs_are_followed }
 import ./proofs/marks {
-  end_has_run, marked_nearby, marks_of, run_before, run_ended_by, run_from, run_has_end,
-  turn_changes_nothing,
+  end_has_run, marks_of, run_before, run_ended_by, run_from, run_has_end, turn_changes_nothing,
 }
 import ../puzzle { Shape }
 import ../unroll { Tracker }
@@ -63,7 +62,6 @@ pub AfterTracker is Tracker {
       }
     } by {
       scan_is_enough(self, marks_of(row, @nights), marks_of(row, @rests))
-      unpaid_is_refused(self, memory, marks_of(row, @nights), marks_of(row, @rests), at)
     }
 
     ends_long_run = memory.nights == @long_run and not @nights[symbol]
@@ -89,6 +87,8 @@ pub AfterTracker is Tracker {
       }
     } by {
       scan_is_enough(self, marks_of(row, @nights), marks_of(row, @rests))
+
+      // This has the argument for why the two tests below are enough.
       join_is_judged(self, memory, marks_of(row, @nights), marks_of(row, @rests))
     }
 

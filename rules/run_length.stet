@@ -1,8 +1,6 @@
 // Tracks how long each run of a group's symbols is.
 import ../meaning { is_run, is_within, runs_fit }
-import ./proofs/marks {
-  end_has_run, last_run_is_run, marks_of, run_before, run_ended_by, run_from, run_has_end,
-}
+import ./proofs/marks { end_has_run, marks_of, run_before, run_ended_by, run_from, run_has_end }
 import ../puzzle { Shape }
 import ../unroll { Tracker }
 

@@ -84,11 +84,8 @@ proof fn paid_is_marked(tracker: AfterTracker, rests: [Bool], end: Int) {
     are_marked_from(rests, shape, end + length, earned) == tracker.is_paid(rests, end)
   }
 
-  marked_nearby(rests, shape)
-  prove every at in 0..length { is_marked(rests, shape, at) == rests[at] }
   if shape is :circular {
     prove every at in 0..length { is_marked(rests, shape, at + length) == rests[at] }
-    prove are_marked_from(rests, shape, end, earned) == tracker.is_paid(rests, end)
     turn_changes_nothing(rests, end, earned)
   }
 }
@@ -120,11 +117,6 @@ proof fn scan_is_enough(tracker: AfterTracker, nights: [Bool], rests: [Bool]) {
       }
     } by {
       run_has_end(nights, shape, start, length)
-      paid_is_marked(
-        tracker,
-        rests,
-        if start + length < nights.size { start + length } else { start + length - nights.size },
-      )
     }
   }
 }
@@ -145,21 +137,11 @@ proof fn join_is_judged(tracker: AfterTracker, memory: Debt, nights: [Bool], res
 
   is_long_when_joined = run < length and run < tracker.long_run <= run + run_before(nights, length)
   if run < length { prove run_before(nights, run) == run and not nights[run] }
+
+  // Only the opening run can be made long by the join. The scan has seen every other long run, and
+  // of their rests, only those that are still owed at the end remain to be checked.
   prove tracker.is_all_paid(nights, rests)
     == (is_inside_paid and (not is_long_when_joined or tracker.is_paid(rests, run)))
   prove is_inside_paid == (memory.owed <= memory.opening.rests)
   prove tracker.is_join_rested(memory) == (not is_long_when_joined or tracker.is_paid(rests, run))
-}
-
-proof fn unpaid_is_refused(
-  tracker: AfterTracker,
-  memory: Debt,
-  nights: [Bool],
-  rests: [Bool],
-  at: Int,
-) {
-  require tracker.remembers(memory, nights, rests, at), at < tracker.length
-  claim if tracker.is_all_paid(nights, rests) and tracker.rests_end(nights, at + 1) > at {
-    rests[at]
-  }
 }

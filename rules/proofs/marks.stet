@@ -7,20 +7,6 @@ pub spec fn marks_of(row: [Size], group: [Bool]) -> [Bool] {
   row.map(symbol => symbol < group.size and group[symbol])
 }
 
-// Says what `is_marked` is within a turn of the row, without dividing.
-pub spec fn is_marked_nearby(marks: [Bool], shape: Shape, at: Int) -> Bool {
-  require -marks.size <= at < 2 * marks.size
-
-  if 0 <= at < marks.size { return marks[at] }
-  shape is :circular and marks[if at < 0 { at + marks.size } else { at - marks.size }]
-}
-
-pub proof fn marked_nearby(marks: [Bool], shape: Shape) {
-  claim every at in -marks.size..2 * marks.size {
-    is_marked(marks, shape, at) == is_marked_nearby(marks, shape, at)
-  }
-}
-
 // The number of marks in a row that end just before this position.
 pub spec fn run_before(marks: [Bool], at: Int) -> Int {
   require 0 <= at <= marks.size
@@ -65,8 +51,6 @@ pub proof fn end_has_run(marks: [Bool], shape: Shape, end: Int) {
       length,
     )
   }
-
-  marked_nearby(marks, shape)
 }
 
 // A run stops at an unmarked position, or at the end of a straight row, or else fills the row.
@@ -80,21 +64,9 @@ pub proof fn run_has_end(marks: [Bool], shape: Shape, start: Int, length: Int) {
     not marks[end] and run_ended_by(marks, shape, end) == length
   }
 
-  marked_nearby(marks, shape)
-  prove every at in start..min(start + length, marks.size) { marks[at] }
   prove every at in 0..start + length - marks.size {
     is_marked(marks, shape, at + marks.size) and marks[at]
   }
-}
-
-// So do the marks at the end of a straight row, and those that fill a circle.
-pub proof fn last_run_is_run(marks: [Bool], shape: Shape) {
-  spec length = run_before(marks, marks.size)
-  claim if length > 0 and (shape is :straight or length == marks.size) {
-    is_run(marks, shape, marks.size - length, length)
-  }
-
-  marked_nearby(marks, shape)
 }
 
 pub proof fn turn_changes_nothing(marks: [Bool], from: Int, count: Int) {
@@ -104,9 +76,5 @@ pub proof fn turn_changes_nothing(marks: [Bool], from: Int, count: Int) {
 
   prove every at in from..from + count {
     is_marked(marks, :circular, at + marks.size) == is_marked(marks, :circular, at)
-  }
-
-  prove every at in from + marks.size..from + marks.size + count {
-    is_marked(marks, :circular, at - marks.size) == is_marked(marks, :circular, at)
   }
 }

@@ -52,10 +52,6 @@ proof fn scan_is_enough(tracker: RunTracker, marks: [Bool]) {
         end_has_run(marks, shape, end)
       }
     }
-
-    last_run_is_run(marks, shape)
-    if run_from(marks, 0) < marks.size { end_has_run(marks, shape, run_from(marks, 0)) }
-    prove tracker.all_fit(marks)
   }
 
   if tracker.all_fit(marks) {
@@ -71,10 +67,4 @@ proof fn scan_is_enough(tracker: RunTracker, marks: [Bool]) {
 
 proof fn never_too_long(tracker: RunTracker, marks: [Bool]) {
   claim if tracker.all_fit(marks) { tracker.none_is_too_long(marks) }
-
-  if tracker.all_fit(marks) {
-    prove every at in 0..=marks.size { is_within(run_before(marks, at), 0, tracker.max) } by {
-      prove run_before(marks, at) <= run_before(marks, at + run_from(marks, at))
-    }
-  }
 }
