@@ -213,3 +213,17 @@ test "a limit that's loose or nearly decided needs few states" {
   answer = fill(circle(".".repeat(1000), rules), max_states: 6000)
   expect answer.count.add(Nat.from_u64(1)) == Nat.from_u64(2).pow(1000)
 }
+
+test "limits as large as a Size are fine" {
+  huge: Size = 1 << 56
+  (rule, straight, circular): (Rule, Str, Str) = each(
+    (:run_length(["N"], min: huge, max: huge), "8", "8"),
+    (:total(["N"], min: huge, max: none), "0", "0"),
+    (:total(["N"], min: 0, max: huge), "27", "27"),
+    (:after_run(["N"], from_length: huge, then: [], count: huge), "27", "27"),
+    (:after_run(["N"], from_length: 1, then: ["R"], count: huge), "19", "9"),
+  )
+
+  expect count(shifts("...", [rule])) == straight
+  expect count(circle("...", [rule])) == circular
+}
