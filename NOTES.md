@@ -16,3 +16,10 @@ SPEC.md leaves these open. Each has the answer that the package gives today.
 4. No valid completion costs less than the one that I'm given, and I'm given one whenever there is one.
 5. The number of completions is exact, however large it is.
 6. In a circle, a run that crosses the join counts as one run.
+
+## Other rules
+- In a circle of one position, that position is its own neighbor.
+- The symbols that have to follow a run may include the run's own. In a circle, they may reach all the way round to that run, and then apply to it too.
+- A `from_length` of 0 means the same as 1, and so does a run's `min`.
+- A group may be empty, or name a symbol twice.
+- A sequence of no positions has one completion, unless a total asks for at least one symbol.
