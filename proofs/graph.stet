@@ -154,6 +154,9 @@ proof fn path_goes_on(graph: Graph, prefix: [Size]) {
 
   layer = graph.layers[prefix.size]
   if reached(graph.layers, graph.start, prefix) is some(node) {
+    // An edge leads to this node, and there are no dead ends, so another edge leaves it.
+    prove graph.layers[prefix.size - 1].leads_to(node)
+    prove layer.has_exit(node)
     prove every symbol in 0..layer.next.size {
       if layer.step(node, symbol) is not none {
         any row: List<Size> { graph.has(row) and prefix.is_prefix_of(row) }
