@@ -83,6 +83,23 @@ test "a run at either end of a straight row has to reach its minimum" {
   expect possible(shifts(".R.", rules)) == "DR R DR"
 }
 
+test "a run's max of 0 bans its symbols, and is refused unless the min is 0 too" {
+  puzzle = Puzzle { ..shifts("..", [:run_length(["N"], min: 0, max: 0)]), shape: each(Shape.all) }
+  expect possible(puzzle) == "DR DR"
+  expect count(Puzzle { ..puzzle, known: cells("NN") }) == "0"
+  expect fill(Puzzle {
+    ..puzzle,
+    rules: [:run_length(["N"], min: 1, max: 0)],
+  }) fails :min_above_max(1, 0)
+}
+
+test "with any other max, a run's min of 0 means the same as 1" {
+  max: Size? = each(1, 2, 5, none)
+  puzzle = Puzzle { ..shifts("....."), shape: each(Shape.all) }
+  expect fill(Puzzle { ..puzzle, rules: [:run_length(["N"], min: 0, max)] })
+    == fill(Puzzle { ..puzzle, rules: [:run_length(["N"], min: 1, max)] })
+}
+
 test "a run can mix the symbols of its group" {
   expect possible(shifts("DN.", [:run_length(["D", "N"], min: 1, max: 2)])) == "D N R"
 }

@@ -1,7 +1,7 @@
-// A check on meaning.stet itself, worded from the side of whoever works the rota. Users can't
-// import this file, which is only here for its proof.
-import ./meaning { is_completion, marks, runs_fit }
-import ./puzzle { Puzzle }
+// Checks on meaning.stet itself, worded from the side of whoever plans or works the rota. Users
+// can't import this file, which is only here for its proofs.
+import ./meaning { is_completion, marks, obeys, runs_fit }
+import ./puzzle { Puzzle, Shape }
 import ./rules/proofs/marks as scanning { end_has_run, run_from }
 
 // Wherever you start in a circle, even just before the join, you get a break within `max` nights.
@@ -25,4 +25,19 @@ pub proof fn nobody_works_past_the_limit(
   spec step = if crosses { to_join + end } else { to_join }
   end_has_run(worked, :circular, end)
   prove (start + step) % row.size == end
+}
+
+// No run is empty, so a length of 0 allows the same rows as a length of 1.
+pub proof fn zero_means_one(
+  row: [Text],
+  shape: Shape,
+  nights: List<Text>,
+  max: Size?,
+  rests: List<Text>,
+  count: Size,
+) {
+  claim obeys(row, :run_length(nights, 0, max), shape)
+    == obeys(row, :run_length(nights, 1, max), shape)
+  claim obeys(row, :after_run(nights, 0, rests, count), shape)
+    == obeys(row, :after_run(nights, 1, rests, count), shape)
 }
