@@ -6,7 +6,7 @@ pub module
 import big { Nat }
 import ./completions { completions, is_graph_of, is_numbered, spelled }
 import ./graph { Graph, paths, price_of, reached }
-import ./meaning { charge, cost_of, count_from, is_completion, is_well_formed }
+import ./meaning { charge, cost_of, count_from, has_mistake, is_completion, is_well_formed }
 import ./puzzle as puzzles
 import ./unroll
 
@@ -38,6 +38,7 @@ pub data Answer {
 // `max_states` to fail on a puzzle that needs more, as you should if it comes from someone else.
 pub fn fill(puzzle: Puzzle, max_states: Size? = none) -> Answer fails Mistake | TooManyStates {
   claim (fails Mistake(_)) == not is_well_formed(puzzle)
+  claim if fails Mistake(mistake) { has_mistake(puzzle, mistake) }
   claim if is_well_formed(puzzle) and max_states is none { succeeds }
   claim if succeeds { is_cheapest(puzzle, result.cheapest) }
   claim if succeeds {

@@ -46,7 +46,23 @@ test "with no symbols, nothing can fill a position" {
 test "repeated and misspelled symbols are refused" {
   expect fill(Puzzle { symbols: ["D", "N", "D"], known: [] }) fails :repeated_symbol("D")
   expect fill(shifts("D.X")) fails :unknown_symbol("X")
-  expect "{Mistake.unknown_symbol("X")}" == `"X" isn't one of the puzzle's symbols`
+}
+
+// Writes what a caller would print if the puzzle were refused.
+fn refusal(puzzle: Puzzle, max_states: Size? = none) -> Text {
+  _ = fill(puzzle, max_states) catch e { return "{e}" }
+  "accepted"
+}
+
+test "each failure says what's wrong" {
+  expect refusal(Puzzle { symbols: ["D", "N", "D"], known: [] }) == `the symbol "D" is listed twice`
+  expect refusal(shifts("D.X")) == `"X" isn't one of the puzzle's symbols`
+  expect refusal(shifts("..", [:run_length(["N"], min: 5, max: 3)]))
+    == "a rule's minimum of 5 is above its maximum of 3"
+  expect refusal(Puzzle { ..shifts(".."), costs: [Cost { symbol: "D", amount: 1, position: 7 }] })
+    == "a cost is for position 7, which is past the sequence's end"
+  expect refusal(shifts("....", [:total(["N"], min: 1, max: 1)]), max_states: 6)
+    == "the rules need more states than max_states, which is 6"
 }
 
 test "a total counts the known positions too" {

@@ -1,5 +1,5 @@
 // What a puzzle means, in the terms that the claims use. None of this is ever run.
-import ./puzzle { Cost, Puzzle, Rule, Shape }
+import ./puzzle { Cost, Mistake, Puzzle, Rule, Shape }
 
 pub spec fn is_well_formed(puzzle: Puzzle) -> Bool {
   symbols = puzzle.symbols
@@ -26,6 +26,42 @@ spec fn is_sound(rule: Rule, symbols: [Text]) -> Bool {
 
 spec fn are_among(group: [Text], symbols: [Text]) -> Bool {
   every symbol in group { symbols.has(symbol) }
+}
+
+// Whether what this mistake says is true of the puzzle.
+pub spec fn has_mistake(puzzle: Puzzle, mistake: Mistake) -> Bool {
+  match mistake {
+    :repeated_symbol(symbol) => any at, listed in puzzle.symbols {
+      listed == symbol and puzzle.symbols[..at].has(symbol)
+    }
+    :unknown_symbol(symbol) => is_named(puzzle, symbol) and not puzzle.symbols.has(symbol)
+    :min_above_max(min, max) => min > max
+      and any rule in puzzle.rules { has_limits(rule, min, max) }
+    :no_such_position(at) => at >= puzzle.known.size
+      and any cost in puzzle.costs { cost.position == at }
+  }
+}
+
+// Whether a known position, a rule or a cost uses this name.
+spec fn is_named(puzzle: Puzzle, symbol: Text) -> Bool {
+  (any cell in puzzle.known { cell == symbol })
+    or (any rule in puzzle.rules { is_in_rule(rule, symbol) })
+    or any cost in puzzle.costs { cost.symbol == symbol }
+}
+
+spec fn is_in_rule(rule: Rule, symbol: Text) -> Bool {
+  match rule {
+    :run_length(group, _, _) | :total(group, _, _) => group.has(symbol)
+    :after_run(first, _, second, _) | :never_next(first, second) =>
+      first.has(symbol) or second.has(symbol)
+  }
+}
+
+spec fn has_limits(rule: Rule, least: Size, most: Size) -> Bool {
+  match rule {
+    :run_length(_, min, max) | :total(_, min, max) => min == least and max == most
+    :after_run(_, _, _, _) | :never_next(_, _) => false
+  }
 }
 
 pub spec fn is_completion(puzzle: Puzzle, row: [Text]) -> Bool {

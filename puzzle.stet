@@ -1,5 +1,5 @@
 // What a caller asks, and the mistakes for which a question is refused.
-import ./meaning { is_well_formed }
+import ./meaning { has_mistake, is_well_formed }
 
 pub data Puzzle {
   symbols: List<Text>,
@@ -51,6 +51,7 @@ pub Mistake is Shown {
 // completion, and a repeated one would count each completion twice.
 pub fn Puzzle.check(self) fails Mistake {
   claim succeeds == is_well_formed(self)
+  claim if fails mistake { has_mistake(self, mistake) }
 
   for at, symbol in @symbols {
     if @symbols[..at].has(symbol) { fail :repeated_symbol(symbol) }

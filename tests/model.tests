@@ -1,6 +1,6 @@
 // Compares the package with a model that tries every row. The model is written from the words of
 // SPEC.md and NOTES.md, and calls nothing of the package's.
-import filler { Completion, Cost, Puzzle, Rule, Shape }
+import filler { Completion, Cost, Mistake, Puzzle, Rule, Shape }
 import random
 
 // They come in dictionary order, by the order of the symbols.
@@ -88,8 +88,12 @@ fn expect_as_the_model_says(puzzle: Puzzle) -> Size {
   valid.size
 }
 
+// It's in any order, and may name a symbol twice.
 fn random_group(edit rng: random.Rng, symbols: [Text]) -> List<Text> {
-  symbols.filter(_ => rng.below(2) == 0)
+  var group = symbols.filter(_ => rng.below(2) == 0)
+  if rng.below(4) == 0 and rng.choice(group) is some(again) { group.push(again) }
+  rng.shuffle(edit group)
+  group
 }
 
 // Its numbers go a little past the length of the row.
@@ -136,6 +140,90 @@ test "a fixed batch of puzzles gets the model's answers, and many of them have a
   counts = List.filled_by(1000, seed => expect_as_the_model_says(random_puzzle(u64(seed))))
   expect counts.count(count => count > 1) > 250
   expect counts.count(count => count == 0) > 100
+}
+
+fn unknown_among(names: [Text], symbols: [Text]) -> List<Mistake> {
+  names.filter(name => not symbols.has(name)).map(name => Mistake.unknown_symbol(name))
+}
+
+// Lists all of a puzzle's mistakes, in the order that NOTES.md gives.
+fn mistakes(puzzle: Puzzle) -> List<Mistake> {
+  var found = List<Mistake>(), seen = Set<Text>()
+  for symbol in puzzle.symbols {
+    if not seen.add(symbol) { found.push(:repeated_symbol(symbol)) }
+  }
+
+  found += unknown_among(puzzle.known.filter_map(cell => cell), puzzle.symbols)
+  for rule in puzzle.rules {
+    match rule {
+      :run_length(group, min, max) | :total(group, min, max) => {
+        found += unknown_among(group, puzzle.symbols)
+        if max is some(most) and most < min { found.push(:min_above_max(min, most)) }
+      }
+      :after_run(first, _, second, _) | :never_next(first, second) =>
+        found += unknown_among(first + second, puzzle.symbols)
+    }
+  }
+
+  for cost in puzzle.costs {
+    found += unknown_among([cost.symbol], puzzle.symbols)
+    if cost.position is some(at) and puzzle.known.get(at) is none {
+      found.push(:no_such_position(at))
+    }
+  }
+
+  found
+}
+
+// Makes an edit that's often a mistake, and sometimes only just valid.
+fn slip(edit rng: random.Rng, edit puzzle: Puzzle) {
+  names = puzzle.symbols + ["", "A", "a "]
+  name = names[rng.below(names.size)]
+  length = puzzle.known.size
+  rule_at = rng.below(puzzle.rules.size + 1)
+  cost_at = rng.below(puzzle.costs.size + 1)
+  match rng.below(7) {
+    0 => puzzle.symbols.insert(rng.below(puzzle.symbols.size + 1), name)
+    1 => if length > 0 { puzzle.known[rng.below(length)] = name }
+    2 => puzzle.rules.insert(rule_at, random_rule(edit rng, names, length))
+    3 => puzzle.rules.insert(rule_at, :run_length([name], rng.below(3), rng.below(3)))
+    4 => puzzle.rules.insert(rule_at, :total([name], rng.below(3), rng.below(3)))
+    5 => puzzle.costs.insert(cost_at, random_cost(edit rng, names, length))
+    else => {
+      position = max(length - 1, 0) + rng.below(3)
+      puzzle.costs.insert(cost_at, Cost { symbol: name, amount: 1, position })
+    }
+  }
+}
+
+// Returns the mistake that was reported, if any.
+fn expect_slips_as_the_model_says(seed: u64) -> Mistake? {
+  var puzzle = random_puzzle(seed), rng = random.new(~seed)
+  for _ in 0..=rng.below(3) { slip(edit rng, edit puzzle) }
+  first = mistakes(puzzle).first() else {
+    _ = expect_as_the_model_says(puzzle)
+    return none
+  }
+
+  // A mistake is reported however few states are allowed.
+  for max_states in [none, some(Size(0))] {
+    expect filler.fill(puzzle, max_states) fails Mistake(reported) and reported == first
+  }
+
+  first
+}
+
+test "a random puzzle with slips is refused for its first mistake, or else solved" (seed: u64) {
+  _ = expect_slips_as_the_model_says(seed)
+}
+
+test "a fixed batch of slips has every kind of mistake, and some that aren't one" {
+  reported = List.filled_by(1000, seed => expect_slips_as_the_model_says(u64(seed)))
+  expect reported.count(mistake => mistake is some(:repeated_symbol(_))) > 30
+  expect reported.count(mistake => mistake is some(:unknown_symbol(_))) > 30
+  expect reported.count(mistake => mistake is some(:min_above_max(_, _))) > 30
+  expect reported.count(mistake => mistake is some(:no_such_position(_))) > 30
+  expect reported.count(mistake => mistake is none) > 30
 }
 
 // Tries a rule by itself on each whole row, so that a slip can't hide among a row's neighbors.
