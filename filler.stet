@@ -5,7 +5,7 @@ pub module
 
 import big { Nat }
 import ./completions { completions, is_graph_of, is_numbered, spelled }
-import ./graph { Graph, paths, price_of, reached }
+import ./graph { Graph, is_no_later, paths, price_of, reached }
 import ./meaning { charge, cost_of, count_from, has_mistake, is_completion, is_well_formed }
 import ./puzzle as puzzles
 import ./unroll
@@ -50,6 +50,11 @@ pub fn fill(puzzle: Puzzle, max_states: Size? = none) -> Answer fails Mistake | 
       and every at, symbols in result.possible { are_possible(puzzle, at, symbols) }
   }
 
+  claim if succeeds and result.cheapest is some(best) { wins_ties(puzzle, best) }
+  claim if succeeds {
+    every symbols in result.possible { are_in_order(puzzle, symbols) }
+  }
+
   // Known positions are never changed.
   claim if succeeds {
     every at, cell in puzzle.known {
@@ -71,12 +76,14 @@ pub fn fill(puzzle: Puzzle, max_states: Size? = none) -> Answer fails Mistake | 
 }
 
 fn possible_at(graph: Graph, puzzle: Puzzle, at: Size) -> List<Text> {
-  proved require is_graph_of(puzzle, graph), at < puzzle.known.size
-  claim are_possible(puzzle, at, result)
+  proved require is_well_formed(puzzle), is_graph_of(puzzle, graph), at < puzzle.known.size
+  claim are_possible(puzzle, at, result), are_in_order(puzzle, result)
 
   var possible = List<Text>()
   for number, symbol in puzzle.symbols {
     invariant every listed in possible { is_possible(puzzle, at, listed) }
+    invariant every listed in possible { rank(puzzle, listed) < number }
+    invariant are_in_order(puzzle, possible)
     invariant every row: List<Size> {
       if graph.has(row) and row[at] < number { possible.has(puzzle.symbols[row[at]]) }
     }
@@ -96,6 +103,7 @@ fn possible_at(graph: Graph, puzzle: Puzzle, at: Size) -> List<Text> {
 fn cheapest(graph: Graph, puzzle: Puzzle) -> Completion? {
   proved require is_well_formed(puzzle), is_graph_of(puzzle, graph)
   claim is_cheapest(puzzle, result)
+  claim if result is some(best) { wins_ties(puzzle, best) }
 
   table = prices(puzzle)
   prove every row: List<Size> {
@@ -113,7 +121,16 @@ fn cheapest(graph: Graph, puzzle: Puzzle) -> Completion? {
   }
 
   route = try graph.cheapest(table)
-  Completion { symbols: route.symbols.map(number => puzzle.symbols[number]), cost: route.cost }
+  symbols = route.symbols.map(number => puzzle.symbols[number])
+  prove every row: List<Text> {
+    if is_completion(puzzle, row) and cost_of(row, puzzle.costs) == route.cost {
+      is_no_later(route.symbols, numbered(puzzle, row))
+    }
+  }
+
+  best = Completion { symbols, cost: route.cost }
+  proof ties_are_spelled(puzzle, route.symbols, best)
+  best
 }
 
 // Returns what each symbol costs at each position, as `result[position][symbol]`.
@@ -147,6 +164,29 @@ spec fn is_cheapest(puzzle: Puzzle, cheapest: Completion?) -> Bool {
       if is_completion(puzzle, row) { best.cost <= cost_of(row, puzzle.costs) }
     }
 }
+
+// Where another completion of the same cost first differs, its symbol is listed later.
+spec fn wins_ties(puzzle: Puzzle, best: Completion) -> Bool {
+  every row: List<Text> {
+    if is_completion(puzzle, row) and cost_of(row, puzzle.costs) == best.cost {
+      every at in 0..min(row.size, best.symbols.size) {
+        if row[..at] == best.symbols[..at] and row[at] != best.symbols[at] {
+          rank(puzzle, best.symbols[at]) < rank(puzzle, row[at])
+        }
+      }
+    }
+  }
+}
+
+// Each is listed later in the puzzle than all those before it, so none comes twice.
+spec fn are_in_order(puzzle: Puzzle, symbols: [Text]) -> Bool {
+  every at, symbol in symbols {
+    every earlier in 0..at { rank(puzzle, symbols[earlier]) < rank(puzzle, symbol) }
+  }
+}
+
+// A symbol's place in the puzzle's list.
+spec fn rank(puzzle: Puzzle, symbol: Text) -> Int { puzzle.symbols.find(symbol) else 0 }
 
 // These are exactly the symbols that some completion has at this position.
 spec fn are_possible(puzzle: Puzzle, at: Int, symbols: [Text]) -> Bool {

@@ -217,6 +217,12 @@ pub fn Graph.cheapest(self, prices: [List<i128>]) -> Route? {
     }
   }
 
+  claim every row: List<Size> {
+    if @has(row) and result is some(route) and route.cost == price_of(row, prices) {
+      is_no_later(route.symbols, row)
+    }
+  }
+
   prove every row: List<Size> {
     if @has(row) { @start is not none }
   } by {
@@ -238,12 +244,15 @@ pub fn Graph.cheapest(self, prices: [List<i128>]) -> Route? {
     spec history = history.with_item_at(at, costs)
   }
 
+  prove are_all_best(@layers, prices, history, best_symbols)
   var symbols = List<Size>(), node = start
   for at, layer in @layers {
     invariant symbols.size == at, reached(@layers, start, symbols) == node
     invariant if start < costs.size {
       node < history[at].size and price_of(symbols, prices) + history[at][node] == costs[start]
     }
+
+    invariant follows_choices(@layers, start, best_symbols, symbols)
 
     symbol = best_symbols[at][node]
     symbols.push(symbol)
@@ -254,6 +263,14 @@ pub fn Graph.cheapest(self, prices: [List<i128>]) -> Route? {
     if @has(row) and start < costs.size { costs[start] <= price_of(row, prices) }
   } by {
     none_is_cheaper(@layers, start, prices, history, best_symbols, row)
+  }
+
+  prove every row: List<Size> {
+    if @has(row) and start < costs.size and costs[start] == price_of(row, prices) {
+      is_no_later(symbols, row)
+    }
+  } by {
+    tie_is_won(@layers, start, prices, history, best_symbols, symbols, row)
   }
 
   Route { symbols, cost: costs[start] }
@@ -310,6 +327,13 @@ pub spec fn price_of(row: [Size], prices: [List<i128>]) -> Int {
   last = row.size - 1
   price_of(row[..last], prices)
     + if last < prices.size and row[last] < prices[last].size { prices[last][row[last]] } else { 0 }
+}
+
+// If the rows differ, the first has the lower symbol where they first do.
+pub spec fn is_no_later(first: [Size], second: [Size]) -> Bool {
+  every at in 0..min(first.size, second.size) {
+    if first[..at] == second[..at] { first[at] <= second[at] }
+  }
 }
 
 pub spec fn Layer.step(self, from: Node?, symbol: Int) -> Node? {

@@ -48,3 +48,29 @@ proof fn price_is_cost(puzzle: Puzzle, table: [List<i128>], row: [Size]) {
 
   if row.size > 0 { price_is_cost(puzzle, table, row[..row.size - 1]) }
 }
+
+proof fn ties_are_spelled(puzzle: Puzzle, route: [Size], best: Completion) {
+  require is_well_formed(puzzle), is_numbered(puzzle, route), best.symbols == spelled(puzzle, route)
+  require every row: List<Text> {
+    if is_completion(puzzle, row) and cost_of(row, puzzle.costs) == best.cost {
+      is_no_later(route, numbered(puzzle, row))
+    }
+  }
+
+  claim wins_ties(puzzle, best)
+
+  prove every row: List<Text> {
+    if is_completion(puzzle, row) and cost_of(row, puzzle.costs) == best.cost {
+      every at in 0..min(row.size, best.symbols.size) {
+        if row[..at] == best.symbols[..at] and row[at] != best.symbols[at] {
+          rank(puzzle, best.symbols[at]) < rank(puzzle, row[at])
+        }
+      }
+    }
+  } by {
+    prove numbered(puzzle, best.symbols) == route
+    prove every at in 0..min(row.size, best.symbols.size) {
+      if row[..at] == best.symbols[..at] { numbered(puzzle, row)[..at] == route[..at] }
+    }
+  }
+}

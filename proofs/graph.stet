@@ -212,7 +212,7 @@ spec fn cost_by(layer: Layer, node: Int, symbol: Int, prices: [i128], following:
   }
 }
 
-// Of the node's edges for the first `tried` symbols, this symbol's has the least cost.
+// Of the node's edges for the first `tried` symbols, this symbol's is the first of least cost.
 spec fn is_best(
   layer: Layer,
   node: Int,
@@ -224,9 +224,11 @@ spec fn is_best(
 ) -> Bool {
   cost_by(layer, node, symbol, prices, following) is some(least)
     and least == cost
+    and symbol < tried
     and every other in 0..min(tried, layer.next.size) {
       layer.next[other][node] is none
-        or (cost_by(layer, node, other, prices, following) is some(its) and cost <= its)
+        or (cost_by(layer, node, other, prices, following) is some(its)
+          and (cost < its or (cost == its and symbol <= other)))
     }
 }
 
@@ -242,6 +244,21 @@ spec fn are_best(
   }
 }
 
+// Every node has its best symbol and its least cost, which is 0 at the end.
+spec fn are_all_best(
+  layers: [Layer],
+  prices: [List<i128>],
+  costs: [List<i128>],
+  symbols: [List<Size>],
+) -> Bool {
+  costs.size == layers.size + 1
+    and symbols.size == layers.size
+    and costs[layers.size] == [0]
+    and every at, layer in layers {
+      are_best(layer, prices.get(at) else [], costs[at + 1], costs[at], symbols[at])
+    }
+}
+
 proof fn none_is_cheaper(
   layers: [Layer],
   start: Node,
@@ -250,14 +267,8 @@ proof fn none_is_cheaper(
   symbols: [List<Size>],
   prefix: [Size],
 ) {
-  require costs.size == layers.size + 1,
-    symbols.size == layers.size,
-    prefix.size <= layers.size,
-    start < costs[0].size
-  require every at, layer in layers {
-    are_best(layer, prices.get(at) else [], costs[at + 1], costs[at], symbols[at])
-  }
-
+  require are_all_best(layers, prices, costs, symbols), start < costs[0].size
+  require prefix.size <= layers.size
   decreases prefix.size
   claim if reached(layers, start, prefix) is some(node) {
     node < costs[prefix.size].size
@@ -266,5 +277,68 @@ proof fn none_is_cheaper(
 
   if prefix.size > 0 {
     none_is_cheaper(layers, start, prices, costs, symbols, prefix[..prefix.size - 1])
+  }
+}
+
+// Each of the route's symbols is the one that was chosen for the node that it leaves.
+spec fn follows_choices(
+  layers: [Layer],
+  start: Node,
+  symbols: [List<Size>],
+  route: [Size],
+) -> Bool {
+  every at, symbol in route {
+    reached(layers, start, route[..at]) is some(node)
+      and at < symbols.size
+      and node < symbols[at].size
+      and symbols[at][node] == symbol
+  }
+}
+
+// A row that's as cheap as any takes a cheapest way on from each node that it passes.
+proof fn cheapest_wastes_nothing(
+  layers: [Layer],
+  start: Node,
+  prices: [List<i128>],
+  costs: [List<i128>],
+  symbols: [List<Size>],
+  row: [Size],
+  done: Int,
+) {
+  require are_all_best(layers, prices, costs, symbols), start < costs[0].size
+  require 0 <= done <= row.size, row.size == layers.size
+  require reached(layers, start, row) is not none, price_of(row, prices) == costs[0][start]
+  decreases row.size - done
+  claim reached(layers, start, row[..done]) is some(node)
+    and node < costs[done].size
+    and price_of(row[..done], prices) + costs[done][node] == costs[0][start]
+
+  stays_on_path(layers, start, row, done)
+  none_is_cheaper(layers, start, prices, costs, symbols, row[..done])
+  if done < row.size {
+    cheapest_wastes_nothing(layers, start, prices, costs, symbols, row, done + 1)
+  }
+}
+
+proof fn tie_is_won(
+  layers: [Layer],
+  start: Node,
+  prices: [List<i128>],
+  costs: [List<i128>],
+  symbols: [List<Size>],
+  route: [Size],
+  row: [Size],
+) {
+  require are_all_best(layers, prices, costs, symbols), start < costs[0].size
+  require row.size == layers.size
+  require reached(layers, start, row) is not none, price_of(row, prices) == costs[0][start]
+  require follows_choices(layers, start, symbols, route)
+  claim is_no_later(route, row)
+
+  prove every at in 0..min(route.size, row.size) {
+    if route[..at] == row[..at] { route[at] <= row[at] }
+  } by {
+    cheapest_wastes_nothing(layers, start, prices, costs, symbols, row, at)
+    cheapest_wastes_nothing(layers, start, prices, costs, symbols, row, at + 1)
   }
 }
