@@ -22,6 +22,6 @@ SPEC.md leaves these open. Each has the answer that the package gives today.
 - The symbols that have to follow a run may include the run's own. In a circle, they may reach all the way round to that run, and then apply to it too.
 - A `from_length` of 0 means the same as 1.
 - A run's `min` of 0 means the same as 1, unless its `max` is 0. Then `min: 0` is accepted, and bans the group's symbols, while `min: 1` is refused as above the `max`.
-- Of several mistakes, the first is reported. The symbols are checked first, then the known positions, the rules and the costs, each in its own order. Within a rule or a cost, names come before numbers.
+- Of several mistakes, the first is reported. The symbols are checked first, then the known positions, the rules and the costs, each in its own order. Within a rule or a cost, names come before numbers. The number of costs is checked last.
 - A group may be empty, or name a symbol twice.
 - A sequence of no positions has one completion, unless a total asks for at least one symbol.

@@ -19,7 +19,7 @@ pub type Cost = puzzles.Cost
 pub type Mistake = puzzles.Mistake
 pub type TooManyStates = unroll.TooManyStates
 
-// The cost is an i128, so that no sum of Ints can overflow it.
+// The cost is an i128, since a sum of Ints may not fit an Int.
 pub data Completion { symbols: List<Text>, cost: i128 }
 
 pub data Answer {

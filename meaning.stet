@@ -10,6 +10,7 @@ pub spec fn is_well_formed(puzzle: Puzzle) -> Bool {
       if cell is some(symbol) { symbols.has(symbol) }
     })
     and (every rule in puzzle.rules { is_sound(rule, symbols) })
+    and puzzle.costs.size * puzzle.known.size < 1 << 64
     and every cost in puzzle.costs {
       symbols.has(cost.symbol) and (cost.position is not some(at) or at < puzzle.known.size)
     }
@@ -39,6 +40,8 @@ pub spec fn has_mistake(puzzle: Puzzle, mistake: Mistake) -> Bool {
       and any rule in puzzle.rules { has_limits(rule, min, max) }
     :no_such_position(at) => at >= puzzle.known.size
       and any cost in puzzle.costs { cost.position == at }
+    :too_many_costs(count, positions) =>
+      count == puzzle.costs.size and positions == puzzle.known.size and count * positions >= 1 << 64
   }
 }
 

@@ -35,6 +35,7 @@ pub type Mistake =
   | unknown_symbol(Text)
   | min_above_max(min: Size, max: Size)
   | no_such_position(Size)
+  | too_many_costs(count: Size, positions: Size)
 
 pub Mistake is Shown {
   fn text(self) -> Text {
@@ -43,6 +44,8 @@ pub Mistake is Shown {
       :unknown_symbol(symbol) => "\"{symbol}\" isn't one of the puzzle's symbols"
       :min_above_max(min, max) => "a rule's minimum of {min} is above its maximum of {max}"
       :no_such_position(at) => "a cost is for position {at}, which is past the sequence's end"
+      :too_many_costs(count, positions) =>
+        "{count} costs over {positions} positions could add up to more than an i128 holds"
     }
   }
 }
@@ -78,6 +81,8 @@ pub fn Puzzle.check(self) fails Mistake {
     @check_symbol(cost.symbol)
     if cost.position is some(at) and at >= @known.size { fail :no_such_position(at) }
   }
+
+  check_cost_count(@costs.size, @known.size)
 }
 
 fn Puzzle.check_group(self, group: [Text]) fails Mistake {
@@ -90,6 +95,11 @@ fn Puzzle.check_symbol(self, symbol: Str) fails Mistake {
 
 fn check_limits(min: Size, max: Size?) fails Mistake {
   if max is some(most) and min > most { fail :min_above_max(min, most) }
+}
+
+// Each cost could be charged at each position, and an i128 holds any sum of under 2^64 Ints.
+fn check_cost_count(count: Size, positions: Size) fails Mistake {
+  if i128(count) * positions > u64.max_value() { fail :too_many_costs(count, positions) }
 }
 
 // Returns a symbol's place in the list.
