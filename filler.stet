@@ -5,7 +5,7 @@ pub module
 
 import big { Nat }
 import ./completions { completions, is_graph_of, is_numbered, spelled }
-import ./graph { Graph, is_no_later, paths, price_of, reached }
+import ./graph { Graph, are_within, is_no_later, largest_price, paths, price_of, reached }
 import ./meaning { charge, cost_of, count_from, has_mistake, is_completion, is_well_formed }
 import ./puzzle as puzzles
 import ./unroll
@@ -106,6 +106,7 @@ fn cheapest(graph: Graph, puzzle: Puzzle) -> Completion? {
   claim if result is some(best) { wins_ties(puzzle, best) }
 
   table = prices(puzzle)
+  proof prices_fit(puzzle, table)
   prove every row: List<Size> {
     if graph.has(row) {
       price_of(row, table) == cost_of(spelled(puzzle, row), puzzle.costs)

@@ -1,12 +1,18 @@
 // A set of rows, kept as a layered graph. Each row is one path from the start to the end.
 //
 // A symbol is a number here, which is its place in the puzzle's list.
+
+must not panic
+
 import big { Nat }
 
 part proofs/graph
 
 // A state, by its number among those at the same position.
 pub type Node = u32
+
+// A layer can't be wider than this, since a Set of its states would have run out of room.
+pub const node_count = 1 << 32
 
 // The edges that read one position. `next[symbol][node]` is the node of the following layer that
 // this symbol leads to, or none if it can't be used there.
@@ -16,7 +22,7 @@ pub data Layer { width: Size, next: List<List<Node?>> }
 // Every node is on some path, and all paths end at the one node that follows the last layer. With
 // no paths, there's no start and every layer is empty.
 pub type Graph { pub readonly start: Node?, pub readonly layers: List<Layer> }
-  claim has_no_orphans(@layers, @start), has_no_dead_ends(@layers)
+  claim has_no_orphans(@layers, @start), has_no_dead_ends(@layers), has_ends(@layers, @start)
 
 // Returns the graph of all the rows that keep the known symbols.
 pub fn Graph.of_known(known: [Size?], symbol_count: Size) -> Graph {
@@ -66,7 +72,7 @@ fn only_edge(is_allowed: Bool) -> List<Node?> {
 // be reached. It works back from the other end, and drops the nodes that lead nowhere. `can_end`
 // has an item for each node that follows the last layer.
 pub fn Graph.trimmed(take layers: List<Layer>, can_end: [Bool]) -> Graph {
-  proved require has_no_orphans(layers, 0)
+  proved require has_no_orphans(layers, 0), are_linked(layers, can_end.size)
   claim result.layers.size == layers.size
   claim every row: List<Size> {
     result.has(row)
@@ -84,6 +90,7 @@ pub fn Graph.trimmed(take layers: List<Layer>, can_end: [Bool]) -> Graph {
   for at in reverse 0..kept.size {
     invariant kept.size == unrolled.size, history.size == kept.size + 1
     invariant history[at] == renumbered, history[kept.size] == ends
+    invariant renumbered.size == width_at(unrolled, at, can_end.size)
     invariant every i in 0..at { kept[i] == unrolled[i] }
     invariant every i in at..kept.size { is_trim(unrolled[i], kept[i], history[i], history[i + 1]) }
 
@@ -94,6 +101,7 @@ pub fn Graph.trimmed(take layers: List<Layer>, can_end: [Bool]) -> Graph {
   }
 
   proof trim_is_tidy(unrolled, kept, history)
+  proof trim_has_ends(unrolled, kept, history)
   prove every row: List<Size> {
     if row.size == kept.size {
       reached(kept, renamed(0, history[0]), row) == renamed(reached(unrolled, 0, row), ends)
@@ -108,11 +116,13 @@ pub fn Graph.trimmed(take layers: List<Layer>, can_end: [Bool]) -> Graph {
 // Takes the new number of each node in the following layer, which is none if it was dropped.
 // Returns what's left of this layer, and the new numbers of its own nodes.
 fn Layer.without_dead_ends(self, following: [Node?]) -> (Layer, List<Node?>) {
+  proved require @width <= node_count, @leads_within(following.size)
   claim is_trim(self, result.0, result.1, following)
 
   var survivors = List<Size>(), numbers = List<Node?>()
   for node in 0..@width {
-    invariant numbers.size == node
+    invariant numbers.size == node, survivors.size <= node
+    invariant every survivor in survivors { survivor < node }
     invariant every earlier, number in numbers {
       if number is some(n) {
         n < survivors.size
@@ -135,7 +145,7 @@ fn Layer.without_dead_ends(self, following: [Node?]) -> (Layer, List<Node?>) {
   (Layer { width: survivors.size, next }, numbers)
 }
 
-fn redirected(edge: Node?, numbers: [Node?]) -> Node? { numbers[try edge] }
+inline fn redirected(edge: Node?, numbers: [Node?]) -> Node? { numbers[try edge] }
 
 // Whether some row has this symbol at this position. Any edge will do, as they're all on paths.
 pub fn Graph.is_possible(self, at: Size, symbol: Size) -> Bool {
@@ -167,7 +177,10 @@ pub fn Graph.count(self) -> Nat {
 
   start = @start else return Nat.zero()
   var ways: List<Nat> = [Nat.from_u64(1)]
+  proof graph_is_linked(self)
   for at, layer in reverse @layers {
+    invariant ways.size == width_at(@layers, at, 1)
+
     spec following = ways
     ways = List.filled_by(layer.width, node => layer.ways_from(node, ways))
     prove every node: Node {
@@ -182,11 +195,9 @@ pub fn Graph.count(self) -> Nat {
 
 // Takes the number of paths to the end from each node of the following layer.
 fn Layer.ways_from(self, node: Size, following: [Nat]) -> Nat {
+  proved require node < @width, @leads_within(following.size)
   claim result.value()
     == range_list(0, @next.size).sum(symbol => ways_after(@next[symbol][node], following))
-  claim every edges in @next {
-    if edges[node] is some(target) { target < following.size }
-  }
 
   var total = Nat.zero()
   for done, edges in @next {
@@ -207,6 +218,11 @@ data Choice { symbol: Size, cost: i128 }
 // Returns the cheapest row, given each `prices[position][symbol]`. Of several that cost the same,
 // it's the one with the lower symbol where they first differ.
 pub fn Graph.cheapest(self, prices: [List<i128>]) -> Route? {
+  proved require prices.size == @layers.size
+  proved require every at, layer in @layers {
+    prices[at].size == layer.next.size and are_within(prices[at], largest_price(@layers.size))
+  }
+
   claim if result is some(route) {
     @has(route.symbols) and route.cost == price_of(route.symbols, prices)
   }
@@ -230,14 +246,19 @@ pub fn Graph.cheapest(self, prices: [List<i128>]) -> Route? {
   }
 
   start = try @start
+  proof graph_is_linked(self)
+  spec most = largest_price(@layers.size)
   var costs: List<i128> = [0], best_symbols = List.filled(@layers.size, List<Size>())
   spec var history = range_list(0, @layers.size + 1).map(_ => costs)
   for at, layer in reverse @layers {
     invariant history[at] == costs, history[@layers.size] == [0]
+    invariant costs.size == width_at(@layers, at, 1)
+    invariant are_within(costs, (@layers.size - at) * most)
     invariant every i in at..@layers.size {
       are_best(@layers[i], prices.get(i) else [], history[i + 1], history[i], best_symbols[i])
     }
 
+    proof one_more_price_fits(prices[at], costs, @layers.size, at)
     choices = List.filled_by(layer.width, node => layer.best_from(node, prices[at], costs))
     costs = choices.map(choice => choice.cost)
     best_symbols[at] = choices.map(choice => choice.symbol)
@@ -278,6 +299,9 @@ pub fn Graph.cheapest(self, prices: [List<i128>]) -> Route? {
 
 // Takes the least cost of reaching the end from each node of the following layer.
 fn Layer.best_from(self, node: Size, prices: [i128], following: [i128]) -> Choice {
+  proved require node < @width, any edges in @next { edges[node] is not none }
+  proved require @leads_within(following.size)
+  proved require prices.size == @next.size, sums_fit(prices, following)
   claim is_best(self, node, prices, following, result.symbol, result.cost, @next.size)
 
   var best: Choice? = none
@@ -350,8 +374,40 @@ pub spec fn Layer.leads_to(self, target: Int) -> Bool {
   }
 }
 
+// Each edge leads to one of the first `count` nodes of the following layer.
+pub spec fn Layer.leads_within(self, count: Int) -> Bool {
+  every symbol in 0..@next.size {
+    every node in 0..@width { @next[symbol][node] is not some(to) or to < count }
+  }
+}
+
 spec fn Layer.has_exit(self, node: Node) -> Bool {
   any symbol in 0..@next.size { @step(node, symbol) is not none }
+}
+
+// The number of nodes before this position, where `ends` of them follow the last layer.
+pub spec fn width_at(layers: [Layer], at: Int, ends: Int) -> Int {
+  if 0 <= at < layers.size { layers[at].width } else { ends }
+}
+
+// There's a node to start at, each node has a number, and each edge leads to a node that exists.
+pub spec fn are_linked(layers: [Layer], ends: Int) -> Bool {
+  width_at(layers, 0, ends) > 0 and every at, layer in layers {
+    layer.width <= node_count and layer.leads_within(width_at(layers, at + 1, ends))
+  }
+}
+
+// An edge leaves the start, and only node 0 follows the last layer.
+spec fn has_ends(layers: [Layer], start: Node?) -> Bool {
+  if layers.size == 0 { return start is not some(node) or node == 0 }
+  (start is not some(node) or layers[0].has_exit(node)) and layers[layers.size - 1].leads_within(1)
+}
+
+// This many prices of this size, or less, add up to an i128.
+pub spec fn largest_price(count: Int) -> Int { ((1 << 127) - 1) / max(count, 1) }
+
+pub spec fn are_within(amounts: [i128], most: Int) -> Bool {
+  every amount in amounts { -most <= amount <= most }
 }
 
 // Every node is the start, or has an edge that leads to it.

@@ -2,7 +2,9 @@
 //
 // Rules go in one at a time, and the graph is trimmed after each. So a step costs the same however
 // many rules there are, and a state that an earlier rule has doomed is never multiplied by a later.
-import ./graph { Graph, Layer, Node, has_no_orphans, reached, stays_on_path }
+import ./graph {
+  Graph, Layer, Node, are_linked, has_no_orphans, node_count, reached, stays_on_path,
+}
 
 part proofs/unroll
 
@@ -77,6 +79,7 @@ pub fn unroll<T: Tracker>(graph: Graph, max_states: Size?, tracker: T) -> Graph
   var layers = List<Layer>(), state_count = 0
   for at, layer in graph.layers {
     invariant layers.size == at, has_no_orphans(layers, 0)
+    invariant are_linked(layers, states.size), states.size <= node_count
     invariant if at == 0 {
       states.size == 1
     } else {
@@ -115,10 +118,12 @@ fn unroll_layer<T: Tracker>(
 ) -> (Layer, List<State<T.Memory>>) {
   claim is_unrolled(layer, at, states, tracker, result.0, result.1)
   claim every node in 0..result.1.size { result.0.leads_to(node) }
+  claim result.0.leads_within(result.1.size), result.1.size <= node_count
 
   var following = Set<State<T.Memory>>(), next = List<List<Node?>>()
   for symbol, old_edges in layer.next {
     invariant next.size == symbol, every edges in next { edges.size == states.size }
+    invariant every edges in next { are_below(edges, following.size) }
     invariant every node in 0..following.size {
       any edges in next { has_edge_to(edges, node) }
     }
@@ -132,7 +137,7 @@ fn unroll_layer<T: Tracker>(
     spec earlier = following.keys()
     var edges = List<Node?>()
     for from, state in states {
-      invariant edges.size == from
+      invariant edges.size == from, are_below(edges, following.size)
       invariant earlier.is_prefix_of(following.keys())
       invariant every node in earlier.size..following.size { has_edge_to(edges, node) }
       invariant every done in 0..from {

@@ -74,3 +74,25 @@ proof fn ties_are_spelled(puzzle: Puzzle, route: [Size], best: Completion) {
     }
   }
 }
+
+proof fn charge_is_limited(costs: [Cost], at: Int, symbol: Text) {
+  decreases costs.size
+  claim -(costs.size << 63) <= charge(costs, at, symbol) <= costs.size << 63
+
+  if costs.size > 0 { charge_is_limited(costs[..costs.size - 1], at, symbol) }
+}
+
+proof fn prices_fit(puzzle: Puzzle, table: [List<i128>]) {
+  require is_well_formed(puzzle), are_prices(puzzle, puzzle.costs, table)
+  claim every prices in table { are_within(prices, largest_price(table.size)) }
+
+  if table.size == 0 { return }
+  prove puzzle.costs.size << 63 <= largest_price(table.size)
+  prove every at, prices in table {
+    every number, price in prices {
+      -(puzzle.costs.size << 63) <= price <= puzzle.costs.size << 63
+    }
+  } by {
+    charge_is_limited(puzzle.costs, at, puzzle.symbols[number])
+  }
+}

@@ -81,6 +81,42 @@ proof fn trim_is_tidy(layers: [Layer], trimmed: [Layer], numbers: [List<Node?>])
   }
 }
 
+proof fn trim_has_ends(layers: [Layer], trimmed: [Layer], numbers: [List<Node?>]) {
+  require are_trims(layers, trimmed, numbers)
+  require every number in numbers[layers.size] { number is not some(node) or node == 0 }
+  claim has_ends(trimmed, renamed(0, numbers[0]))
+}
+
+proof fn graph_is_linked(graph: Graph) {
+  require graph.start is not none
+  claim graph.start is some(start) and start < width_at(graph.layers, 0, 1)
+  claim every at, layer in graph.layers { layer.leads_within(width_at(graph.layers, at + 1, 1)) }
+  claim every layer in graph.layers {
+    every node in 0..layer.width {
+      any edges in layer.next { edges[node] is not none }
+    }
+  }
+
+  layers = graph.layers
+  prove every at in 1..layers.size { layers[at - 1].leads_within(layers[at].width) } by {
+    edges_land(layers[at - 1], layers[at])
+  }
+}
+
+proof fn edges_land(first: Layer, second: Layer) {
+  require every node: Node {
+    if first.leads_to(node) { second.has_exit(node) }
+  }
+
+  claim first.leads_within(second.width)
+
+  prove every symbol in 0..first.next.size {
+    every node in 0..first.width {
+      if first.next[symbol][node] is some(to) { first.leads_to(to) and second.has_exit(to) }
+    }
+  }
+}
+
 spec fn is_seamless(first: Layer, second: Layer) -> Bool {
   (every node in 0..second.width { first.leads_to(node) }) and every node: Node {
     if first.leads_to(node) { second.has_exit(node) }
@@ -197,6 +233,24 @@ proof fn paths_add_up(layers: [Layer], at: Size, node: Node, following: [Nat]) {
 
   claim paths(layers, at, node) == range_list(0, layers[at].next.size)
     .sum(symbol => ways_after(layers[at].next[symbol][node], following))
+}
+
+spec fn sums_fit(prices: [i128], following: [i128]) -> Bool {
+  every price in prices {
+    every cost in following { -(1 << 127) <= price + cost < 1 << 127 }
+  }
+}
+
+proof fn one_more_price_fits(prices: [i128], following: [i128], length: Int, at: Int) {
+  spec most = largest_price(length)
+
+  require 0 <= at < length,
+    are_within(prices, most),
+    are_within(following, (length - at - 1) * most)
+
+  claim sums_fit(prices, following)
+
+  prove (length - at) * most <= length * most < 1 << 127
 }
 
 // What it costs to get to the end by this edge, if there is one.

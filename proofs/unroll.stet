@@ -5,6 +5,10 @@ spec fn has_edge_to(edges: [Node?], node: Int) -> Bool {
   any from in 0..edges.size { edges[from] is some(to) and to == node }
 }
 
+spec fn are_below(edges: [Node?], count: Int) -> Bool {
+  every edge in edges { edge is not some(to) or to < count }
+}
+
 // This edge is the right one for every row that gets to this state and goes on with this symbol.
 spec fn is_edge<T: Tracker>(
   layer: Layer,
