@@ -16,6 +16,7 @@ SPEC.md leaves these open. Each has the answer that the package gives today.
 4. No valid completion costs less than the one that I'm given, and I'm given one whenever there is one.
 5. The number of completions is exact, however large it is.
 6. In a circle, a run that crosses the join counts as one run.
+7. No puzzle makes `fill` panic or run forever, though a large one can use up the memory.
 
 ## Other rules
 - In a circle of one position, that position is its own neighbor.

@@ -24,6 +24,7 @@ pub fn completions(puzzle: Puzzle, max_states: Size?) -> Graph fails TooManyStat
   // Totals widen the graph the most, so they go last, and the other rules work on a narrow one.
   rules = puzzle.rules.sorted_by(rule => rule is :total(_, _, _))
   for done, rule in rules {
+    invariant has_size_of(puzzle, graph)
     invariant every row: List<Size> {
       graph.has(row)
         == (keeps_known(known, puzzle.symbols.size, row)
@@ -44,8 +45,9 @@ pub fn completions(puzzle: Puzzle, max_states: Size?) -> Graph fails TooManyStat
 
 // Returns the graph of the rows that obey this rule too.
 fn with_rule(graph: Graph, rule: Rule, puzzle: Puzzle, max_states: Size?) -> Graph {
+  proved require has_size_of(puzzle, graph)
   claim if fails { max_states is not none }
-  claim if succeeds and has_size_of(puzzle, graph) { has_size_of(puzzle, result) }
+  claim if succeeds { has_size_of(puzzle, result) }
   claim if succeeds {
     every row: List<Size> {
       if is_numbered(puzzle, row) {
@@ -104,6 +106,7 @@ fn with_rule(graph: Graph, rule: Rule, puzzle: Puzzle, max_states: Size?) -> Gra
 
 // Says, for each of the puzzle's symbols, whether it's in the group.
 fn members(group: [Text], puzzle: Puzzle) -> List<Bool> {
+  claim result.size == puzzle.symbols.size
   claim every row: List<Size> {
     if is_numbered(puzzle, row) { marks_of(row, result) == marks(spelled(puzzle, row), group) }
   }

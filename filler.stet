@@ -3,6 +3,9 @@
 
 pub module
 
+// A panic would stop the caller's program. This covers every module below, and the libraries too.
+must not panic
+
 import big { Nat }
 import ./completions { completions, is_graph_of, is_numbered, spelled }
 import ./graph { Graph, are_within, is_no_later, largest_price, paths, price_of, reached }
@@ -37,6 +40,8 @@ pub data Answer {
 // Time and memory go by the number of states in the graph, which each total multiplies. Give
 // `max_states` to fail on a puzzle that needs more, as you should if it comes from someone else.
 pub fn fill(puzzle: Puzzle, max_states: Size? = none) -> Answer fails Mistake | TooManyStates {
+  claim never panics
+  claim terminates
   claim (fails Mistake(_)) == not is_well_formed(puzzle)
   claim if fails Mistake(mistake) { has_mistake(puzzle, mistake) }
   claim if is_well_formed(puzzle) and max_states is none { succeeds }
@@ -144,6 +149,10 @@ fn prices(puzzle: Puzzle) -> List<List<i128>> {
     invariant are_prices(puzzle, puzzle.costs[..done], table)
 
     symbol = puzzle.number_of(cost.symbol)
+    prove every at in 0..table.size { -(done << 63) <= table[at][symbol] <= done << 63 } by {
+      charge_is_limited(puzzle.costs[..done], at, puzzle.symbols[symbol])
+    }
+
     if cost.position is some(at) {
       table[at][symbol] += cost.amount
     } else {

@@ -1,9 +1,6 @@
 // A set of rows, kept as a layered graph. Each row is one path from the start to the end.
 //
 // A symbol is a number here, which is its place in the puzzle's list.
-
-must not panic
-
 import big { Nat }
 
 part proofs/graph

@@ -104,5 +104,7 @@ fn check_cost_count(count: Size, positions: Size) fails Mistake {
 
 // Returns a symbol's place in the list.
 pub fn Puzzle.number_of(self, symbol: Str) -> Size {
+  proved require @symbols.has(symbol)
+
   @symbols.find(symbol) else panic("a puzzle's symbols are checked first")
 }

@@ -3,7 +3,8 @@
 // Rules go in one at a time, and the graph is trimmed after each. So a step costs the same however
 // many rules there are, and a state that an earlier rule has doomed is never multiplied by a later.
 import ./graph {
-  Graph, Layer, Node, are_linked, has_no_orphans, node_count, reached, stays_on_path,
+  Graph, Layer, Node, are_linked, graph_is_linked, has_no_orphans, node_count, reached,
+  stays_on_path, width_at,
 }
 
 part proofs/unroll
@@ -15,6 +16,9 @@ pub trait Tracker {
 
   // Whether it was set up for rows of this length.
   spec is_for(self, length: Int) -> Bool
+
+  // Whether it was set up for this position and this symbol.
+  spec can_read(self, at: Int, symbol: Int) -> Bool
 
   // Whether the row obeys the rule.
   spec allows(self, row: [Size]) -> Bool
@@ -30,6 +34,7 @@ pub trait Tracker {
 
   // Reads the symbol at this position. Returns none if the rule can no longer be obeyed.
   next(self, memory: Self.Memory, at: Size, symbol: Size) -> Self.Memory?
+    proved require @can_read(at, symbol)
     claim every row: List<Size> {
       if @describes(memory, row, at) and at < row.size and row[at] == symbol {
         if result is some(later) { @describes(later, row, at + 1) } else { not @allows(row) }
@@ -54,10 +59,12 @@ pub TooManyStates is Shown {
   }
 }
 
-// Returns the graph of the rows that are in this one and obey the tracker's rule.
-pub fn unroll<T: Tracker>(graph: Graph, max_states: Size?, tracker: T) -> Graph
+// Returns the graph of the rows that are in this one and obey the tracker's rule. It's
+// `internal` because its guards are proved for this package's trackers, and no others.
+internal fn unroll<T: Tracker>(graph: Graph, max_states: Size?, tracker: T) -> Graph
     fails TooManyStates {
   proved require tracker.is_for(graph.layers.size)
+  proved require every at, layer in graph.layers { can_read_layer(tracker, layer, at) }
   claim if fails { max_states is not none }
   claim if succeeds {
     result.layers.size == graph.layers.size
@@ -75,11 +82,14 @@ pub fn unroll<T: Tracker>(graph: Graph, max_states: Size?, tracker: T) -> Graph
   }
 
   start = graph.start else return graph
+  proof graph_is_linked(graph)
   var states: List<State<T.Memory>> = [State { node: start, memory: tracker.start() }]
-  var layers = List<Layer>(), state_count = 0
+  var layers = List<Layer>(), state_count: i128 = 0
   for at, layer in graph.layers {
     invariant layers.size == at, has_no_orphans(layers, 0)
     invariant are_linked(layers, states.size), states.size <= node_count
+    invariant 0 <= state_count <= at * node_count
+    invariant every state in states { state.node < width_at(graph.layers, at, 1) }
     invariant if at == 0 {
       states.size == 1
     } else {
@@ -116,13 +126,17 @@ fn unroll_layer<T: Tracker>(
   states: [State<T.Memory>],
   tracker: T,
 ) -> (Layer, List<State<T.Memory>>) {
+  proved require can_read_layer(tracker, layer, at),
+    every state in states { state.node < layer.width }
   claim is_unrolled(layer, at, states, tracker, result.0, result.1)
   claim every node in 0..result.1.size { result.0.leads_to(node) }
   claim result.0.leads_within(result.1.size), result.1.size <= node_count
+  claim every state in result.1 { layer.leads_to(state.node) }
 
   var following = Set<State<T.Memory>>(), next = List<List<Node?>>()
   for symbol, old_edges in layer.next {
     invariant next.size == symbol, every edges in next { edges.size == states.size }
+    invariant every state in following.keys() { layer.leads_to(state.node) }
     invariant every edges in next { are_below(edges, following.size) }
     invariant every node in 0..following.size {
       any edges in next { has_edge_to(edges, node) }
@@ -138,6 +152,7 @@ fn unroll_layer<T: Tracker>(
     var edges = List<Node?>()
     for from, state in states {
       invariant edges.size == from, are_below(edges, following.size)
+      invariant every found in following.keys() { layer.leads_to(found.node) }
       invariant earlier.is_prefix_of(following.keys())
       invariant every node in earlier.size..following.size { has_edge_to(edges, node) }
       invariant every done in 0..from {

@@ -87,7 +87,7 @@ proof fn trim_has_ends(layers: [Layer], trimmed: [Layer], numbers: [List<Node?>]
   claim has_ends(trimmed, renamed(0, numbers[0]))
 }
 
-proof fn graph_is_linked(graph: Graph) {
+pub proof fn graph_is_linked(graph: Graph) {
   require graph.start is not none
   claim graph.start is some(start) and start < width_at(graph.layers, 0, 1)
   claim every at, layer in graph.layers { layer.leads_within(width_at(graph.layers, at + 1, 1)) }

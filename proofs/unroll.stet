@@ -1,6 +1,10 @@
 // The lemmas behind the claims in unroll.stet.
 part of unroll
 
+spec fn can_read_layer<T: Tracker>(tracker: T, layer: Layer, at: Int) -> Bool {
+  every symbol in 0..layer.next.size { tracker.can_read(at, symbol) }
+}
+
 spec fn has_edge_to(edges: [Node?], node: Int) -> Bool {
   any from in 0..edges.size { edges[from] is some(to) and to == node }
 }

@@ -42,6 +42,10 @@ pub data Opening {
 pub AfterTracker is Tracker {
   spec fn is_for(self, length: Int) -> Bool { length == @length }
 
+  spec fn can_read(self, _at: Int, symbol: Int) -> Bool {
+    symbol < @nights.size and symbol < @rests.size
+  }
+
   spec fn allows(self, row: [Size]) -> Bool {
     runs_are_followed(marks_of(row, @nights), @long_run, marks_of(row, @rests), @earned, @shape)
   }
@@ -98,6 +102,8 @@ pub AfterTracker is Tracker {
 
 // A count only grows while it reaches up to this position.
 fn AfterTracker.extended(self, opening: Opening, at: Size, symbol: Size) -> Opening {
+  proved require @can_read(at, symbol)
+
   var next = opening
   if @rests[symbol] and next.rests == at < @earned { next.rests += 1 }
   if @nights[symbol] and next.nights == at < @long_run { next.nights += 1 }

@@ -12,6 +12,10 @@ pub data Ends { ends_with_first: Bool, opens_with_second: Bool }
 pub NeighborTracker is Tracker {
   spec fn is_for(self, _length: Int) -> Bool { true }
 
+  spec fn can_read(self, _at: Int, symbol: Int) -> Bool {
+    symbol < @first.size and symbol < @second.size
+  }
+
   spec fn allows(self, row: [Size]) -> Bool {
     is_never_next(marks_of(row, @first), marks_of(row, @second), @shape)
   }

@@ -19,6 +19,8 @@ pub data Runs {
 pub RunTracker is Tracker {
   spec fn is_for(self, length: Int) -> Bool { length == @length }
 
+  spec fn can_read(self, _at: Int, symbol: Int) -> Bool { symbol < @group.size }
+
   spec fn allows(self, row: [Size]) -> Bool { runs_fit(marks_of(row, @group), @shape, @min, @max) }
 
   spec fn describes(self, memory: Runs, row: [Size], at: Int) -> Bool {

@@ -12,6 +12,8 @@ pub data Remainder { needed: Size, allowed: Size }
 pub TotalTracker is Tracker {
   spec fn is_for(self, length: Int) -> Bool { length == @length }
 
+  spec fn can_read(self, at: Int, symbol: Int) -> Bool { at < @length and symbol < @group.size }
+
   spec fn allows(self, row: [Size]) -> Bool { total_fits(marks_of(row, @group), @min, @max) }
 
   spec fn describes(self, memory: Remainder, row: [Size], at: Int) -> Bool {
