@@ -24,5 +24,6 @@ SPEC.md leaves these open. Each has the answer that the package gives today.
 - A `from_length` of 0 means the same as 1.
 - A run's `min` of 0 means the same as 1, unless its `max` is 0. Then `min: 0` is accepted, and bans the group's symbols, while `min: 1` is refused as above the `max`.
 - Of several mistakes, the first is reported. The symbols are checked first, then the known positions, the rules and the costs, each in its own order. Within a rule or a cost, names come before numbers. The number of costs is checked last.
+- `max_states` applies to each rule's unrolling separately, with totals last. It counts the states before each position, including those that are then trimmed. A puzzle with no rules needs none.
 - A group may be empty, or name a symbol twice.
 - A sequence of no positions has one completion, unless a total asks for at least one symbol.

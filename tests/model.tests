@@ -4,7 +4,7 @@ import filler { Completion, Cost, Mistake, Puzzle, Rule, Shape }
 import random
 
 // They come in dictionary order, by the order of the symbols.
-fn all_rows(symbols: [Text], length: Size) -> List<List<Text>> {
+pub fn all_rows(symbols: [Text], length: Size) -> List<List<Text>> {
   var rows: List<List<Text>> = [[]]
   for _ in 0..length {
     rows = rows.flat_map(row => symbols.map(symbol => row + [symbol]))
@@ -17,9 +17,9 @@ fn is_within(number: Int, min: Size, max: Size?) -> Bool {
   number >= min and (max is not some(most) or number <= most)
 }
 
-data Run { last: Size, length: Size }
+pub data Run { last: Size, length: Size }
 
-fn runs(row: [Text], group: [Text], shape: Shape) -> List<Run> {
+pub fn runs(row: [Text], group: [Text], shape: Shape) -> List<Run> {
   var found = List<Run>(), length = 0
   for at, symbol in row {
     length = if group.has(symbol) { length + 1 } else { 0 }
@@ -42,7 +42,7 @@ fn symbols_after(row: [Text], at: Size, count: Size, shape: Shape) -> List<Text>
   }
 }
 
-fn obeys(row: [Text], rule: Rule, shape: Shape) -> Bool {
+pub fn obeys(row: [Text], rule: Rule, shape: Shape) -> Bool {
   match rule {
     :run_length(symbols, min, max) =>
       runs(row, symbols, shape).all(run => is_within(run.length, min, max))
@@ -58,7 +58,7 @@ fn obeys(row: [Text], rule: Rule, shape: Shape) -> Bool {
   }
 }
 
-fn is_valid(row: [Text], puzzle: Puzzle) -> Bool {
+pub fn is_valid(row: [Text], puzzle: Puzzle) -> Bool {
   (every at, cell in puzzle.known { cell is none or cell == row[at] })
     and puzzle.rules.all(rule => obeys(row, rule, puzzle.shape))
 }
@@ -118,7 +118,7 @@ fn random_cost(edit rng: random.Rng, symbols: [Text], length: Size) -> Cost {
   }
 }
 
-fn random_puzzle(seed: u64) -> Puzzle {
+pub fn random_puzzle(seed: u64) -> Puzzle {
   var rng = random.new(seed)
   all_symbols: List<Text> = ["c", "a", "d", "b"]
   symbols = all_symbols.first_items(1 + rng.below(4))

@@ -1,0 +1,118 @@
+// Finds the least max_states that a puzzle needs, by trying every way that a row can begin. Two
+// beginnings share a state if each rule remembers the same of both.
+import filler { Puzzle, Rule, Shape, TooManyStates }
+import ./model { all_rows, is_valid, obeys, random_puzzle, runs }
+
+fn leading(row: [Text], group: [Text]) -> Size {
+  row.find_where(symbol => not group.has(symbol)) else row.size
+}
+
+// What a rule remembers of a row's beginning, or none if it has turned that down already.
+fn memory(rule: Rule, begun: [Text], length: Size, shape: Shape) -> List<Int>? {
+  match rule {
+    :run_length(group, least, most) => {
+      current = leading(begun.reversed(), group)
+      opening = leading(begun, group)
+      for run in runs(begun, group, :straight) {
+        may_grow = run.last == begun.size - 1 or (shape is :circular and run.last < opening)
+        if run.length > (most else length) or (run.length < least and not may_grow) { return none }
+      }
+
+      cap = if most is some(limit) and limit < length { limit } else { least }
+      is_opened = shape is :circular and opening < begun.size
+      [min(current, cap), if is_opened { min(opening, cap) } else { -1 }]
+    }
+    :after_run(group, from_length, then, count) => {
+      if not obeys(begun, rule, :straight) { return none }
+      (long, earned) = (max(from_length, 1), min(count, length))
+      var owed = 0
+      for run in runs(begun, group, :straight) {
+        since = begun.size - 1 - run.last
+        if run.length >= long and since > 0 { owed = max(earned - since, 0) }
+      }
+
+      latest: List<Int> = [min(leading(begun.reversed(), group), long), owed]
+      if shape is :straight { return latest }
+      opening = min(leading(begun, group), long)
+      after_opening = if opening < long { leading(begun[opening..], then) } else { 0 }
+      latest + [opening, min(after_opening, earned), min(leading(begun, then), earned)]
+    }
+    :never_next(first, second) => {
+      if not obeys(begun, rule, :straight) { return none }
+      opens_circle = shape is :circular and leading(begun, second) > 0
+      [Int(leading(begun.reversed(), first) > 0), Int(opens_circle)]
+    }
+    :total(group, least, most) => {
+      used = begun.count(symbol => group.has(symbol))
+      left = length - begun.size
+      if used > (most else length) or (begun.size > 0 and used + left < least) { return none }
+      [max(least - used, 0), min((most else length) - used, left)]
+    }
+  }
+}
+
+fn states_needed(puzzle: Puzzle) -> Size {
+  length = puzzle.known.size
+  rules = puzzle.rules.filter(rule => rule is not :total(_, _, _))
+    + puzzle.rules.filter(rule => rule is :total(_, _, _))
+  var rows = all_rows(puzzle.symbols, length)
+    .filter(row => { is_valid(row, Puzzle { ..puzzle, rules: [] }) })
+
+  var needed = 0
+  for done, rule in rules {
+    var count = 0
+    for at in 0..length {
+      var states = Set<List<List<Int>>>()
+      for begun in Set.of(rows.map(row => row[..at].list())) {
+        state = rules[..=done].filter_map(applied => memory(applied, begun, length, puzzle.shape))
+        if state.size == done + 1 { states.add(state) }
+      }
+
+      count += states.size
+    }
+
+    needed = max(needed, count)
+    rows.retain(row => obeys(row, rule, puzzle.shape))
+  }
+
+  needed
+}
+
+// Returns the number of states that the puzzle needs.
+fn expect_threshold_as_the_model_says(puzzle: Puzzle) -> Size {
+  needed = states_needed(puzzle)
+  expect filler.fill(puzzle, max_states: needed) == filler.fill(puzzle)
+  if needed > 0 {
+    expect filler.fill(puzzle, max_states: needed - 1) fails TooManyStates(e)
+      and e.max_states == needed - 1
+  }
+
+  needed
+}
+
+test "a random puzzle is solved with the states that it needs, and not with one less" (seed: u64) {
+  _ = expect_threshold_as_the_model_says(random_puzzle(seed))
+}
+
+test "a fixed batch of puzzles has the model's thresholds, and many are above a state a position" {
+  needs = List.filled_by(1000, seed => expect_threshold_as_the_model_says(random_puzzle(u64(seed))))
+  expect needs.count(needed => needed > 10) > 150
+}
+
+test "a rota with every kind of rule has the model's threshold, wherever its total is listed" {
+  var rules: List<Rule> = [
+    :run_length(["N"], min: 2, max: 3),
+    :after_run(["N"], from_length: 2, then: ["R"], count: 2),
+    :never_next(["D"], ["N"]),
+  ]
+
+  rules.insert(each(0..=3), :total(["R"], min: 2, max: 4))
+  known: List<Text?> = List.filled(7, none)
+  puzzle = Puzzle { symbols: ["D", "N", "R"], known, rules, shape: each(Shape.all) }
+  _ = expect_threshold_as_the_model_says(puzzle)
+}
+
+test "with no rules, a puzzle needs no states" {
+  puzzle = Puzzle { symbols: ["D", "N"], known: [none, none, none] }
+  expect expect_threshold_as_the_model_says(puzzle) == 0
+}
