@@ -1,7 +1,7 @@
 // Builds the graph of a puzzle's completions, where symbols go by their numbers.
 import ./graph { Graph, keeps_known }
 import ./meaning {
-  are_marked_from, is_completion, is_filled_in, is_marked, is_well_formed, marks, obeys,
+  are_marked_from, is_completion, is_filled_in, is_marked, is_sound, is_well_formed, marks, obeys,
   runs_are_followed,
 }
 import ./puzzle { Puzzle, Rule, Shape }
@@ -45,7 +45,7 @@ pub fn completions(puzzle: Puzzle, max_states: Size?) -> Graph fails TooManyStat
 
 // Returns the graph of the rows that obey this rule too.
 fn with_rule(graph: Graph, rule: Rule, puzzle: Puzzle, max_states: Size?) -> Graph {
-  proved require has_size_of(puzzle, graph)
+  proved require has_size_of(puzzle, graph), is_sound(rule, puzzle.symbols)
   claim if fails { max_states is not none }
   claim if succeeds { has_size_of(puzzle, result) }
   claim if succeeds {

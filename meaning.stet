@@ -16,7 +16,7 @@ pub spec fn is_well_formed(puzzle: Puzzle) -> Bool {
     }
 }
 
-spec fn is_sound(rule: Rule, symbols: [Text]) -> Bool {
+pub spec fn is_sound(rule: Rule, symbols: [Text]) -> Bool {
   match rule {
     :run_length(group, min, max) | :total(group, min, max) =>
       are_among(group, symbols) and is_within(min, 0, max)

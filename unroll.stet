@@ -26,8 +26,28 @@ pub trait Tracker {
   // Whether this is the memory that the row's first `at` symbols leave.
   spec describes(self, memory: Self.Memory, row: [Size], at: Int) -> Bool
 
+  // Whether it could have this memory at this position. That's a rough test, for counting them.
+  spec can_hold(self, memory: Self.Memory, at: Int) -> Bool
+
+  // Tells apart the memories that it could have at one position.
+  spec number_of(self, memory: Self.Memory) -> Int
+
+  // It has at most this many different memories at any one position.
+  spec memory_count(self) -> Int
+    claim result >= 1
+    claim every at: Size {
+      every memory: Self.Memory {
+        if @can_hold(memory, at) {
+          0 <= @number_of(memory) < result and every other: Self.Memory {
+            if @can_hold(other, at) and @number_of(other) == @number_of(memory) { other == memory }
+          }
+        }
+      }
+    }
+
   // The memory before anything has been read.
   start(self) -> Self.Memory
+    claim @can_hold(result, 0)
     claim every row: List<Size> {
       if @is_for(row.size) { @describes(result, row, 0) }
     }
@@ -35,6 +55,7 @@ pub trait Tracker {
   // Reads the symbol at this position. Returns none if the rule can no longer be obeyed.
   next(self, memory: Self.Memory, at: Size, symbol: Size) -> Self.Memory?
     proved require @can_read(at, symbol)
+    claim if @can_hold(memory, at) and result is some(later) { @can_hold(later, at + 1) }
     claim every row: List<Size> {
       if @describes(memory, row, at) and at < row.size and row[at] == symbol {
         if result is some(later) { @describes(later, row, at + 1) } else { not @allows(row) }

@@ -88,3 +88,20 @@ proof fn one_more_layer<T: Tracker>(
 
   stays_on_path(graph.layers, graph.start, row, layers.size + 1)
 }
+
+// A number of two digits, of which the low one is in this base, determines them both.
+pub proof fn two_digits(
+  high: Int,
+  low: Int,
+  other_high: Int,
+  other_low: Int,
+  count: Int,
+  base: Int,
+) {
+  claim if 0 <= high < count and 0 <= low < base { 0 <= high * base + low < count * base }
+  claim if 0 <= low < base
+      and 0 <= other_low < base
+      and high * base + low == other_high * base + other_low {
+    high == other_high and low == other_low
+  }
+}

@@ -5,7 +5,7 @@ import ./proofs/marks {
   end_has_run, marks_of, run_before, run_ended_by, run_from, run_has_end, turn_changes_nothing,
 }
 import ../puzzle { Shape }
-import ../unroll { Tracker }
+import ../unroll { Tracker, two_digits }
 
 part proofs/after_run
 
@@ -52,6 +52,20 @@ pub AfterTracker is Tracker {
 
   spec fn describes(self, memory: Debt, row: [Size], at: Int) -> Bool {
     @remembers(memory, marks_of(row, @nights), marks_of(row, @rests), at)
+  }
+
+  spec fn can_hold(self, memory: Debt, _at: Int) -> Bool { @is_capped(memory) }
+
+  spec fn number_of(self, memory: Debt) -> Int { @debt_number(memory) }
+
+  spec fn memory_count(self) -> Int {
+    claim every memory: Debt {
+      every other: Debt { @are_told_apart(memory, other) }
+    } by {
+      debts_are_numbered(self, memory, other)
+    }
+
+    @debt_count()
   }
 
   fn start(self) -> Debt { Debt {} }

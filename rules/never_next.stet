@@ -29,6 +29,18 @@ pub NeighborTracker is Tracker {
       and every i in 1..at { not (first[i - 1] and second[i]) }
   }
 
+  spec fn can_hold(self, memory: Ends, _at: Int) -> Bool {
+    @shape is :circular or not memory.opens_with_second
+  }
+
+  spec fn number_of(self, memory: Ends) -> Int {
+    Int(memory.ends_with_first) + 2 * Int(memory.opens_with_second)
+  }
+
+  spec fn memory_count(self) -> Int {
+    if @shape is :circular { 4 } else { 2 }
+  }
+
   fn start(self) -> Ends { Ends { ends_with_first: false, opens_with_second: false } }
 
   fn next(self, memory: Ends, at: Size, symbol: Size) -> Ends? {

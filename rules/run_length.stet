@@ -7,6 +7,7 @@ import ../unroll { Tracker }
 part proofs/run_length
 
 pub data RunTracker { group: List<Bool>, min: Size, max: Size?, length: Size, shape: Shape }
+  where max is not some(most) or min <= most
 
 pub data Runs {
   // The length of the run that ends here, which is 0 outside of one.
@@ -25,6 +26,23 @@ pub RunTracker is Tracker {
 
   spec fn describes(self, memory: Runs, row: [Size], at: Int) -> Bool {
     @remembers(memory, marks_of(row, @group), at)
+  }
+
+  spec fn can_hold(self, memory: Runs, _at: Int) -> Bool {
+    longest = @max else @min
+    memory.current <= longest
+      and if @shape is :circular { (memory.opening else 0) <= longest } else { memory.opening == 0 }
+  }
+
+  spec fn number_of(self, memory: Runs) -> Int {
+    longest = @max else @min
+    opening = if memory.opening is some(length) { Int(length) } else { longest + 1 }
+    opening * (longest + 1) + memory.current
+  }
+
+  spec fn memory_count(self) -> Int {
+    longest = @max else @min
+    if @shape is :circular { (longest + 2) * (longest + 1) } else { longest + 1 }
   }
 
   fn start(self) -> Runs {

@@ -4,6 +4,7 @@ import ./proofs/marks { marks_of }
 import ../unroll { Tracker }
 
 pub data TotalTracker { group: List<Bool>, min: Size, max: Size?, length: Size }
+  where max is not some(most) or min <= most
 
 // How many more there have to be, and how many more there may be. Unlike a plain count, this is the
 // same for all the rows that can no longer miss either limit.
@@ -22,6 +23,27 @@ pub TotalTracker is Tracker {
     memory.needed == max(@min - used, 0)
       and memory.allowed == min((@max else @length) - used, @length - at)
   }
+
+  spec fn can_hold(self, memory: Remainder, at: Int) -> Bool {
+    most = @max else return memory.needed <= @min and memory.allowed == @length - at
+    room = most - @min + memory.needed
+    memory.needed <= @min
+      and if memory.needed > 0 {
+        memory.allowed == min(room, @length - at)
+      } else {
+        memory.allowed <= room
+      }
+  }
+
+  spec fn number_of(self, memory: Remainder) -> Int {
+    if @max is some(most) and memory.needed == 0 {
+      most - memory.allowed
+    } else {
+      @min - memory.needed
+    }
+  }
+
+  spec fn memory_count(self) -> Int { (@max else @min) + 1 }
 
   fn start(self) -> Remainder {
     Remainder { needed: @min, allowed: min(@max else @length, @length) }

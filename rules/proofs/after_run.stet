@@ -145,3 +145,59 @@ proof fn join_is_judged(tracker: AfterTracker, memory: Debt, nights: [Bool], res
   prove is_inside_paid == (memory.owed <= memory.opening.rests)
   prove tracker.is_join_rested(memory) == (not is_long_when_joined or tracker.is_paid(rests, run))
 }
+
+spec fn AfterTracker.is_capped(self, memory: Debt) -> Bool {
+  opening = memory.opening
+  max(memory.nights, opening.nights) <= @long_run
+    and max(memory.owed, max(opening.rests, opening.rests_after_nights)) <= @earned
+    and (@shape is :circular or opening == Opening {})
+}
+
+// Each of a memory's counts is a digit of its number.
+spec fn AfterTracker.debt_number(self, memory: Debt) -> Int {
+  pair = memory.owed * (@long_run + 1) + memory.nights
+  @opening_number(memory.opening) * @pair_count() + pair
+}
+
+spec fn AfterTracker.opening_number(self, opening: Opening) -> Int {
+  pair = opening.rests_after_nights * (@long_run + 1) + opening.nights
+  opening.rests * @pair_count() + pair
+}
+
+// The number of ways to pair a count of nights with one of rests.
+spec fn AfterTracker.pair_count(self) -> Int { (@earned + 1) * (@long_run + 1) }
+
+spec fn AfterTracker.debt_count(self) -> Int {
+  if @shape is :circular { (@earned + 1) * @pair_count() * @pair_count() } else { @pair_count() }
+}
+
+spec fn AfterTracker.are_told_apart(self, memory: Debt, other: Debt) -> Bool {
+  if not @is_capped(memory) { return true }
+  0 <= @debt_number(memory) < @debt_count()
+    and (not @is_capped(other) or @debt_number(other) != @debt_number(memory) or other == memory)
+}
+
+proof fn debts_are_numbered(tracker: AfterTracker, a: Debt, b: Debt) {
+  claim tracker.are_told_apart(a, b)
+
+  (nights, rests, pairs) = (tracker.long_run + 1, tracker.earned + 1, tracker.pair_count())
+  (x, y) = (a.opening, b.opening)
+  two_digits(a.owed, a.nights, b.owed, b.nights, rests, nights)
+  two_digits(x.rests_after_nights, x.nights, y.rests_after_nights, y.nights, rests, nights)
+  two_digits(
+    x.rests,
+    x.rests_after_nights * nights + x.nights,
+    y.rests,
+    y.rests_after_nights * nights + y.nights,
+    rests,
+    pairs,
+  )
+  two_digits(
+    tracker.opening_number(x),
+    a.owed * nights + a.nights,
+    tracker.opening_number(y),
+    b.owed * nights + b.nights,
+    rests * pairs,
+    pairs,
+  )
+}
