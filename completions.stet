@@ -1,8 +1,8 @@
 // Builds the graph of a puzzle's completions, where symbols go by their numbers.
-import ./graph { Graph, keeps_known }
+import ./graph { Graph, keeps_known, widest }
 import ./meaning {
-  are_marked_from, is_completion, is_filled_in, is_marked, is_sound, is_well_formed, marks, obeys,
-  runs_are_followed,
+  are_marked_from, enough_states, factor, is_completion, is_filled_in, is_marked, is_sound,
+  is_well_formed, marks, most_width, obeys, runs_are_followed,
 }
 import ./puzzle { Puzzle, Rule, Shape }
 import ./rules/after_run { AfterTracker }
@@ -10,27 +10,31 @@ import ./rules/never_next { NeighborTracker }
 import ./rules/proofs/marks as scanning { marks_of }
 import ./rules/run_length { RunTracker }
 import ./rules/total { TotalTracker }
-import ./unroll { TooManyStates, Tracker, unroll }
+import ./unroll { TooManyStates, Tracker, is_short_of, unroll }
 
 part proofs/completions
 
 pub fn completions(puzzle: Puzzle, max_states: Size?) -> Graph fails TooManyStates {
   proved require is_well_formed(puzzle)
-  claim if succeeds { is_graph_of(puzzle, result) } else { max_states is not none }
+  claim if succeeds { is_graph_of(puzzle, result) }
+  claim if fails refusal { is_short_of(refusal, max_states, enough_states(puzzle)) }
 
   known = puzzle.known.map(cell => cell.map(symbol => puzzle.number_of(symbol)))
   var graph = Graph.of_known(known, puzzle.symbols.size)
 
   // Totals widen the graph the most, so they go last, and the other rules work on a narrow one.
   rules = puzzle.rules.sorted_by(rule => rule is :total(_, _, _))
+  proof order_keeps_width(rules, puzzle.rules, puzzle.shape)
   for done, rule in rules {
     invariant has_size_of(puzzle, graph)
+    invariant widest(graph.layers) <= most_width(rules[..done], puzzle.shape)
     invariant every row: List<Size> {
       graph.has(row)
         == (keeps_known(known, puzzle.symbols.size, row)
           and every i in 0..done { obeys(spelled(puzzle, row), rules[i], puzzle.shape) })
     }
 
+    proof rule_fits_width(rules, puzzle.shape, done, widest(graph.layers), puzzle.known.size)
     graph = with_rule(graph, rule, puzzle, max_states)
   }
 
@@ -44,9 +48,16 @@ pub fn completions(puzzle: Puzzle, max_states: Size?) -> Graph fails TooManyStat
 }
 
 // Returns the graph of the rows that obey this rule too.
-fn with_rule(graph: Graph, rule: Rule, puzzle: Puzzle, max_states: Size?) -> Graph {
+fn with_rule(graph: Graph, rule: Rule, puzzle: Puzzle, max_states: Size?) -> Graph
+    fails TooManyStates {
   proved require has_size_of(puzzle, graph), is_sound(rule, puzzle.symbols)
-  claim if fails { max_states is not none }
+
+  spec most_wide = widest(graph.layers) * factor(rule, puzzle.shape)
+  claim if fails refusal {
+    is_short_of(refusal, max_states, puzzle.known.size * most_wide)
+  }
+
+  claim if succeeds { widest(result.layers) <= most_wide }
   claim if succeeds { has_size_of(puzzle, result) }
   claim if succeeds {
     every row: List<Size> {
@@ -92,6 +103,14 @@ fn with_rule(graph: Graph, rule: Rule, puzzle: Puzzle, max_states: Size?) -> Gra
         )
       }
 
+      proof fewer_rests_are_no_wider(
+        tracker,
+        symbols,
+        from_length,
+        then,
+        count,
+        widest(graph.layers),
+      )
       unroll(graph, max_states, tracker)
     }
     :never_next(first, second) => unroll(graph, max_states, NeighborTracker {

@@ -9,7 +9,9 @@ must not panic
 import big { Nat }
 import ./completions { completions, is_graph_of, is_numbered, spelled }
 import ./graph { Graph, are_within, is_no_later, largest_price, paths, price_of, reached }
-import ./meaning { charge, cost_of, count_from, has_mistake, is_completion, is_well_formed }
+import ./meaning {
+  charge, cost_of, count_from, enough_states, has_mistake, is_completion, is_well_formed,
+}
 import ./puzzle as puzzles
 import ./unroll
 
@@ -45,6 +47,11 @@ pub fn fill(puzzle: Puzzle, max_states: Size? = none) -> Answer fails Mistake | 
   claim (fails Mistake(_)) == not is_well_formed(puzzle)
   claim if fails Mistake(mistake) { has_mistake(puzzle, mistake) }
   claim if is_well_formed(puzzle) and max_states is none { succeeds }
+  claim if is_well_formed(puzzle) and max_states is some(most) and most >= enough_states(puzzle) {
+    succeeds
+  }
+
+  claim if fails TooManyStates(refusal) { max_states == refusal.max_states }
   claim if succeeds { is_cheapest(puzzle, result.cheapest) }
   claim if succeeds {
     result.count.value() == count_from(puzzle, [], puzzle.known.size)

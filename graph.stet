@@ -28,7 +28,7 @@ pub fn Graph.of_known(known: [Size?], symbol_count: Size) -> Graph {
   }
 
   claim result.layers.size == known.size
-  claim every layer in result.layers { layer.next.size == symbol_count }
+  claim every layer in result.layers { layer.next.size == symbol_count and layer.width <= 1 }
   claim every row: List<Size> { result.has(row) == keeps_known(known, symbol_count, row) }
 
   if symbol_count == 0 and not known.is_empty() {
@@ -71,6 +71,7 @@ fn only_edge(is_allowed: Bool) -> List<Node?> {
 pub fn Graph.trimmed(take layers: List<Layer>, can_end: [Bool]) -> Graph {
   proved require has_no_orphans(layers, 0), are_linked(layers, can_end.size)
   claim result.layers.size == layers.size
+  claim every at, layer in result.layers { layer.width <= layers[at].width }
   claim every row: List<Size> {
     result.has(row)
       == (row.size == layers.size
@@ -380,6 +381,15 @@ pub spec fn Layer.leads_within(self, count: Int) -> Bool {
 
 spec fn Layer.has_exit(self, node: Node) -> Bool {
   any symbol in 0..@next.size { @step(node, symbol) is not none }
+}
+
+// The most nodes that there are at any position, counting the one at the end.
+pub spec fn widest(layers: [Layer]) -> Int {
+  claim result >= 1, every layer in layers { layer.width <= result }
+  claim result == 1 or any layer in layers { layer.width == result }
+
+  last = layers.last() else return 1
+  max(widest(layers[..layers.size - 1]), last.width)
 }
 
 // The number of nodes before this position, where `ends` of them follow the last layer.

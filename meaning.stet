@@ -171,3 +171,38 @@ pub spec fn is_never_next(first: [Bool], second: [Bool], shape: Shape) -> Bool {
 pub spec fn total_fits(marks: [Bool], min: Size, max: Size?) -> Bool {
   is_within(marks.count(mark => mark), min, max)
 }
+
+// No puzzle needs a larger `max_states` than this, and most need far less.
+pub spec fn enough_states(puzzle: Puzzle) -> Int {
+  if puzzle.rules.size == 0 {
+    0
+  } else {
+    puzzle.known.size * most_width(puzzle.rules, puzzle.shape)
+  }
+}
+
+// The most states that these rules can give a position.
+pub spec fn most_width(rules: [Rule], shape: Shape) -> Int {
+  claim result >= 1
+
+  last = rules.last() else return 1
+  most_width(rules[..rules.size - 1], shape) * factor(last, shape)
+}
+
+// The most by which a rule multiplies the states. In a circle, it also remembers how that opens.
+pub spec fn factor(rule: Rule, shape: Shape) -> Int {
+  claim result >= 1
+
+  match rule {
+    :run_length(_, min, max) => {
+      lengths = (max else min) + 1
+      if shape is :circular { (lengths + 1) * lengths } else { lengths }
+    }
+    :after_run(_, from_length, _, count) => {
+      pairs = (count + 1) * (max(from_length, 1) + 1)
+      if shape is :circular { (count + 1) * pairs * pairs } else { pairs }
+    }
+    :never_next(_, _) => if shape is :circular { 4 } else { 2 }
+    :total(_, min, max) => (max else min) + 1
+  }
+}

@@ -4,7 +4,7 @@
 // many rules there are, and a state that an earlier rule has doomed is never multiplied by a later.
 import ./graph {
   Graph, Layer, Node, are_linked, graph_is_linked, has_no_orphans, node_count, reached,
-  stays_on_path, width_at,
+  stays_on_path, widest, width_at,
 }
 
 part proofs/unroll
@@ -80,13 +80,24 @@ pub TooManyStates is Shown {
   }
 }
 
+// The refusal names the caller's limit, and that's less than this many states.
+pub spec fn is_short_of(refusal: TooManyStates, max_states: Size?, enough: Int) -> Bool {
+  max_states == refusal.max_states and refusal.max_states < enough
+}
+
 // Returns the graph of the rows that are in this one and obey the tracker's rule. It's
 // `internal` because its guards are proved for this package's trackers, and no others.
 internal fn unroll<T: Tracker>(graph: Graph, max_states: Size?, tracker: T) -> Graph
     fails TooManyStates {
   proved require tracker.is_for(graph.layers.size)
   proved require every at, layer in graph.layers { can_read_layer(tracker, layer, at) }
-  claim if fails { max_states is not none }
+
+  spec most_wide = widest(graph.layers) * tracker.memory_count()
+  claim if fails refusal {
+    is_short_of(refusal, max_states, graph.layers.size * most_wide)
+  }
+
+  claim if succeeds { widest(result.layers) <= most_wide }
   claim if succeeds {
     result.layers.size == graph.layers.size
       and every at, layer in result.layers { layer.next.size == graph.layers[at].next.size }
@@ -109,7 +120,10 @@ internal fn unroll<T: Tracker>(graph: Graph, max_states: Size?, tracker: T) -> G
   for at, layer in graph.layers {
     invariant layers.size == at, has_no_orphans(layers, 0)
     invariant are_linked(layers, states.size), states.size <= node_count
-    invariant 0 <= state_count <= at * node_count
+    invariant 0 <= state_count <= at * node_count, state_count <= at * most_wide
+    invariant every done in layers { done.width <= most_wide }
+    invariant states.all_distinct(state => state)
+    invariant every state in states { tracker.can_hold(state.memory, at) }
     invariant every state in states { state.node < width_at(graph.layers, at, 1) }
     invariant if at == 0 {
       states.size == 1
@@ -122,6 +136,8 @@ internal fn unroll<T: Tracker>(graph: Graph, max_states: Size?, tracker: T) -> G
       if row.size == graph.layers.size { is_tracked(graph, tracker, layers, states, row) }
     }
 
+    proof states_are_few(tracker, states, at, widest(graph.layers))
+    prove (at + 1) * most_wide <= graph.layers.size * most_wide
     state_count += states.size
     if max_states is some(most) and state_count > most { fail TooManyStates { max_states: most } }
     (unrolled, following) = unroll_layer(layer, at, states, tracker)
@@ -149,15 +165,19 @@ fn unroll_layer<T: Tracker>(
 ) -> (Layer, List<State<T.Memory>>) {
   proved require can_read_layer(tracker, layer, at),
     every state in states { state.node < layer.width }
+  proved require every state in states { tracker.can_hold(state.memory, at) }
   claim is_unrolled(layer, at, states, tracker, result.0, result.1)
   claim every node in 0..result.1.size { result.0.leads_to(node) }
   claim result.0.leads_within(result.1.size), result.1.size <= node_count
   claim every state in result.1 { layer.leads_to(state.node) }
+  claim every state in result.1 { tracker.can_hold(state.memory, at + 1) }
+  claim result.1.all_distinct(state => state)
 
   var following = Set<State<T.Memory>>(), next = List<List<Node?>>()
   for symbol, old_edges in layer.next {
     invariant next.size == symbol, every edges in next { edges.size == states.size }
     invariant every state in following.keys() { layer.leads_to(state.node) }
+    invariant every state in following.keys() { tracker.can_hold(state.memory, at + 1) }
     invariant every edges in next { are_below(edges, following.size) }
     invariant every node in 0..following.size {
       any edges in next { has_edge_to(edges, node) }
@@ -174,6 +194,7 @@ fn unroll_layer<T: Tracker>(
     for from, state in states {
       invariant edges.size == from, are_below(edges, following.size)
       invariant every found in following.keys() { layer.leads_to(found.node) }
+      invariant every found in following.keys() { tracker.can_hold(found.memory, at + 1) }
       invariant earlier.is_prefix_of(following.keys())
       invariant every node in earlier.size..following.size { has_edge_to(edges, node) }
       invariant every done in 0..from {

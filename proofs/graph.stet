@@ -27,6 +27,7 @@ spec fn renamed(node: Node?, numbers: [Node?]) -> Node? {
 // nodes, and `following` those that it leads to.
 spec fn is_trim(layer: Layer, trimmed: Layer, numbers: [Node?], following: [Node?]) -> Bool {
   numbers.size == layer.width
+    and trimmed.width <= layer.width
     and trimmed.next.size == layer.next.size
     and (every node in 0..layer.width {
       every symbol in 0..layer.next.size {

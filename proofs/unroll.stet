@@ -105,3 +105,33 @@ pub proof fn two_digits(
     high == other_high and low == other_low
   }
 }
+
+// Each state has its own pair of a node and a memory.
+proof fn states_are_few<T: Tracker>(tracker: T, states: [State<T.Memory>], at: Size, width: Int) {
+  require width >= 0, states.all_distinct(state => state)
+  require every state in states { state.node < width and tracker.can_hold(state.memory, at) }
+  claim states.size <= width * tracker.memory_count()
+
+  count = tracker.memory_count()
+  prove every i, a in states {
+    every j, b in states {
+      0 <= state_number(tracker, a) < width * count
+        and (i == j or state_number(tracker, a) != state_number(tracker, b))
+    }
+  } by {
+    two_digits(
+      a.node,
+      tracker.number_of(a.memory),
+      b.node,
+      tracker.number_of(b.memory),
+      width,
+      count,
+    )
+  }
+
+  pigeonhole_in_range(states, state => state_number(tracker, state), 0, width * count)
+}
+
+spec fn state_number<T: Tracker>(tracker: T, state: State<T.Memory>) -> Int {
+  state.node * tracker.memory_count() + tracker.number_of(state.memory)
+}

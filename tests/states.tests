@@ -112,6 +112,19 @@ test "a rota with every kind of rule has the model's threshold, wherever its tot
   _ = expect_threshold_as_the_model_says(puzzle)
 }
 
+test "the example in README.md needs the states that it says" {
+  puzzle = Puzzle {
+    symbols: ["day", "night", "rest"],
+    known: ["night", none, none, none, "day"],
+    rules: [
+      :run_length(["night"], min: 1, max: 3),
+      :after_run(["night"], from_length: 1, then: ["rest"], count: 2),
+    ],
+  }
+
+  expect expect_threshold_as_the_model_says(puzzle) == 10
+}
+
 test "with no rules, a puzzle needs no states" {
   puzzle = Puzzle { symbols: ["D", "N"], known: [none, none, none] }
   expect expect_threshold_as_the_model_says(puzzle) == 0
