@@ -17,7 +17,7 @@ SPEC.md leaves these open. Each has the answer that the package gives today.
 5. The number of completions is exact, however large it is.
 6. In a circle, a run that crosses the join counts as one run.
 7. No puzzle makes `fill` panic or run forever, though a large one can use up the memory.
-8. A puzzle that has no mistake is only refused if it needs more states than my `max_states`.
+8. A puzzle that has no mistake is refused exactly when it needs more states than my `max_states`.
 
 ## Other rules
 - In a circle of one position, that position is its own neighbor.

@@ -8,7 +8,9 @@ must not panic
 
 import big { Nat }
 import ./completions { completions, is_graph_of, is_numbered, spelled }
-import ./graph { Graph, are_within, is_no_later, largest_price, paths, price_of, reached }
+import ./graph {
+  Graph, are_within, has_at_most, is_no_later, largest_price, paths, price_of, reached,
+}
 import ./meaning {
   charge, cost_of, count_from, enough_states, has_mistake, is_completion, is_well_formed,
 }
@@ -66,6 +68,9 @@ pub fn fill(puzzle: Puzzle, max_states: Size? = none) -> Answer fails Mistake | 
   claim if succeeds {
     every symbols in result.possible { are_in_order(puzzle, symbols) }
   }
+
+  // No rule's graph is finished with more states than the caller allows.
+  claim before Graph.trimmed(layers, _) { has_at_most(layers, max_states) }
 
   // Known positions are never changed.
   claim if succeeds {

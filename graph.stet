@@ -383,6 +383,11 @@ spec fn Layer.has_exit(self, node: Node) -> Bool {
   any symbol in 0..@next.size { @step(node, symbol) is not none }
 }
 
+// These layers have no more nodes than the limit, if there is one.
+pub spec fn has_at_most(layers: [Layer], limit: Size?) -> Bool {
+  limit is not some(most) or layers.sum(layer => layer.width) <= most
+}
+
 // The most nodes that there are at any position, counting the one at the end.
 pub spec fn widest(layers: [Layer]) -> Int {
   claim result >= 1, every layer in layers { layer.width <= result }

@@ -3,7 +3,7 @@
 // Rules go in one at a time, and the graph is trimmed after each. So a step costs the same however
 // many rules there are, and a state that an earlier rule has doomed is never multiplied by a later.
 import ./graph {
-  Graph, Layer, Node, are_linked, graph_is_linked, has_no_orphans, node_count, reached,
+  Graph, Layer, Node, are_linked, graph_is_linked, has_at_most, has_no_orphans, node_count, reached,
   stays_on_path, widest, width_at,
 }
 
@@ -98,6 +98,7 @@ internal fn unroll<T: Tracker>(graph: Graph, max_states: Size?, tracker: T) -> G
   }
 
   claim if succeeds { widest(result.layers) <= most_wide }
+  claim before Graph.trimmed(untrimmed, _) { has_at_most(untrimmed, max_states) }
   claim if succeeds {
     result.layers.size == graph.layers.size
       and every at, layer in result.layers { layer.next.size == graph.layers[at].next.size }
@@ -121,6 +122,7 @@ internal fn unroll<T: Tracker>(graph: Graph, max_states: Size?, tracker: T) -> G
     invariant layers.size == at, has_no_orphans(layers, 0)
     invariant are_linked(layers, states.size), states.size <= node_count
     invariant 0 <= state_count <= at * node_count, state_count <= at * most_wide
+    invariant state_count == layers.sum(done => done.width), has_at_most(layers, max_states)
     invariant every done in layers { done.width <= most_wide }
     invariant states.all_distinct(state => state)
     invariant every state in states { tracker.can_hold(state.memory, at) }
