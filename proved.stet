@@ -1,8 +1,13 @@
 // Checks on meaning.stet itself, worded from the side of whoever plans or works the rota. Users
 // can't import this file, which is only here for its proofs.
-import ./meaning { is_completion, marks, obeys, runs_fit }
-import ./puzzle { Puzzle, Shape }
+import ./meaning {
+  are_marked_from, is_completion, is_marked, is_never_next, is_run, is_within, marks, obeys,
+  runs_are_followed, runs_fit,
+}
+import ./puzzle { Puzzle, Rule, Shape }
 import ./rules/proofs/marks as scanning { end_has_run, run_from }
+
+part proofs/proved
 
 // Wherever you start in a circle, even just before the join, you get a break within `max` nights.
 pub proof fn nobody_works_past_the_limit(
@@ -40,4 +45,34 @@ pub proof fn zero_means_one(
     == obeys(row, :run_length(nights, 1, max), shape)
   claim obeys(row, :after_run(nights, 0, rests, count), shape)
     == obeys(row, :after_run(nights, 1, rests, count), shape)
+}
+
+// The join is like any other place in a circle. Moving the first symbol to the end, as often as
+// you like, never makes a row break a rule. Enough such turns bring it back, so nor do they mend
+// one.
+pub proof fn the_join_is_nowhere_special(row: [Text], rule: Rule) {
+  require row.size > 0, obeys(row, rule, :circular)
+
+  spec turned = row[1..] + [row[0]]
+  claim obeys(turned, rule, :circular)
+
+  match rule {
+    :run_length(group, min, max) =>
+      turned_runs_fit(marks(row, group), marks(turned, group), min, max)
+    :after_run(group, from_length, then, count) => turned_runs_are_followed(
+      marks(row, group),
+      marks(turned, group),
+      from_length,
+      marks(row, then),
+      marks(turned, then),
+      count,
+    )
+    :never_next(first, second) => turned_neighbors(
+      marks(row, first),
+      marks(turned, first),
+      marks(row, second),
+      marks(turned, second),
+    )
+    :total(_, _, _) => {}
+  }
 }
