@@ -27,6 +27,8 @@ pub fn completions(puzzle: Puzzle, max_states: Size?) -> Graph fails TooManyStat
   proof order_keeps_width(rules, puzzle.rules, puzzle.shape)
   for done, rule in rules {
     invariant has_size_of(puzzle, graph)
+
+    // Each rule multiplies the width by at most its factor.
     invariant widest(graph.layers) <= most_width(rules[..done], puzzle.shape)
     invariant every row: List<Size> {
       graph.has(row)

@@ -99,8 +99,6 @@ fn possible_at(graph: Graph, puzzle: Puzzle, at: Size) -> List<Text> {
   var possible = List<Text>()
   for number, symbol in puzzle.symbols {
     invariant every listed in possible { is_possible(puzzle, at, listed) }
-    invariant every listed in possible { rank(puzzle, listed) < number }
-    invariant are_in_order(puzzle, possible)
     invariant every row: List<Size> {
       if graph.has(row) and row[at] < number { possible.has(puzzle.symbols[row[at]]) }
     }
@@ -140,12 +138,6 @@ fn cheapest(graph: Graph, puzzle: Puzzle) -> Completion? {
 
   route = try graph.cheapest(table)
   symbols = route.symbols.map(number => puzzle.symbols[number])
-  prove every row: List<Text> {
-    if is_completion(puzzle, row) and cost_of(row, puzzle.costs) == route.cost {
-      is_no_later(route.symbols, numbered(puzzle, row))
-    }
-  }
-
   best = Completion { symbols, cost: route.cost }
   proof ties_are_spelled(puzzle, route.symbols, best)
   best

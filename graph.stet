@@ -198,10 +198,7 @@ fn Layer.ways_from(self, node: Size, following: [Nat]) -> Nat {
     == range_list(0, @next.size).sum(symbol => ways_after(@next[symbol][node], following))
 
   var total = Nat.zero()
-  for done, edges in @next {
-    invariant total.value()
-      == range_list(0, done).sum(symbol => ways_after(@next[symbol][node], following))
-
+  for edges in @next {
     if edges[node] is some(target) { total = total.add(following[target]) }
   }
 

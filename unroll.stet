@@ -198,7 +198,6 @@ fn unroll_layer<T: Tracker>(
       invariant every found in following.keys() { layer.leads_to(found.node) }
       invariant every found in following.keys() { tracker.can_hold(found.memory, at + 1) }
       invariant earlier.is_prefix_of(following.keys())
-      invariant every node in earlier.size..following.size { has_edge_to(edges, node) }
       invariant every done in 0..from {
         is_edge(layer, at, states[done], symbol, tracker, edges[done], following.keys())
       }

@@ -52,12 +52,7 @@ proof fn width_without(rules: [Rule], shape: Shape, at: Int) {
   claim most_width(rules, shape) == most_width(rules.without(at), shape) * factor(rules[at], shape)
 
   last = rules.size - 1
-  if at < last {
-    width_without(rules[..last], shape, at)
-    prove rules.without(at)[..last - 1] == rules[..last].without(at)
-  } else {
-    prove rules.without(at) == rules[..last]
-  }
+  if at < last { width_without(rules[..last], shape, at) }
 }
 
 proof fn order_keeps_width(rules: [Rule], others: [Rule], shape: Shape) {
@@ -71,22 +66,12 @@ proof fn order_keeps_width(rules: [Rule], others: [Rule], shape: Shape) {
   }
 }
 
-proof fn width_only_grows(rules: [Rule], shape: Shape, done: Int) {
-  require 0 <= done <= rules.size
-  decreases rules.size
-  claim most_width(rules[..done], shape) <= most_width(rules, shape)
-
-  if done < rules.size { width_only_grows(rules[..rules.size - 1], shape, done) }
-}
-
 proof fn rule_fits_width(rules: [Rule], shape: Shape, done: Int, width: Int, length: Size) {
   require 0 <= done < rules.size, width <= most_width(rules[..done], shape)
 
   spec wider = width * factor(rules[done], shape)
   claim wider <= most_width(rules[..done + 1], shape)
   claim length * wider <= length * most_width(rules, shape)
-
-  width_only_grows(rules, shape, done + 1)
 }
 
 proof fn product_grows(a: Int, b: Int, more_a: Int, more_b: Int) {
@@ -111,10 +96,6 @@ proof fn fewer_rests_are_no_wider(
 
   (runs, earned) = (tracker.long_run + 1, tracker.earned + 1)
   (pairs, all_pairs) = (earned * runs, (count + 1) * runs)
-  product_grows(earned, runs, count + 1, runs)
-  product_grows(earned, pairs, count + 1, all_pairs)
   product_grows(earned * pairs, pairs, (count + 1) * all_pairs, all_pairs)
   prove tracker.memory_count() <= most
-  product_grows(width, tracker.memory_count(), width, most)
-  product_grows(tracker.length, width * tracker.memory_count(), tracker.length, width * most)
 }

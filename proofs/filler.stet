@@ -67,11 +67,6 @@ proof fn ties_are_spelled(puzzle: Puzzle, route: [Size], best: Completion) {
         }
       }
     }
-  } by {
-    prove numbered(puzzle, best.symbols) == route
-    prove every at in 0..min(row.size, best.symbols.size) {
-      if row[..at] == best.symbols[..at] { numbered(puzzle, row)[..at] == route[..at] }
-    }
   }
 }
 

@@ -191,8 +191,10 @@ proof fn path_goes_on(graph: Graph, prefix: [Size]) {
 
   layer = graph.layers[prefix.size]
   if reached(graph.layers, graph.start, prefix) is some(node) {
-    // An edge leads to this node, and there are no dead ends, so another edge leaves it.
+    // An edge leads to this node.
     prove graph.layers[prefix.size - 1].leads_to(node)
+
+    // There are no dead ends, so another edge leaves it.
     prove layer.has_exit(node)
     prove every symbol in 0..layer.next.size {
       if layer.step(node, symbol) is not none {
@@ -250,8 +252,6 @@ proof fn one_more_price_fits(prices: [i128], following: [i128], length: Int, at:
     are_within(following, (length - at - 1) * most)
 
   claim sums_fit(prices, following)
-
-  prove (length - at) * most <= length * most < 1 << 127
 }
 
 // What it costs to get to the end by this edge, if there is one.

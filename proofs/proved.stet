@@ -14,9 +14,6 @@ proof fn turned_mark(marks: [Bool], turned: [Bool], at: Int) {
   require is_turn_of(marks, turned)
   claim is_marked(turned, :circular, at) == is_marked(marks, :circular, at + 1)
   claim is_marked(turned, :circular, at) == is_marked(marks, :circular, at + 1 - marks.size)
-
-  prove (at + 1).floor_mod(marks.size) == unturned(at.floor_mod(marks.size), marks.size)
-  prove (at + 1 - marks.size).floor_mod(marks.size) == (at + 1).floor_mod(marks.size)
 }
 
 proof fn turned_run(marks: [Bool], turned: [Bool], start: Int, length: Int) {
@@ -28,9 +25,6 @@ proof fn turned_run(marks: [Bool], turned: [Bool], start: Int, length: Int) {
   prove every at in from..from + length { is_marked(marks, :circular, at) } by {
     turned_mark(marks, turned, at - from + start)
   }
-
-  turned_mark(marks, turned, start - 1)
-  turned_mark(marks, turned, start + length)
 }
 
 proof fn turned_runs_fit(marks: [Bool], turned: [Bool], min: Size, max: Size?) {
@@ -66,13 +60,10 @@ proof fn turned_runs_are_followed(
     }
   } by {
     turned_run(marks, turned, start, length)
-    from = unturned(start, marks.size)
-    prove are_marked_from(then, :circular, from + length, count)
     prove every at in start + length..start + length + count {
       is_marked(turned_then, :circular, at)
     } by {
       turned_mark(then, turned_then, at)
-      prove is_marked(then, :circular, at - start + from)
     }
   }
 }
@@ -88,11 +79,4 @@ proof fn turned_neighbors(
     first.size == second.size
   require is_never_next(first, second, :circular)
   claim is_never_next(turned_first, turned_second, :circular)
-
-  prove every at in 0..first.size {
-    not (turned_first[at] and is_marked(turned_second, :circular, at + 1))
-  } by {
-    turned_mark(second, turned_second, at + 1)
-    prove turned_first[at] == first[unturned(at, first.size)]
-  }
 }

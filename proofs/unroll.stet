@@ -89,23 +89,6 @@ proof fn one_more_layer<T: Tracker>(
   stays_on_path(graph.layers, graph.start, row, layers.size + 1)
 }
 
-// A number of two digits, of which the low one is in this base, determines them both.
-pub proof fn two_digits(
-  high: Int,
-  low: Int,
-  other_high: Int,
-  other_low: Int,
-  count: Int,
-  base: Int,
-) {
-  claim if 0 <= high < count and 0 <= low < base { 0 <= high * base + low < count * base }
-  claim if 0 <= low < base
-      and 0 <= other_low < base
-      and high * base + low == other_high * base + other_low {
-    high == other_high and low == other_low
-  }
-}
-
 // Each state has its own pair of a node and a memory.
 proof fn states_are_few<T: Tracker>(tracker: T, states: [State<T.Memory>], at: Size, width: Int) {
   require width >= 0, states.all_distinct(state => state)
@@ -113,22 +96,6 @@ proof fn states_are_few<T: Tracker>(tracker: T, states: [State<T.Memory>], at: S
   claim states.size <= width * tracker.memory_count()
 
   count = tracker.memory_count()
-  prove every i, a in states {
-    every j, b in states {
-      0 <= state_number(tracker, a) < width * count
-        and (i == j or state_number(tracker, a) != state_number(tracker, b))
-    }
-  } by {
-    two_digits(
-      a.node,
-      tracker.number_of(a.memory),
-      b.node,
-      tracker.number_of(b.memory),
-      width,
-      count,
-    )
-  }
-
   pigeonhole_in_range(states, state => state_number(tracker, state), 0, width * count)
 }
 

@@ -5,7 +5,7 @@ import ./proofs/marks {
   end_has_run, marks_of, run_before, run_ended_by, run_from, run_has_end, turn_changes_nothing,
 }
 import ../puzzle { Shape }
-import ../unroll { Tracker, two_digits }
+import ../unroll { Tracker }
 
 part proofs/after_run
 

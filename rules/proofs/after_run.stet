@@ -136,13 +136,16 @@ proof fn join_is_judged(tracker: AfterTracker, memory: Debt, nights: [Bool], res
   }
 
   is_long_when_joined = run < length and run < tracker.long_run <= run + run_before(nights, length)
-  if run < length { prove run_before(nights, run) == run and not nights[run] }
 
   // Only the opening run can be made long by the join. The scan has seen every other long run, and
   // of their rests, only those that are still owed at the end remain to be checked.
   prove tracker.is_all_paid(nights, rests)
     == (is_inside_paid and (not is_long_when_joined or tracker.is_paid(rests, run)))
+
+  // The rests that open the circle pay what's still owed.
   prove is_inside_paid == (memory.owed <= memory.opening.rests)
+
+  // The tracker's other test is for the opening run.
   prove tracker.is_join_rested(memory) == (not is_long_when_joined or tracker.is_paid(rests, run))
 }
 
@@ -200,4 +203,14 @@ proof fn debts_are_numbered(tracker: AfterTracker, a: Debt, b: Debt) {
     rests * pairs,
     pairs,
   )
+}
+
+// A number of two digits, of which the low one is in this base, determines them both.
+proof fn two_digits(high: Int, low: Int, other_high: Int, other_low: Int, count: Int, base: Int) {
+  claim if 0 <= high < count and 0 <= low < base { 0 <= high * base + low < count * base }
+  claim if 0 <= low < base
+      and 0 <= other_low < base
+      and high * base + low == other_high * base + other_low {
+    high == other_high and low == other_low
+  }
 }
