@@ -47,9 +47,8 @@ pub proof fn zero_means_one(
     == obeys(row, :after_run(nights, 1, rests, count), shape)
 }
 
-// The join is like any other place in a circle. Moving the first symbol to the end, as often as
-// you like, never makes a row break a rule. Enough such turns bring it back, so nor do they mend
-// one.
+// The join is like any other place in a circle. Moving the first symbol to the end never makes a
+// row break a rule. Nor can it mend one, since enough such turns bring the row back.
 pub proof fn the_join_is_nowhere_special(row: [Text], rule: Rule) {
   require row.size > 0, obeys(row, rule, :circular)
 
