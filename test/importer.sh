@@ -1,5 +1,5 @@
 #!/bin/sh
-# Adds the package to a new project, as README.md says to, and proves and runs the example there.
+# Adds the package to a new project, as README.md says to, and proves two callers there.
 # An importer proves the package's claims again, and a proof that passes here can fail there.
 set -eu
 
@@ -12,7 +12,34 @@ stet new app tool empty
 cd app
 stet add "$package" local/filler
 
+# The first is the example in README.md.
 sed -n '/^```stet$/,/^```$/p' "$package/README.md" | grep -v '^```' > src/main.stet
 stet prove --thorough --fix
 stet run > ../printed
 printf '3\nnight or rest\nnight rest rest rest day for 5\n' | diff - ../printed
+
+# The second takes any puzzle and any limit, and can only be released on the strength of fill's
+# claims. It says `must not panic`, so every index and sum in the package is proved again too.
+cat > src/main.stet <<'END'
+must not panic
+
+import local/filler { Mistake, Puzzle }
+
+fn cheapest_at(puzzle: Puzzle, max_states: Size?, at: Size) -> Text? {
+  proved require at < puzzle.known.size
+  claim terminates
+  claim if max_states is none { succeeds or fails Mistake(_) }
+  claim if succeeds and result is some(symbol) {
+    puzzle.symbols.has(symbol) and (puzzle.known[at] is none or puzzle.known[at] == symbol)
+  }
+
+  answer = filler.fill(puzzle, max_states)
+  if answer.possible[at].is_empty() { return none }
+  (try answer.cheapest).symbols[at]
+}
+
+fn main() {
+  Console.print(cheapest_at(Puzzle { symbols: ["day"], known: [none] }, 10, 0) else "none")
+}
+END
+stet release
