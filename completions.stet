@@ -105,14 +105,7 @@ fn with_rule(graph: Graph, rule: Rule, puzzle: Puzzle, max_states: Size?) -> Gra
         )
       }
 
-      proof fewer_rests_are_no_wider(
-        tracker,
-        symbols,
-        from_length,
-        then,
-        count,
-        widest(graph.layers),
-      )
+      proof fewer_rests_are_no_wider(tracker, rule, from_length, count, widest(graph.layers))
       unroll(graph, max_states, tracker)
     }
     :never_next(first, second) => unroll(graph, max_states, NeighborTracker {

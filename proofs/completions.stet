@@ -82,15 +82,15 @@ proof fn product_grows(a: Int, b: Int, more_a: Int, more_b: Int) {
 // The tracker's count of rests stops at the row's length, and the rule's doesn't.
 proof fn fewer_rests_are_no_wider(
   tracker: AfterTracker,
-  nights: List<Text>,
+  rule: Rule,
   from_length: Size,
-  rests: List<Text>,
   count: Size,
   width: Int,
 ) {
+  require rule is :after_run(_, from, _, owed) and from == from_length and owed == count
   require tracker.long_run == max(from_length, 1), tracker.earned <= count, width >= 0
 
-  spec most = factor(:after_run(nights, from_length, rests, count), tracker.shape)
+  spec most = factor(rule, tracker.shape)
   claim width * tracker.memory_count() <= width * most
   claim tracker.length * (width * tracker.memory_count()) <= tracker.length * (width * most)
 
