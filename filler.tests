@@ -247,6 +247,19 @@ test "a limit that's loose or nearly decided needs few states" {
   expect answer.count.add(Nat.from_u64(1)) == Nat.from_u64(2).pow(1000)
 }
 
+test "five jobs that each get at most one block of a year's weeks need few states" {
+  jobs: List<Text> = ["a", "b", "c", "d", "e"]
+  rules = jobs.map(job => {
+    Rule.after_run([job], from_length: 1, then: jobs.filter(other => other != job), count: 52)
+  })
+
+  // All that matters is the current job, and which of the other four are done.
+  answer = fill(Puzzle { symbols: jobs, known: List.filled(52, none), rules }, 52 * 5 * 16)
+
+  // For each number of jobs, that's their orders times the ways to place the cuts between them.
+  expect answer.count.decimal() == "{5 + 20 * 51 + 60 * 1275 + 120 * 20_825 + 120 * 249_900}"
+}
+
 test "limits as large as a Size are fine" {
   huge: Size = 1 << 56
   (rule, straight, circular): (Rule, Str, Str) = each(
