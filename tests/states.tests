@@ -129,3 +129,45 @@ test "with no rules, a puzzle needs no states" {
   puzzle = Puzzle { symbols: ["D", "N"], known: [none, none, none] }
   expect expect_threshold_as_the_model_says(puzzle) == 0
 }
+
+// The fewest states that any graph of this rule could have on a straight row. Two beginnings have
+// to be kept apart only if some ending suits one and not the other. This knows nothing of memories.
+fn fewest_states(rule: Rule, symbols: [Text], length: Size) -> Size {
+  // Beginnings get the same number if the same endings suit them, and 0 if none does.
+  var numbers = all_rows(symbols, length).map(row => Int(obeys(row, rule, :straight)))
+  var count = 0
+  for _ in 0..length {
+    var found = Map<List<Int>, Int>()
+    numbers = numbers.chunks(symbols.size).map(next => {
+      if next.all(number => number == 0) { 0 } else { found.get_or_insert(next, found.size + 1) }
+    })
+
+    count += found.size
+  }
+
+  count
+}
+
+// Spare states multiply from rule to rule. One a position is let off, since a tracker may know
+// whether it's in a run when that makes no difference.
+fn expect_few_spare_states(rule: Rule, symbols: [Text], length: Size) {
+  puzzle = Puzzle { symbols, known: List.filled(length, none), rules: [rule] }
+  expect filler.fill(puzzle, max_states: fewest_states(rule, symbols, length) + length) succeeds
+}
+
+test "no limit on runs or totals gives a straight row states that it has no use for" {
+  min = each(0..=10)
+  max: Size? = if each(true, false) { none } else { each(min..=10) }
+  rule: Rule = each(:run_length(["a"], min, max), :total(["a"], min, max))
+  expect_few_spare_states(rule, ["a", "b"], length: 9)
+}
+
+test "no rule on what comes next gives a straight row states that it has no use for" {
+  rule: Rule = if each(true, false) {
+    :never_next(["a", "b"], ["b", "c"])
+  } else {
+    :after_run(["a", "b"], from_length: each(0..=7), then: ["b", "c"], count: each(1..=7))
+  }
+
+  expect_few_spare_states(rule, ["a", "b", "c", "d"], length: 6)
+}
