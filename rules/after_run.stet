@@ -21,6 +21,7 @@ pub data AfterTracker {
 } where long_run >= 1, earned <= length
 
 // Each of these counts stops at `long_run` or `earned`, since it makes no difference beyond that.
+// The end of a straight row can stop them sooner.
 pub data Debt {
   // The nights that end here.
   nights: Size = 0,
@@ -42,8 +43,8 @@ pub data Opening {
 pub AfterTracker is Tracker {
   spec fn is_for(self, length: Int) -> Bool { length == @length }
 
-  spec fn can_read(self, _at: Int, symbol: Int) -> Bool {
-    symbol < @nights.size and symbol < @rests.size
+  spec fn can_read(self, at: Int, symbol: Int) -> Bool {
+    at < @length and symbol < @nights.size and symbol < @rests.size
   }
 
   spec fn allows(self, row: [Size]) -> Bool {
@@ -85,15 +86,16 @@ pub AfterTracker is Tracker {
     ends_long_run = memory.nights == @long_run and not @nights[symbol]
     owed = if ends_long_run { @earned } else { memory.owed }
     if owed > 0 and not @rests[symbol] { return none }
-    Debt {
-      nights: if @nights[symbol] { min(memory.nights + 1, @long_run) } else { 0 },
-      owed: max(owed - 1, 0),
-      opening: if @shape is :circular {
-        @extended(memory.opening, at, symbol)
-      } else {
-        memory.opening
-      },
+    nights = if @nights[symbol] { min(memory.nights + 1, @long_run) } else { 0 }
+    still_owed = max(owed - 1, 0)
+    if @shape is :circular {
+      return Debt { nights, owed: still_owed, opening: @extended(memory.opening, at, symbol) }
     }
+
+    // Rests past the end aren't owed, and nights only matter if they could earn one that isn't yet.
+    positions_left = @length - at - 1
+    can_earn_more = still_owed < positions_left and nights + positions_left > @long_run
+    Debt { nights: if can_earn_more { nights } else { 0 }, owed: min(still_owed, positions_left) }
   }
 
   fn can_end(self, memory: Debt) -> Bool {

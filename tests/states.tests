@@ -9,6 +9,7 @@ fn leading(row: [Text], group: [Text]) -> Size {
 
 // What a rule remembers of a row's beginning, or none if it has turned that down already.
 fn memory(rule: Rule, begun: [Text], length: Size, shape: Shape) -> List<Int>? {
+  left = length - begun.size
   match rule {
     :run_length(group, least, most) => {
       current = leading(begun.reversed(), group)
@@ -31,11 +32,15 @@ fn memory(rule: Rule, begun: [Text], length: Size, shape: Shape) -> List<Int>? {
         if run.length >= long and since > 0 { owed = max(earned - since, 0) }
       }
 
-      latest: List<Int> = [min(leading(begun.reversed(), group), long), owed]
-      if shape is :straight { return latest }
+      current = min(leading(begun.reversed(), group), long)
+      if shape is :straight {
+        if owed >= left { return [0, left] }
+        return [if current + left > long { current } else { 0 }, owed]
+      }
+
       opening = min(leading(begun, group), long)
       after_opening = if opening < long { leading(begun[opening..], then) } else { 0 }
-      latest + [opening, min(after_opening, earned), min(leading(begun, then), earned)]
+      [current, owed, opening, min(after_opening, earned), min(leading(begun, then), earned)]
     }
     :never_next(first, second) => {
       if not obeys(begun, rule, :straight) { return none }
@@ -44,7 +49,6 @@ fn memory(rule: Rule, begun: [Text], length: Size, shape: Shape) -> List<Int>? {
     }
     :total(group, least, most) => {
       used = begun.count(symbol => group.has(symbol))
-      left = length - begun.size
       if used > (most else length) or (begun.size > 0 and used + left < least) { return none }
       [max(least - used, 0), min((most else length) - used, left)]
     }

@@ -50,13 +50,19 @@ spec fn AfterTracker.opens_with(
 }
 
 spec fn AfterTracker.remembers(self, memory: Debt, nights: [Bool], rests: [Bool], at: Int) -> Bool {
-  0 <= at <= @length
-    and nights.size == @length
-    and rests.size == @length
-    and memory.nights == min(run_before(nights, at), @long_run)
-    and memory.owed == max(@rests_end(nights, at) - at, 0)
-    and @is_paid_before(nights, rests, at)
-    and (@shape is :straight or @opens_with(memory.opening, nights, rests, at))
+  if not (0 <= at <= @length and nights.size == @length and rests.size == @length) { return false }
+  run = min(run_before(nights, at), @long_run)
+  owed = max(@rests_end(nights, at) - at, 0)
+  left = @length - at
+  @is_paid_before(nights, rests, at)
+    and if @shape is :circular {
+      memory.nights == run
+        and memory.owed == owed
+        and @opens_with(memory.opening, nights, rests, at)
+    } else {
+      memory.owed == min(owed, left)
+        and memory.nights == if owed < left and run + left > @long_run { run } else { 0 }
+    }
 }
 
 // Whether the rests that a run earns by ending here are all there.
