@@ -10,7 +10,8 @@ pub data RunTracker { group: List<Bool>, min: Size, max: Size?, length: Size, sh
   where max is not some(most) or min <= most
 
 pub data Runs {
-  // The length of the run that ends here, which is 0 outside of one.
+  // The length of the run that ends here, which is 0 outside of one. Once the run can't get too
+  // long, this is no more than the minimum.
   current: Size,
   // The length of the run that opens a circle, or none while it's still being read. It can't be
   // judged until the end, where the last run joins it. In a straight row this is 0 throughout.
@@ -49,19 +50,27 @@ pub RunTracker is Tracker {
     Runs { current: 0, opening: if @shape is :circular { none } else { 0 } }
   }
 
-  fn next(self, memory: Runs, _at: Size, symbol: Size) -> Runs? {
+  fn next(self, memory: Runs, at: Size, symbol: Size) -> Runs? {
     prove every row: List<Size> {
-      if @allows(row) {
-        @all_fit(marks_of(row, @group)) and @none_is_too_long(marks_of(row, @group))
+      if @allows(row) and row.size == @length {
+        @all_fit(marks_of(row, @group))
+          and @none_is_too_long(marks_of(row, @group))
+          and @all_have_room(marks_of(row, @group))
       }
     } by {
       scan_is_enough(self, marks_of(row, @group))
       never_too_long(self, marks_of(row, @group))
+      always_has_room(self, marks_of(row, @group))
     }
 
     if @group[symbol] {
-      if @is_too_long(memory.current + 1) { return none }
-      return Runs { ..memory, current: min(memory.current + 1, @longest_to_count()) }
+      run = memory.current + 1
+      could_reach = if @shape is :circular { @length } else { run + (@length - at - 1) }
+      if @is_too_long(run) or could_reach < @min { return none }
+
+      // If a run can't get too long, then all lengths from the minimum up are alike.
+      current = if @is_too_long(could_reach) { run } else { min(run, @min) }
+      return Runs { ..memory, current }
     }
 
     if memory.opening is none { return Runs { current: 0, opening: memory.current } }
@@ -82,8 +91,3 @@ pub RunTracker is Tracker {
 fn RunTracker.is_too_short(self, run: Int) -> Bool { 0 < run < @min }
 
 fn RunTracker.is_too_long(self, run: Int) -> Bool { @max is some(most) and run > most }
-
-// If no run can be too long, then all that have reached the minimum are alike.
-fn RunTracker.longest_to_count(self) -> Size {
-  if @max is some(most) and most < @length { most } else { @min }
-}

@@ -14,12 +14,14 @@ fn memory(rule: Rule, begun: [Text], length: Size, shape: Shape) -> List<Int>? {
     :run_length(group, least, most) => {
       current = leading(begun.reversed(), group)
       opening = leading(begun, group)
+      reach = if shape is :circular { length } else { current + left }
       for run in runs(begun, group, :straight) {
         may_grow = run.last == begun.size - 1 or (shape is :circular and run.last < opening)
-        if run.length > (most else length) or (run.length < least and not may_grow) { return none }
+        longest = if may_grow { reach } else { run.length }
+        if run.length > (most else length) or longest < least { return none }
       }
 
-      cap = if most is some(limit) and limit < length { limit } else { least }
+      cap = if most is some(limit) and limit < reach { limit } else { least }
       is_opened = shape is :circular and opening < begun.size
       [min(current, cap), if is_opened { min(opening, cap) } else { -1 }]
     }

@@ -24,17 +24,32 @@ spec fn RunTracker.none_is_too_long(self, marks: [Bool]) -> Bool {
   every at in 0..=marks.size { is_within(run_before(marks, at), 0, @max) }
 }
 
+spec fn RunTracker.longest(self, run: Int, at: Int) -> Int {
+  if @shape is :circular { @length } else { run + @length - at }
+}
+
+spec fn RunTracker.counted(self, run: Int, at: Int) -> Int {
+  if is_within(@longest(run, at), 0, @max) { min(run, @min) } else { run }
+}
+
+// Each run that has begun has room to reach the minimum.
+spec fn RunTracker.all_have_room(self, marks: [Bool]) -> Bool {
+  every at in 1..=marks.size {
+    if marks[at - 1] { @longest(run_before(marks, at), at) >= @min }
+  }
+}
+
 spec fn RunTracker.remembers(self, memory: Runs, marks: [Bool], at: Int) -> Bool {
   if not 0 <= at <= marks.size == @length { return false }
   current = run_before(marks, at)
   opening = if @shape is :circular { run_from(marks, 0) } else { 0 }
   @ended_runs_fit(marks, at)
     and is_within(current, 0, @max)
-    and memory.current == min(current, @longest_to_count())
+    and memory.current == @counted(current, at)
     and if memory.opening is some(counted) {
       (@shape is :straight or opening < at)
         and is_within(opening, 0, @max)
-        and counted == min(opening, @longest_to_count())
+        and counted == if @shape is :circular { @counted(opening, at) } else { 0 }
     } else {
       @shape is :circular and current == at
     }
@@ -67,4 +82,16 @@ proof fn scan_is_enough(tracker: RunTracker, marks: [Bool]) {
 
 proof fn never_too_long(tracker: RunTracker, marks: [Bool]) {
   claim if tracker.all_fit(marks) { tracker.none_is_too_long(marks) }
+}
+
+proof fn always_has_room(tracker: RunTracker, marks: [Bool]) {
+  claim if tracker.all_fit(marks) and marks.size == tracker.length { tracker.all_have_room(marks) }
+
+  if not (tracker.all_fit(marks) and marks.size == tracker.length) { return }
+  prove every at in 1..=marks.size {
+    if marks[at - 1] { tracker.longest(run_before(marks, at), at) >= tracker.min }
+  } by {
+    end = at + run_from(marks, at)
+    prove run_before(marks, end) == run_before(marks, at) + run_from(marks, at)
+  }
 }
