@@ -260,6 +260,28 @@ test "five jobs that each get at most one block of a year's weeks need few state
   expect answer.count.decimal() == "{5 + 20 * 51 + 60 * 1275 + 120 * 20_825 + 120 * 249_900}"
 }
 
+test "a circle that has to use every shift needs few states" {
+  puzzle = circle(".".repeat(52), [
+    :run_length(["D", "N"], min: 1, max: 51),
+    :run_length(["D", "R"], min: 1, max: 51),
+    :run_length(["N", "R"], min: 1, max: 51),
+  ])
+
+  // That's all the rows, less those that use just two shifts or one.
+  lacking = Nat.from_u64(3 * (1 << 52) - 3)
+  expect fill(puzzle, max_states: 52 * 50).count.add(lacking) == Nat.from_u64(3).pow(52)
+}
+
+test "a circle where some shifts rule out others needs few states" {
+  puzzle = circle(".".repeat(52), [
+    :after_run(["D"], from_length: 1, then: ["D", "R"], count: 52),
+    :after_run(["N"], from_length: 1, then: ["N", "R"], count: 52),
+  ])
+
+  // A row has days or nights, and the row of only rests is counted once.
+  expect fill(puzzle, max_states: 52 * 50).count == Nat.from_u64(2 * (1 << 52) - 1)
+}
+
 test "limits as large as a Size are fine" {
   huge: Size = 1 << 56
   (rule, straight, circular): (Rule, Str, Str) = each(
