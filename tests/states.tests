@@ -136,11 +136,11 @@ test "with no rules, a puzzle needs no states" {
   expect expect_threshold_as_the_model_says(puzzle) == 0
 }
 
-// The fewest states that any graph of this rule could have on a straight row. Two beginnings have
-// to be kept apart only if some ending suits one and not the other. This knows nothing of memories.
-fn fewest_states(rule: Rule, symbols: [Text], length: Size) -> Size {
+// The fewest states that any graph of this rule could have. Two beginnings have to be kept apart
+// only if some ending suits one and not the other. This knows nothing of memories.
+fn fewest_states(rule: Rule, symbols: [Text], length: Size, shape: Shape) -> Size {
   // Beginnings get the same number if the same endings suit them, and 0 if none does.
-  var numbers = all_rows(symbols, length).map(row => Int(obeys(row, rule, :straight)))
+  var numbers = all_rows(symbols, length).map(row => Int(obeys(row, rule, shape)))
   var count = 0
   for _ in 0..length {
     var found = Map<List<Int>, Int>()
@@ -158,7 +158,8 @@ fn fewest_states(rule: Rule, symbols: [Text], length: Size) -> Size {
 // whether it's in a run when that makes no difference.
 fn expect_few_spare_states(rule: Rule, symbols: [Text], length: Size) {
   puzzle = Puzzle { symbols, known: List.filled(length, none), rules: [rule] }
-  expect filler.fill(puzzle, max_states: fewest_states(rule, symbols, length) + length) succeeds
+  max_states = fewest_states(rule, symbols, length, :straight) + length
+  expect filler.fill(puzzle, max_states) succeeds
 }
 
 test "no limit on runs or totals gives a straight row states that it has no use for" {
@@ -176,4 +177,24 @@ test "no rule on what comes next gives a straight row states that it has no use 
   }
 
   expect_few_spare_states(rule, ["a", "b", "c", "d"], length: 6)
+}
+
+// A circle's trackers keep the opening and the latest run apart, even where only their sum matters.
+// So they're held less tightly, and not at all for a long from_length.
+fn expect_circle_near_the_fewest_states(rule: Rule, symbols: [Text], length: Size) {
+  puzzle = Puzzle { symbols, known: List.filled(length, none), rules: [rule], shape: :circular }
+  max_states = 5 * fewest_states(rule, symbols, length, :circular)
+  expect filler.fill(puzzle, max_states) succeeds
+}
+
+test "no limit on runs gives a short circle many times the states that it has a use for" {
+  min = each(0..=11)
+  max: Size? = if each(true, false) { none } else { each(min..=11) }
+  expect_circle_near_the_fewest_states(:run_length(["a"], min, max), ["a", "b"], length: 10)
+}
+
+test "no count of rests gives a short circle many times the states that it has a use for" {
+  rule: Rule =
+    :after_run(["a", "b"], from_length: each(1..=2), then: ["b", "c"], count: each(1..=9))
+  expect_circle_near_the_fewest_states(rule, ["a", "b", "c", "d"], length: 8)
 }
