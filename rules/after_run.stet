@@ -21,23 +21,23 @@ pub data AfterTracker {
 } where long_run >= 1, earned <= length
 
 // Each of these counts stops at `long_run` or `earned`, since it makes no difference beyond that.
-// The end of a straight row can stop them sooner.
 pub data Debt {
-  // The nights that end here.
+  // The nights that end here. In a straight row this is 0 if they can't earn another rest.
   nights: Size = 0,
-  // The rests that have to come next.
+  // The rests that have to come next, up to the last position.
   owed: Size = 0,
   // How a circle opens, which its end has to fit. In a straight row this never changes.
   opening: Opening = Opening {},
 }
 
 pub data Opening {
-  // The rests from the first position on, which pay what's owed at the end.
+  // The rests from the first position on, which pay what's owed across the join. This is 0 once
+  // they're too few for any run that has yet to end.
   rests: Size = 0,
   // The nights from the first position on.
   nights: Size = 0,
-  // The rests after those nights, which the nights at the end may yet make into a long run.
-  rests_after_nights: Size = 0,
+  // Whether those nights lack a rest, should the nights at the end make them into a long run.
+  is_unrested: Bool = false,
 }
 
 pub AfterTracker is Tracker {
@@ -73,11 +73,8 @@ pub AfterTracker is Tracker {
 
   fn next(self, memory: Debt, at: Size, symbol: Size) -> Debt? {
     prove every row: List<Size> {
-      if @describes(memory, row, at)
-          and at < row.size
-          and @allows(row)
-          and @rests_end(marks_of(row, @nights), at + 1) > at {
-        marks_of(row, @rests)[at]
+      if @describes(memory, row, at) and at < row.size and @allows(row) {
+        @is_paid_before(marks_of(row, @nights), marks_of(row, @rests), at + 1)
       }
     } by {
       scan_is_enough(self, marks_of(row, @nights), marks_of(row, @rests))
@@ -86,48 +83,51 @@ pub AfterTracker is Tracker {
     ends_long_run = memory.nights == @long_run and not @nights[symbol]
     owed = if ends_long_run { @earned } else { memory.owed }
     if owed > 0 and not @rests[symbol] { return none }
+
+    positions_left = @length - at - 1
     nights = if @nights[symbol] { min(memory.nights + 1, @long_run) } else { 0 }
-    still_owed = max(owed - 1, 0)
+    still_owed = min(max(owed - 1, 0), positions_left)
     if @shape is :circular {
+      if ends_long_run and memory.opening.rests < @owed_across_join(at) { return none }
       return Debt { nights, owed: still_owed, opening: @extended(memory.opening, at, symbol) }
     }
 
-    // Rests past the end aren't owed, and nights only matter if they could earn one that isn't yet.
-    positions_left = @length - at - 1
     can_earn_more = still_owed < positions_left and nights + positions_left > @long_run
-    Debt { nights: if can_earn_more { nights } else { 0 }, owed: min(still_owed, positions_left) }
+    Debt { nights: if can_earn_more { nights } else { 0 }, owed: still_owed }
   }
 
   fn can_end(self, memory: Debt) -> Bool {
     prove every row: List<Size> {
       if @describes(memory, row, row.size) {
-        @allows(row)
-          == (@shape is :straight
-            or (memory.owed <= memory.opening.rests and @is_join_rested(memory)))
+        @allows(row) == (@shape is :straight or @is_join_rested(memory))
       }
     } by {
       scan_is_enough(self, marks_of(row, @nights), marks_of(row, @rests))
 
-      // This has the argument for why the two tests below are enough.
+      // This has the argument for why the test below is enough.
       join_is_judged(self, memory, marks_of(row, @nights), marks_of(row, @rests))
     }
 
-    @shape is :straight or (memory.owed <= memory.opening.rests and @is_join_rested(memory))
+    @shape is :straight or @is_join_rested(memory)
   }
 }
 
-// A count only grows while it reaches up to this position.
+// How many of the rests that start at this position fall after the join, if that's above 0.
+fn AfterTracker.owed_across_join(self, at: Size) -> Int { at + @earned - @length }
+
 fn AfterTracker.extended(self, opening: Opening, at: Size, symbol: Size) -> Opening {
   proved require @can_read(at, symbol)
 
+  // A count only grows while it reaches up to this position.
   var next = opening
   if @rests[symbol] and next.rests == at < @earned { next.rests += 1 }
   if @nights[symbol] and next.nights == at < @long_run { next.nights += 1 }
+  if next.rests < @owed_across_join(at + 1) { next.rests = 0 }
 
   // A run that's long by itself has been dealt with like any other.
-  is_counting = next.nights < @long_run and next.nights + next.rests_after_nights == at
-  if @rests[symbol] and is_counting and next.rests_after_nights < @earned {
-    next.rests_after_nights += 1
+  if next.nights < @long_run and next.nights <= at < next.nights + @earned {
+    is_short_at_join = next.nights == at and opening.rests < @owed_across_join(at)
+    if is_short_at_join or not @rests[symbol] { next.is_unrested = true }
   }
 
   next
@@ -135,12 +135,5 @@ fn AfterTracker.extended(self, opening: Opening, at: Size, symbol: Size) -> Open
 
 // If a run only becomes long across the join, whether it has its rests.
 fn AfterTracker.is_join_rested(self, memory: Debt) -> Bool {
-  opening = memory.opening
-  is_endless = opening.nights == @length
-  is_long_when_joined = opening.nights < @long_run <= opening.nights + memory.nights
-  if is_endless or not is_long_when_joined { return true }
-
-  // If the groups overlap, those rests can run on to the end, and across the join.
-  reaches_join = opening.nights + opening.rests_after_nights == @length
-  opening.rests_after_nights + (if reaches_join { opening.rests } else { 0 }) >= @earned
+  not memory.opening.is_unrested or memory.opening.nights + memory.nights < @long_run
 }

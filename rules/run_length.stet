@@ -9,9 +9,9 @@ part proofs/run_length
 pub data RunTracker { group: List<Bool>, min: Size, max: Size?, length: Size, shape: Shape }
   where max is not some(most) or min <= most
 
+// Once these runs can't get too long, they're only counted up to the minimum.
 pub data Runs {
-  // The length of the run that ends here, which is 0 outside of one. Once the run can't get too
-  // long, this is no more than the minimum.
+  // The length of the run that ends here, which is 0 outside of one.
   current: Size,
   // The length of the run that opens a circle, or none while it's still being read. It can't be
   // judged until the end, where the last run joins it. In a straight row this is 0 throughout.
@@ -52,7 +52,7 @@ pub RunTracker is Tracker {
 
   fn next(self, memory: Runs, at: Size, symbol: Size) -> Runs? {
     prove every row: List<Size> {
-      if @allows(row) and row.size == @length {
+      if @allows(row) {
         @all_fit(marks_of(row, @group))
           and @none_is_too_long(marks_of(row, @group))
           and @all_have_room(marks_of(row, @group))
@@ -63,19 +63,24 @@ pub RunTracker is Tracker {
       always_has_room(self, marks_of(row, @group))
     }
 
+    var (current, opening) = (0, memory.opening)
     if @group[symbol] {
-      run = memory.current + 1
-      could_reach = if @shape is :circular { @length } else { run + (@length - at - 1) }
-      if @is_too_long(run) or could_reach < @min { return none }
-
-      // If a run can't get too long, then all lengths from the minimum up are alike.
-      current = if @is_too_long(could_reach) { run } else { min(run, @min) }
-      return Runs { ..memory, current }
+      current = memory.current + 1
+      if @is_too_long(current) { return none }
+    } else if opening is none {
+      opening = memory.current
+    } else if @is_too_short(memory.current) {
+      return none
     }
 
-    if memory.opening is none { return Runs { current: 0, opening: memory.current } }
-    if @is_too_short(memory.current) { return none }
-    Runs { ..memory, current: 0 }
+    // Neither run can get longer than this, which takes every position that's left, and the join.
+    joined = current + (opening else 0)
+    could_reach = joined + (@length - at - 1)
+    if joined > 0 and could_reach < @min { return none }
+    if @is_too_long(could_reach) { return Runs { current, opening } }
+
+    // Since neither can get too long, all lengths from the minimum up are alike.
+    Runs { current: min(current, @min), opening: opening.map(run => min(run, @min)) }
   }
 
   fn can_end(self, memory: Runs) -> Bool {

@@ -19,13 +19,19 @@ spec fn AfterTracker.rests_end(self, nights: [Bool], at: Int) -> Int {
   if @earns_rests(nights, at - 1) { at - 1 + @earned } else { @rests_end(nights, at - 1) }
 }
 
+// Whether the rests that start at `end` are there before this position, and across any join.
+spec fn AfterTracker.is_paid_up(self, rests: [Bool], end: Int, at: Int) -> Bool {
+  require 0 <= end, at <= rests.size
+
+  (every i in end..min(end + @earned, at) { rests[i] })
+    and (@shape is :straight or end + @earned - @length <= run_from(rests, 0))
+}
+
 spec fn AfterTracker.is_paid_before(self, nights: [Bool], rests: [Bool], at: Int) -> Bool {
   require at <= rests.size
 
   every end in 0..at {
-    if @earns_rests(nights, end) {
-      every i in end..min(end + @earned, at) { rests[i] }
-    }
+    if @earns_rests(nights, end) { @is_paid_up(rests, end, at) }
   }
 }
 
@@ -36,32 +42,25 @@ spec fn AfterTracker.opens_with(
   rests: [Bool],
   at: Int,
 ) -> Bool {
-  require nights.size == rests.size
+  require nights.size == rests.size, at <= rests.size
 
   run = run_from(nights, 0)
-  opening.rests == min(run_from(rests, 0), min(at, @earned))
+  rested = min(run_from(rests, 0), min(at, @earned))
+  opening.rests == (if rested < at + @earned - @length { 0 } else { rested })
     and opening.nights == min(run, min(at, @long_run))
-    and opening.rests_after_nights
-      == if run < min(at, @long_run) {
-        min(run_from(rests, run), min(at - run, @earned))
-      } else {
-        0
-      }
+    and opening.is_unrested == (run < min(at, @long_run) and not @is_paid_up(rests, run, at))
 }
 
 spec fn AfterTracker.remembers(self, memory: Debt, nights: [Bool], rests: [Bool], at: Int) -> Bool {
   if not (0 <= at <= @length and nights.size == @length and rests.size == @length) { return false }
   run = min(run_before(nights, at), @long_run)
-  owed = max(@rests_end(nights, at) - at, 0)
   left = @length - at
   @is_paid_before(nights, rests, at)
+    and memory.owed == min(max(@rests_end(nights, at) - at, 0), left)
     and if @shape is :circular {
-      memory.nights == run
-        and memory.owed == owed
-        and @opens_with(memory.opening, nights, rests, at)
+      memory.nights == run and @opens_with(memory.opening, nights, rests, at)
     } else {
-      memory.owed == min(owed, left)
-        and memory.nights == if owed < left and run + left > @long_run { run } else { 0 }
+      memory.nights == if memory.owed < left and run + left > @long_run { run } else { 0 }
     }
 }
 
@@ -127,38 +126,26 @@ proof fn scan_is_enough(tracker: AfterTracker, nights: [Bool], rests: [Bool]) {
   }
 }
 
-// What the last memory says about the rests that cross the join, and about the run that does.
+// What the last memory says about the run that crosses the join.
 proof fn join_is_judged(tracker: AfterTracker, memory: Debt, nights: [Bool], rests: [Bool]) {
   require tracker.remembers(memory, nights, rests, tracker.length)
   claim tracker.is_all_paid(nights, rests)
-    == (tracker.shape is :straight
-      or (memory.owed <= memory.opening.rests and tracker.is_join_rested(memory)))
+    == (tracker.shape is :straight or tracker.is_join_rested(memory))
 
   if tracker.shape is :straight { return }
   length = tracker.length
   run = run_from(nights, 0)
-  is_inside_paid = every end in 0..length {
-    if tracker.earns_rests(nights, end) { tracker.is_paid(rests, end) }
-  }
-
   is_long_when_joined = run < length and run < tracker.long_run <= run + run_before(nights, length)
 
-  // Only the opening run can be made long by the join. The scan has seen every other long run, and
-  // of their rests, only those that are still owed at the end remain to be checked.
+  // Only the opening run can be made long by the join. The scan has checked every other long run.
   prove tracker.is_all_paid(nights, rests)
-    == (is_inside_paid and (not is_long_when_joined or tracker.is_paid(rests, run)))
-
-  // The rests that open the circle pay what's still owed.
-  prove is_inside_paid == (memory.owed <= memory.opening.rests)
-
-  // The tracker's other test is for the opening run.
-  prove tracker.is_join_rested(memory) == (not is_long_when_joined or tracker.is_paid(rests, run))
+    == (not is_long_when_joined or tracker.is_paid(rests, run))
 }
 
 spec fn AfterTracker.is_capped(self, memory: Debt) -> Bool {
   opening = memory.opening
   max(memory.nights, opening.nights) <= @long_run
-    and max(memory.owed, max(opening.rests, opening.rests_after_nights)) <= @earned
+    and max(memory.owed, max(opening.rests, Int(opening.is_unrested))) <= @earned
     and (@shape is :circular or opening == Opening {})
 }
 
@@ -169,7 +156,7 @@ spec fn AfterTracker.debt_number(self, memory: Debt) -> Int {
 }
 
 spec fn AfterTracker.opening_number(self, opening: Opening) -> Int {
-  pair = opening.rests_after_nights * (@long_run + 1) + opening.nights
+  pair = Int(opening.is_unrested) * (@long_run + 1) + opening.nights
   opening.rests * @pair_count() + pair
 }
 
@@ -192,12 +179,12 @@ proof fn debts_are_numbered(tracker: AfterTracker, a: Debt, b: Debt) {
   (nights, rests, pairs) = (tracker.long_run + 1, tracker.earned + 1, tracker.pair_count())
   (x, y) = (a.opening, b.opening)
   two_digits(a.owed, a.nights, b.owed, b.nights, rests, nights)
-  two_digits(x.rests_after_nights, x.nights, y.rests_after_nights, y.nights, rests, nights)
+  two_digits(Int(x.is_unrested), x.nights, Int(y.is_unrested), y.nights, rests, nights)
   two_digits(
     x.rests,
-    x.rests_after_nights * nights + x.nights,
+    Int(x.is_unrested) * nights + x.nights,
     y.rests,
-    y.rests_after_nights * nights + y.nights,
+    Int(y.is_unrested) * nights + y.nights,
     rests,
     pairs,
   )

@@ -24,32 +24,39 @@ spec fn RunTracker.none_is_too_long(self, marks: [Bool]) -> Bool {
   every at in 0..=marks.size { is_within(run_before(marks, at), 0, @max) }
 }
 
-spec fn RunTracker.longest(self, run: Int, at: Int) -> Int {
-  if @shape is :circular { @length } else { run + @length - at }
+// The length of the run that opens a circle, if it has ended before this position, or else 0.
+spec fn RunTracker.opened(self, marks: [Bool], at: Int) -> Int {
+  if @shape is :circular and run_from(marks, 0) < at { run_from(marks, 0) } else { 0 }
 }
 
-spec fn RunTracker.counted(self, run: Int, at: Int) -> Int {
-  if is_within(@longest(run, at), 0, @max) { min(run, @min) } else { run }
+// What the last run and the opening one add up to, at this position.
+spec fn RunTracker.joined(self, marks: [Bool], at: Int) -> Int {
+  require 0 <= at <= marks.size
+
+  run_before(marks, at) + @opened(marks, at)
 }
 
 // Each run that has begun has room to reach the minimum.
 spec fn RunTracker.all_have_room(self, marks: [Bool]) -> Bool {
-  every at in 1..=marks.size {
-    if marks[at - 1] { @longest(run_before(marks, at), at) >= @min }
-  }
+  every at in 0..=marks.size { @has_room(marks, at) }
+}
+
+spec fn RunTracker.has_room(self, marks: [Bool], at: Int) -> Bool {
+  require 0 <= at <= marks.size
+
+  @joined(marks, at) == 0 or @joined(marks, at) + marks.size - at >= @min
 }
 
 spec fn RunTracker.remembers(self, memory: Runs, marks: [Bool], at: Int) -> Bool {
   if not 0 <= at <= marks.size == @length { return false }
-  current = run_before(marks, at)
-  opening = if @shape is :circular { run_from(marks, 0) } else { 0 }
+  (current, opening) = (run_before(marks, at), @opened(marks, at))
+  most = if is_within(current + opening + @length - at, 0, @max) { @min } else { @length }
   @ended_runs_fit(marks, at)
     and is_within(current, 0, @max)
-    and memory.current == @counted(current, at)
+    and is_within(opening, 0, @max)
+    and memory.current == min(current, most)
     and if memory.opening is some(counted) {
-      (@shape is :straight or opening < at)
-        and is_within(opening, 0, @max)
-        and counted == if @shape is :circular { @counted(opening, at) } else { 0 }
+      (@shape is :straight or current < at) and counted == min(opening, most)
     } else {
       @shape is :circular and current == at
     }
@@ -85,12 +92,10 @@ proof fn never_too_long(tracker: RunTracker, marks: [Bool]) {
 }
 
 proof fn always_has_room(tracker: RunTracker, marks: [Bool]) {
-  claim if tracker.all_fit(marks) and marks.size == tracker.length { tracker.all_have_room(marks) }
+  claim if tracker.all_fit(marks) { tracker.all_have_room(marks) }
 
-  if not (tracker.all_fit(marks) and marks.size == tracker.length) { return }
-  prove every at in 1..=marks.size {
-    if marks[at - 1] { tracker.longest(run_before(marks, at), at) >= tracker.min }
-  } by {
+  if not tracker.all_fit(marks) { return }
+  prove every at in 0..=marks.size { tracker.has_room(marks, at) } by {
     end = at + run_from(marks, at)
     prove run_before(marks, end) == run_before(marks, at) + run_from(marks, at)
   }
