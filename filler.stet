@@ -98,6 +98,7 @@ fn possible_at(graph: Graph, puzzle: Puzzle, at: Size) -> List<Text> {
 
   var possible = List<Text>()
   for number, symbol in puzzle.symbols {
+    // Each listed symbol is possible, and no possible one has been passed over.
     invariant every listed in possible { is_possible(puzzle, at, listed) }
     invariant every row: List<Size> {
       if graph.has(row) and row[at] < number { possible.has(puzzle.symbols[row[at]]) }

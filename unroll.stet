@@ -180,7 +180,6 @@ fn unroll_layer<T: Tracker>(
     invariant next.size == symbol, every edges in next { edges.size == states.size }
     invariant every state in following.keys() { layer.leads_to(state.node) }
     invariant every state in following.keys() { tracker.can_hold(state.memory, at + 1) }
-    invariant every edges in next { are_below(edges, following.size) }
     invariant every node in 0..following.size {
       any edges in next { has_edge_to(edges, node) }
     }

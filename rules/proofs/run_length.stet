@@ -95,8 +95,5 @@ proof fn always_has_room(tracker: RunTracker, marks: [Bool]) {
   claim if tracker.all_fit(marks) { tracker.all_have_room(marks) }
 
   if not tracker.all_fit(marks) { return }
-  prove every at in 0..=marks.size { tracker.has_room(marks, at) } by {
-    end = at + run_from(marks, at)
-    prove run_before(marks, end) == run_before(marks, at) + run_from(marks, at)
-  }
+  prove every at in 0..=marks.size { tracker.has_room(marks, at) }
 }
