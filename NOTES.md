@@ -8,6 +8,8 @@ SPEC.md leaves these open. Each has the answer that the package gives today.
 - **How long is the run in a circle that's all nights?** It's one run, as long as the circle. It never ends, so no rests are owed. A caller who repeats the circle as a rota should add a total that rules it out.
 - **Are the rotations of a circle different completions?** Yes, since positions are numbered, and may be known or have their own costs.
 - **What has a cost?** A symbol at a position. Changing from one symbol to another has none.
+- **Should a puzzle that's too large be refused by default?** No. With no `max_states`, it can use up the caller's memory. The alternative is a default limit, which would also refuse puzzles that a large machine could solve.
+- **Should `max_states` bound memory?** No. It counts states, and each takes memory for every symbol. The alternative is to count states times symbols, which would change what callers' limits mean.
 
 ## What must always hold
 1. A completion that I'm given obeys every one of my rules.
@@ -18,6 +20,7 @@ SPEC.md leaves these open. Each has the answer that the package gives today.
 6. In a circle, a run that crosses the join counts as one run.
 7. No puzzle makes `fill` panic or run forever, though a large one can use up the memory.
 8. A puzzle that has no mistake is refused exactly when it needs more states than my `max_states`.
+9. My program can be proved and released with this package in it.
 
 ## Other rules
 - In a circle of one position, that position is its own neighbor.
@@ -25,6 +28,6 @@ SPEC.md leaves these open. Each has the answer that the package gives today.
 - A `from_length` of 0 means the same as 1.
 - A run's `min` of 0 means the same as 1, unless its `max` is 0. Then `min: 0` is accepted, and bans the group's symbols, while `min: 1` is refused as above the `max`.
 - Of several mistakes, the first is reported. The symbols are checked first, then the known positions, the rules and the costs, each in its own order. Within a rule or a cost, names come before numbers. The number of costs is checked last.
-- `max_states` applies to each rule's unrolling separately, with totals last. It counts the states before each position, including those that are then trimmed. A puzzle with no rules needs none.
+- `max_states` applies to each rule's unrolling separately, with totals last. It counts the states before each position, including those that are then trimmed, but not those after the last. A puzzle with no rules needs none.
 - A group may be empty, or name a symbol twice.
 - A sequence of no positions has one completion, unless a total asks for at least one symbol.
