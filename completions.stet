@@ -6,6 +6,7 @@ import ./meaning {
 }
 import ./puzzle { Puzzle, Rule, Shape }
 import ./rules/after_run { AfterTracker }
+import ./rules/chosen_total { ChosenTracker }
 import ./rules/never_next { NeighborTracker }
 import ./rules/proofs/marks as scanning { marks_of }
 import ./rules/run_length { RunTracker }
@@ -22,8 +23,9 @@ pub fn completions(puzzle: Puzzle, max_states: Size?) -> Graph fails TooManyStat
   known = puzzle.known.map(cell => cell.map(symbol => puzzle.number_of(symbol)))
   var graph = Graph.of_known(known, puzzle.symbols.size)
 
-  // Totals widen the graph the most, so they go last, and the other rules work on a narrow one.
-  rules = puzzle.rules.sorted_by(rule => rule is :total(_, _, _))
+  // The further a total reaches, the more it widens the graph. So those go last, and the other
+  // rules work on a narrow one.
+  rules = puzzle.rules.sorted_by(rule => reach(rule))
   proof order_keeps_width(rules, puzzle.rules, puzzle.shape)
   for done, rule in rules {
     invariant has_size_of(puzzle, graph)
@@ -49,10 +51,19 @@ pub fn completions(puzzle: Puzzle, max_states: Size?) -> Graph fails TooManyStat
   graph
 }
 
+// The number of positions that a rule keeps a count over, from the first to the last.
+fn reach(rule: Rule) -> Int {
+  match rule {
+    :run_length(_, _, _) | :after_run(_, _, _, _) | :never_next(_, _) => 0
+    :chosen_total(_, positions, _, _) => (positions.max() else 0) - (positions.min() else 0) + 1
+    :total(_, _, _) => Int.max_value()
+  }
+}
+
 // Returns the graph of the rows that obey this rule too.
 fn with_rule(graph: Graph, rule: Rule, puzzle: Puzzle, max_states: Size?) -> Graph
     fails TooManyStates {
-  proved require has_size_of(puzzle, graph), is_sound(rule, puzzle.symbols)
+  proved require has_size_of(puzzle, graph), is_sound(rule, puzzle.symbols, puzzle.known.size)
 
   spec most_wide = widest(graph.layers) * factor(rule, puzzle.shape)
   claim if fails refusal {
@@ -115,6 +126,10 @@ fn with_rule(graph: Graph, rule: Rule, puzzle: Puzzle, max_states: Size?) -> Gra
     })
     :total(symbols, min, max) =>
       unroll(graph, max_states, TotalTracker { group: members(symbols, puzzle), min, max, length })
+    :chosen_total(symbols, positions, min, max) => {
+      tracker = ChosenTracker.new(members(symbols, puzzle), positions, min, max, length)
+      unroll(graph, max_states, tracker)
+    }
   }
 }
 

@@ -9,19 +9,22 @@ pub spec fn is_well_formed(puzzle: Puzzle) -> Bool {
     and (every cell in puzzle.known {
       if cell is some(symbol) { symbols.has(symbol) }
     })
-    and (every rule in puzzle.rules { is_sound(rule, symbols) })
+    and (every rule in puzzle.rules { is_sound(rule, symbols, puzzle.known.size) })
     and puzzle.costs.size * puzzle.known.size < 1 << 64
     and every cost in puzzle.costs {
       symbols.has(cost.symbol) and (cost.position is not some(at) or at < puzzle.known.size)
     }
 }
 
-pub spec fn is_sound(rule: Rule, symbols: [Text]) -> Bool {
+pub spec fn is_sound(rule: Rule, symbols: [Text], length: Int) -> Bool {
   match rule {
     :run_length(group, min, max) | :total(group, min, max) =>
       are_among(group, symbols) and is_within(min, 0, max)
     :after_run(first, _, second, _) | :never_next(first, second) =>
       are_among(first, symbols) and are_among(second, symbols)
+    :chosen_total(group, positions, min, max) => are_among(group, symbols)
+      and is_within(min, 0, max)
+      and every at in positions { at < length }
   }
 }
 
@@ -42,6 +45,8 @@ pub spec fn has_mistake(puzzle: Puzzle, mistake: Mistake) -> Bool {
       and any cost in puzzle.costs { cost.position == at }
     :too_many_costs(count, positions) =>
       count == puzzle.costs.size and positions == puzzle.known.size and count * positions >= 1 << 64
+    :no_such_chosen_position(at) => at >= puzzle.known.size
+      and any rule in puzzle.rules { rule is :chosen_total(_, chosen, _, _) and chosen.has(at) }
   }
 }
 
@@ -54,7 +59,8 @@ spec fn is_named(puzzle: Puzzle, symbol: Text) -> Bool {
 
 spec fn is_in_rule(rule: Rule, symbol: Text) -> Bool {
   match rule {
-    :run_length(group, _, _) | :total(group, _, _) => group.has(symbol)
+    :run_length(group, _, _) | :total(group, _, _) | :chosen_total(group, _, _, _) =>
+      group.has(symbol)
     :after_run(first, _, second, _) | :never_next(first, second) =>
       first.has(symbol) or second.has(symbol)
   }
@@ -62,7 +68,8 @@ spec fn is_in_rule(rule: Rule, symbol: Text) -> Bool {
 
 spec fn has_limits(rule: Rule, least: Size, most: Size) -> Bool {
   match rule {
-    :run_length(_, min, max) | :total(_, min, max) => min == least and max == most
+    :run_length(_, min, max) | :total(_, min, max) | :chosen_total(_, _, min, max) =>
+      min == least and max == most
     :after_run(_, _, _, _) | :never_next(_, _) => false
   }
 }
@@ -106,6 +113,8 @@ pub spec fn obeys(row: [Text], rule: Rule, shape: Shape) -> Bool {
       runs_are_followed(marks(row, symbols), from_length, marks(row, then), count, shape)
     :never_next(first, second) => is_never_next(marks(row, first), marks(row, second), shape)
     :total(symbols, min, max) => total_fits(marks(row, symbols), min, max)
+    :chosen_total(symbols, positions, min, max) =>
+      chosen_total_fits(marks(row, symbols), positions, min, max)
   }
 }
 
@@ -172,6 +181,14 @@ pub spec fn total_fits(marks: [Bool], min: Size, max: Size?) -> Bool {
   is_within(marks.count(mark => mark), min, max)
 }
 
+pub spec fn chosen_total_fits(marks: [Bool], positions: [Size], min: Size, max: Size?) -> Bool {
+  is_within(range_list(0, marks.size).count(at => marks[at] and is_chosen(positions, at)), min, max)
+}
+
+pub spec fn is_chosen(positions: [Size], at: Int) -> Bool {
+  any chosen in positions { chosen == at }
+}
+
 // No puzzle needs a larger `max_states` than this, and most need far less.
 pub spec fn enough_states(puzzle: Puzzle) -> Int {
   if puzzle.rules.size == 0 {
@@ -203,6 +220,6 @@ pub spec fn factor(rule: Rule, shape: Shape) -> Int {
       if shape is :circular { (count + 1) * pairs * pairs } else { pairs }
     }
     :never_next(_, _) => if shape is :circular { 4 } else { 2 }
-    :total(_, min, max) => (max else min) + 1
+    :total(_, min, max) | :chosen_total(_, _, min, max) => (max else min) + 1
   }
 }

@@ -48,9 +48,10 @@ pub proof fn zero_means_one(
 }
 
 // The join is like any other place in a circle. Moving the first symbol to the end never makes a
-// row break a rule. Nor can it mend one, since enough such turns bring the row back.
+// row break a rule. Nor can it mend one, since enough such turns bring the row back. A
+// chosen total is left out, since its positions stay where they are.
 pub proof fn the_join_is_nowhere_special(row: [Text], rule: Rule) {
-  require row.size > 0, obeys(row, rule, :circular)
+  require row.size > 0, obeys(row, rule, :circular), rule is not :chosen_total(_, _, _, _)
 
   spec turned = row[1..] + [row[0]]
   claim obeys(turned, rule, :circular)
@@ -72,6 +73,6 @@ pub proof fn the_join_is_nowhere_special(row: [Text], rule: Rule) {
       marks(row, second),
       marks(turned, second),
     )
-    :total(_, _, _) => {}
+    :total(_, _, _) | :chosen_total(_, _, _, _) => {}
   }
 }

@@ -25,6 +25,9 @@ pub type Rule =
   | never_next(first: List<Text>, second: List<Text>)
   // From `min` to `max` positions hold one of these symbols.
   | total(symbols: List<Text>, min: Size, max: Size?)
+  // From `min` to `max` of these positions, counted from 0, hold one of these symbols. A position
+  // that's listed twice counts once.
+  | chosen_total(symbols: List<Text>, positions: List<Size>, min: Size, max: Size?)
 
 // What it costs to use a symbol at one position, counted from 0, or at any position if that's none.
 // The costs that apply are added up, at known positions too. A negative one is a preference.
@@ -36,6 +39,7 @@ pub type Mistake =
   | min_above_max(min: Size, max: Size)
   | no_such_position(Size)
   | too_many_costs(count: Size, positions: Size)
+  | no_such_chosen_position(Size)
 
 pub Mistake is Shown {
   fn text(self) -> Text {
@@ -46,6 +50,8 @@ pub Mistake is Shown {
       :no_such_position(at) => "a cost is for position {at}, which is past the sequence's end"
       :too_many_costs(count, positions) =>
         "{count} costs over {positions} positions could add up to more than an i128 holds"
+      :no_such_chosen_position(at) =>
+        "a chosen total lists position {at}, which is past the sequence's end"
     }
   }
 }
@@ -74,6 +80,11 @@ pub fn Puzzle.check(self) fails Mistake {
         @check_group(first)
         @check_group(second)
       }
+      :chosen_total(symbols, positions, min, max) => {
+        @check_group(symbols)
+        check_limits(min, max)
+        check_positions(positions, @known.size)
+      }
     }
   }
 
@@ -95,6 +106,12 @@ fn Puzzle.check_symbol(self, symbol: Str) fails Mistake {
 
 fn check_limits(min: Size, max: Size?) fails Mistake {
   if max is some(most) and min > most { fail :min_above_max(min, most) }
+}
+
+fn check_positions(positions: [Size], length: Size) fails Mistake {
+  for at in positions {
+    if at >= length { fail :no_such_chosen_position(at) }
+  }
 }
 
 // Each cost could be charged at each position, and an i128 holds any sum of under 2^64 Ints.

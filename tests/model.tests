@@ -55,6 +55,8 @@ pub fn obeys(row: [Text], rule: Rule, shape: Shape) -> Bool {
       not (first.has(symbol) and symbols_after(row, at, 1, shape).any(next => second.has(next)))
     }
     :total(symbols, min, max) => is_within(row.count(symbol => symbols.has(symbol)), min, max)
+    :chosen_total(symbols, positions, min, max) =>
+      is_within(Set.of(positions).count(at => symbols.has(row[at])), min, max)
   }
 }
 
@@ -96,15 +98,21 @@ fn random_group(edit rng: random.Rng, symbols: [Text]) -> List<Text> {
   group
 }
 
+// They're in any order, and may repeat.
+fn random_positions(edit rng: random.Rng, length: Size) -> List<Size> {
+  List.filled_by(rng.below(2 * length + 1), _ => rng.below(length))
+}
+
 // Its numbers go a little past the length of the row.
 fn random_rule(edit rng: random.Rng, symbols: [Text], length: Size) -> Rule {
   group = random_group(edit rng, symbols)
   min = rng.below(if rng.below(4) == 0 { length + 3 } else { 3 })
   max: Size? = if rng.below(3) == 0 { none } else { min + rng.below(length + 2) }
-  match rng.below(4) {
+  match rng.below(5) {
     0 => :run_length(group, min, max)
     1 => :never_next(group, random_group(edit rng, symbols))
     2 => :after_run(group, min, random_group(edit rng, symbols), rng.below(length + 3))
+    3 => :chosen_total(group, random_positions(edit rng, length), min, max)
     else => :total(group, min, max)
   }
 }
@@ -146,6 +154,10 @@ fn unknown_among(names: [Text], symbols: [Text]) -> List<Mistake> {
   names.filter(name => not symbols.has(name)).map(name => Mistake.unknown_symbol(name))
 }
 
+fn crossed_limits(min: Size, max: Size?) -> List<Mistake> {
+  if max is some(most) and most < min { [:min_above_max(min, most)] } else { [] }
+}
+
 // Lists all of a puzzle's mistakes, in the order that NOTES.md gives.
 fn mistakes(puzzle: Puzzle) -> List<Mistake> {
   var found = List<Mistake>(), seen = Set<Text>()
@@ -156,12 +168,16 @@ fn mistakes(puzzle: Puzzle) -> List<Mistake> {
   found += unknown_among(puzzle.known.filter_map(cell => cell), puzzle.symbols)
   for rule in puzzle.rules {
     match rule {
-      :run_length(group, min, max) | :total(group, min, max) => {
-        found += unknown_among(group, puzzle.symbols)
-        if max is some(most) and most < min { found.push(:min_above_max(min, most)) }
-      }
+      :run_length(group, min, max) | :total(group, min, max) =>
+        found += unknown_among(group, puzzle.symbols) + crossed_limits(min, max)
       :after_run(first, _, second, _) | :never_next(first, second) =>
         found += unknown_among(first + second, puzzle.symbols)
+      :chosen_total(group, positions, min, max) => {
+        found += unknown_among(group, puzzle.symbols) + crossed_limits(min, max)
+        for at in positions {
+          if puzzle.known.get(at) is none { found.push(:no_such_chosen_position(at)) }
+        }
+      }
     }
   }
 
@@ -182,13 +198,17 @@ fn slip(edit rng: random.Rng, edit puzzle: Puzzle) {
   length = puzzle.known.size
   rule_at = rng.below(puzzle.rules.size + 1)
   cost_at = rng.below(puzzle.costs.size + 1)
-  match rng.below(7) {
+  match rng.below(8) {
     0 => puzzle.symbols.insert(rng.below(puzzle.symbols.size + 1), name)
     1 => if length > 0 { puzzle.known[rng.below(length)] = name }
     2 => puzzle.rules.insert(rule_at, random_rule(edit rng, names, length))
     3 => puzzle.rules.insert(rule_at, :run_length([name], rng.below(3), rng.below(3)))
     4 => puzzle.rules.insert(rule_at, :total([name], rng.below(3), rng.below(3)))
     5 => puzzle.costs.insert(cost_at, random_cost(edit rng, names, length))
+    6 => {
+      positions = random_positions(edit rng, length + 2)
+      puzzle.rules.insert(rule_at, :chosen_total([name], positions, rng.below(2), rng.below(3)))
+    }
     else => {
       position = max(length - 1, 0) + rng.below(3)
       puzzle.costs.insert(cost_at, Cost { symbol: name, amount: 1, position })
@@ -223,6 +243,7 @@ test "a fixed batch of slips has every kind of mistake, and some that aren't one
   expect reported.count(mistake => mistake is some(:unknown_symbol(_))) > 30
   expect reported.count(mistake => mistake is some(:min_above_max(_, _))) > 30
   expect reported.count(mistake => mistake is some(:no_such_position(_))) > 30
+  expect reported.count(mistake => mistake is some(:no_such_chosen_position(_))) > 30
   expect reported.count(mistake => mistake is none) > 30
 }
 
@@ -243,6 +264,20 @@ test "every small limit on runs and totals, on every short row" {
   max: Size? = if each(true, false) { none } else { min + each(0..=3) }
   rule: Rule = each(:run_length(["a"], min, max), :total(["a"], min, max))
   expect_rule_as_the_model_says(rule, ["a", "b"], longest: 7)
+}
+
+test "every small limit on every choice of positions, on every row of five" {
+  min = each(0..=4)
+  max: Size? = if each(true, false) { none } else { min + each(0..=2) }
+  rows = all_rows(["a", "b"], 5)
+  for choice in rows {
+    positions = List.filled_by(5, at => Size(at)).filter(at => choice[at] == "a")
+    rule: Rule = :chosen_total(["a"], positions, min, max)
+    for row in rows {
+      puzzle = Puzzle { symbols: ["a", "b"], known: row.map(symbol => some(symbol)), rules: [rule] }
+      expect filler.fill(puzzle).count.is_zero() != obeys(row, rule, :straight)
+    }
+  }
 }
 
 // Of these four symbols, one is in each group alone, one is in both, and one is in neither.

@@ -59,13 +59,27 @@ fn memory(rule: Rule, begun: [Text], length: Size, shape: Shape) -> List<Int>? {
       if used > (most else length) or (begun.size > 0 and used + left < least) { return none }
       [max(least - used, 0), min((most else length) - used, left)]
     }
+    :chosen_total(group, positions, least, most) => {
+      chosen = Set.of(positions)
+      passed = chosen.filter(at => at < begun.size).map(at => begun[at])
+      memory(:total(group, least, most), passed, chosen.size, shape)
+    }
   }
+}
+
+// The rules in the order that NOTES.md says they're unrolled in.
+fn in_order(rules: [Rule]) -> List<Rule> {
+  rules.sorted_by(rule => match rule {
+    :run_length(_, _, _) | :after_run(_, _, _, _) | :never_next(_, _) => (0, 0)
+    :chosen_total(_, positions, _, _) =>
+      (1, 1 + (positions.max() else 0) - (positions.min() else 0))
+    :total(_, _, _) => (2, 0)
+  })
 }
 
 fn states_needed(puzzle: Puzzle) -> Size {
   length = puzzle.known.size
-  rules = puzzle.rules.filter(rule => rule is not :total(_, _, _))
-    + puzzle.rules.filter(rule => rule is :total(_, _, _))
+  rules = in_order(puzzle.rules)
   var rows = all_rows(puzzle.symbols, length)
     .filter(row => { is_valid(row, Puzzle { ..puzzle, rules: [] }) })
 
@@ -106,7 +120,7 @@ test "a random puzzle is solved with the states that it needs, and not with one 
 }
 
 test "a fixed batch of puzzles has the model's thresholds, and many are above a state a position" {
-  needs = List.filled_by(1100, seed => expect_threshold_as_the_model_says(random_puzzle(u64(seed))))
+  needs = List.filled_by(1300, seed => expect_threshold_as_the_model_says(random_puzzle(u64(seed))))
   expect needs.count(needed => needed > 10) > 150
 }
 
@@ -171,6 +185,13 @@ test "no limit on runs or totals gives a straight row states that it has no use 
   min = each(0..=10)
   max: Size? = if each(true, false) { none } else { each(min..=10) }
   rule: Rule = each(:run_length(["a"], min, max), :total(["a"], min, max))
+  expect_few_spare_states(rule, ["a", "b"], length: 9)
+}
+
+test "no chosen total gives a row states that it has no use for" {
+  min = each(0..=6)
+  max: Size? = if each(true, false) { none } else { each(min..=6) }
+  rule: Rule = :chosen_total(["a"], [6, 1, 2, 4, 2, 7], min, max)
   expect_few_spare_states(rule, ["a", "b"], length: 9)
 }
 

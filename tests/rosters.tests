@@ -1,0 +1,69 @@
+// Rosters that are limited week by week, with answers that the package's owner worked out.
+import big { Nat }
+import filler { Cost, Puzzle, Rule, Shape }
+
+// A row such as "W..R" of work, which is preferred, and rests. A dot is still to be filled.
+fn work(row: Str, rules: [Rule], shape: Shape = :straight) -> Puzzle {
+  Puzzle {
+    symbols: ["W", "R"],
+    known: row.char_list().map(letter => if letter == '.' { none } else { some("{letter}") }),
+    rules,
+    shape,
+    costs: [Cost { symbol: "W", amount: -1 }],
+  }
+}
+
+// Writes the count, the cheapest completion and its cost.
+fn summary(puzzle: Puzzle) -> Text {
+  answer = filler.fill(puzzle)
+  best = answer.cheapest else return "{answer.count}"
+  "{answer.count} {best.symbols.join("")} {best.cost}"
+}
+
+fn possible(puzzle: Puzzle) -> Text {
+  filler.fill(puzzle).possible.map(symbols => symbols.join("")).join(" ")
+}
+
+fn refusal(rule: Rule) -> Text {
+  _ = filler.fill(work(".....", [rule])) catch e { return "{e}" }
+  "accepted"
+}
+
+test "chosen positions may be in any order, repeat and be known" {
+  puzzle = work("W.....", [
+    :run_length(["W"], min: 2, max: 3),
+    :chosen_total(["W"], positions: [4, 0, 2, 2], min: 2, max: 2),
+    :chosen_total(["W"], positions: [3], min: 0, max: 0),
+  ])
+
+  expect summary(puzzle) == "2 WWRRWW -4"
+  expect possible(puzzle) == "W W WR R WR WR"
+}
+
+test "the first chosen position that's past the end is refused, after the names and the limits" {
+  expect refusal(:chosen_total(["W"], [1, 7, 5], min: 0, max: none))
+    == "a chosen total lists position 7, which is past the sequence's end"
+  expect refusal(:chosen_total(["W"], [7], min: 2, max: 1))
+    == "a rule's minimum of 2 is above its maximum of 1"
+  expect refusal(:chosen_total(["w"], [7], min: 2, max: 1))
+    == `"w" isn't one of the puzzle's symbols`
+}
+
+test "a minimum that the chosen positions can't reach isn't a mistake" {
+  expect summary(work(".....", [:chosen_total(["W"], [0, 1], min: 3, max: none)])) == "0"
+}
+
+test "an empty list of positions has a total of 0" {
+  expect summary(work("..", [:chosen_total(["W"], [], min: 0, max: 0)])) == "4 WW -2"
+  expect summary(work(each("", ".."), [:chosen_total(["W"], [], min: 1, max: none)])) == "0"
+}
+
+test "a total for each week of a year needs few states" {
+  rules = List.filled_by(52, week => {
+    Rule.chosen_total(["W"], List.filled_by(7, day => Size(7 * week + day)), min: 5, max: 5)
+  })
+
+  puzzle = work(".".repeat(364), rules, each(Shape.all))
+  expect summary(puzzle) == "{Nat.from_u64(21).pow(52)} {"WWWWWRR".repeat(52)} -260"
+  expect filler.fill(puzzle, max_states: 364 * 3) succeeds
+}
