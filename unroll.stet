@@ -12,7 +12,7 @@ part proofs/unroll
 // Checks one rule while it reads a row from left to right. Rows with equal memories share a node,
 // so a memory should hold nothing that the rest of the row doesn't need.
 pub trait Tracker {
-  type Memory: Key + Plain
+  type Memory: Key + Copy + Owned
 
   // Whether it was set up for rows of this length.
   spec is_for(self, length: Int) -> Bool
@@ -30,7 +30,7 @@ pub trait Tracker {
   spec can_hold(self, memory: Self.Memory, at: Int) -> Bool
 
   // Tells apart the memories that it could have at one position.
-  spec number_of(self, memory: Self.Memory) -> Int
+  spec number_of(self, memory: Self.Memory, at: Int) -> Int
 
   // It has at most this many different memories at any one position.
   spec memory_count(self) -> Int
@@ -38,8 +38,10 @@ pub trait Tracker {
     claim every at: Size {
       every memory: Self.Memory {
         if @can_hold(memory, at) {
-          0 <= @number_of(memory) < result and every other: Self.Memory {
-            if @can_hold(other, at) and @number_of(other) == @number_of(memory) { other == memory }
+          0 <= @number_of(memory, at) < result and every other: Self.Memory {
+            if @can_hold(other, at) and @number_of(other, at) == @number_of(memory, at) {
+              other == memory
+            }
           }
         }
       }
@@ -54,8 +56,8 @@ pub trait Tracker {
 
   // Reads the symbol at this position. Returns none if the rule can no longer be obeyed.
   next(self, memory: Self.Memory, at: Size, symbol: Size) -> Self.Memory?
-    proved require @can_read(at, symbol)
-    claim if @can_hold(memory, at) and result is some(later) { @can_hold(later, at + 1) }
+    proved require @can_read(at, symbol), @can_hold(memory, at)
+    claim if result is some(later) { @can_hold(later, at + 1) }
     claim every row: List<Size> {
       if @describes(memory, row, at) and at < row.size and row[at] == symbol {
         if result is some(later) { @describes(later, row, at + 1) } else { not @allows(row) }
@@ -70,7 +72,7 @@ pub trait Tracker {
 }
 
 // What a node of the new graph stands for: a node of the old one, and what the tracker remembers.
-data State<Memory: Key + Plain> { node: Node, memory: Memory }
+data State<Memory: Key + Copy + Owned> { node: Node, memory: Memory }
 
 pub data TooManyStates { max_states: Size }
 
@@ -216,13 +218,13 @@ fn unroll_layer<T: Tracker>(
 }
 
 // Numbers the states in the order that they're first reached.
-fn node_for<S: Key + Plain>(state: S, edit states: Set<S>) -> Node {
+fn node_for<S: Key + Copy + Owned>(take state: S, edit states: Set<S>) -> Node {
   claim (old states).keys().is_prefix_of(states.keys())
   claim result < states.size and states.keys()[result] == state
   claim states.size == old states.size
     or (states.size == old states.size + 1 and result == old states.size)
 
   if states.position(state) is some(node) { return Node(node) }
-  states.add(state)
+  states.put(state)
   Node(states.size - 1)
 }

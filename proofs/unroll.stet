@@ -96,9 +96,9 @@ proof fn states_are_few<T: Tracker>(tracker: T, states: [State<T.Memory>], at: S
   claim states.size <= width * tracker.memory_count()
 
   count = tracker.memory_count()
-  pigeonhole_in_range(states, state => state_number(tracker, state), 0, width * count)
+  pigeonhole_in_range(states, state => state_number(tracker, state, at), 0, width * count)
 }
 
-spec fn state_number<T: Tracker>(tracker: T, state: State<T.Memory>) -> Int {
-  state.node * tracker.memory_count() + tracker.number_of(state.memory)
+spec fn state_number<T: Tracker>(tracker: T, state: State<T.Memory>, at: Int) -> Int {
+  state.node * tracker.memory_count() + tracker.number_of(state.memory, at)
 }

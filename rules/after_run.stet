@@ -57,7 +57,7 @@ pub AfterTracker is Tracker {
 
   spec fn can_hold(self, memory: Debt, _at: Int) -> Bool { @is_capped(memory) }
 
-  spec fn number_of(self, memory: Debt) -> Int { @debt_number(memory) }
+  spec fn number_of(self, memory: Debt, _at: Int) -> Int { @debt_number(memory) }
 
   spec fn memory_count(self) -> Int {
     claim every memory: Debt {

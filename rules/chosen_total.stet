@@ -57,7 +57,7 @@ pub ChosenTracker is Tracker {
     0 <= at < @ranks.size and @total.can_hold(memory, @ranks[at])
   }
 
-  spec fn number_of(self, memory: Remainder) -> Int { @total.number_of(memory) }
+  spec fn number_of(self, memory: Remainder, at: Int) -> Int { @total.number_of(memory, at) }
 
   spec fn memory_count(self) -> Int { @total.memory_count() }
 

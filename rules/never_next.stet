@@ -33,7 +33,7 @@ pub NeighborTracker is Tracker {
     @shape is :circular or not memory.opens_with_second
   }
 
-  spec fn number_of(self, memory: Ends) -> Int {
+  spec fn number_of(self, memory: Ends, _at: Int) -> Int {
     Int(memory.ends_with_first) + 2 * Int(memory.opens_with_second)
   }
 

@@ -35,7 +35,7 @@ pub RunTracker is Tracker {
       and if @shape is :circular { (memory.opening else 0) <= longest } else { memory.opening == 0 }
   }
 
-  spec fn number_of(self, memory: Runs) -> Int {
+  spec fn number_of(self, memory: Runs, _at: Int) -> Int {
     longest = @max else @min
     opening = if memory.opening is some(length) { Int(length) } else { longest + 1 }
     opening * (longest + 1) + memory.current

@@ -35,7 +35,7 @@ pub TotalTracker is Tracker {
       }
   }
 
-  spec fn number_of(self, memory: Remainder) -> Int {
+  spec fn number_of(self, memory: Remainder, _at: Int) -> Int {
     if @max is some(most) and memory.needed == 0 {
       most - memory.allowed
     } else {
