@@ -11,6 +11,7 @@ import ./rules/never_next { NeighborTracker }
 import ./rules/proofs/marks as scanning { marks_of }
 import ./rules/run_length { RunTracker }
 import ./rules/total { TotalTracker }
+import ./rules/window_total { WindowTracker }
 import ./unroll { TooManyStates, Tracker, is_short_of, unroll }
 
 part proofs/completions
@@ -55,6 +56,7 @@ pub fn completions(puzzle: Puzzle, max_states: Size?) -> Graph fails TooManyStat
 fn reach(rule: Rule) -> Int {
   match rule {
     :run_length(_, _, _) | :after_run(_, _, _, _) | :never_next(_, _) => 0
+    :window_total(_, width, _, _) => width
     :chosen_total(_, positions, _, _) => (positions.max() else 0) - (positions.min() else 0) + 1
     :total(_, _, _) => Int.max_value()
   }
@@ -126,6 +128,15 @@ fn with_rule(graph: Graph, rule: Rule, puzzle: Puzzle, max_states: Size?) -> Gra
     })
     :total(symbols, min, max) =>
       unroll(graph, max_states, TotalTracker { group: members(symbols, puzzle), min, max, length })
+    :window_total(symbols, width, min, max) => {
+      tracker = WindowTracker.new(members(symbols, puzzle), width, min, max, length, shape)
+      unjoined = unroll(graph, max_states, tracker)
+      if shape is :circular {
+        unroll(unjoined, max_states, tracker.across_join())
+      } else {
+        unjoined
+      }
+    }
     :chosen_total(symbols, positions, min, max) => {
       tracker = ChosenTracker.new(members(symbols, puzzle), positions, min, max, length)
       unroll(graph, max_states, tracker)

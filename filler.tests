@@ -290,6 +290,11 @@ test "limits as large as a Size are fine" {
     (:total(["N"], min: 0, max: huge), "27", "27"),
     (:after_run(["N"], from_length: huge, then: [], count: huge), "27", "27"),
     (:after_run(["N"], from_length: 1, then: ["R"], count: huge), "19", "9"),
+    (:window_total(["N"], width: huge, min: huge, max: huge), "1", "1"),
+    (:window_total(["N"], width: huge, min: 0, max: 2), "26", "8"),
+    (:window_total(["N"], width: huge, min: 0, max: huge / 3 + 1), "27", "20"),
+    (:window_total(["N"], width: huge, min: 0, max: huge / 3), "27", "8"),
+    (:chosen_total(["N"], [0, 2], min: huge, max: huge), "0", "0"),
   )
 
   expect count(shifts("...", [rule])) == straight

@@ -22,6 +22,8 @@ pub spec fn is_sound(rule: Rule, symbols: [Text], length: Int) -> Bool {
       are_among(group, symbols) and is_within(min, 0, max)
     :after_run(first, _, second, _) | :never_next(first, second) =>
       are_among(first, symbols) and are_among(second, symbols)
+    :window_total(group, width, min, max) =>
+      are_among(group, symbols) and is_within(min, 0, max) and width >= 1 and min <= width
     :chosen_total(group, positions, min, max) => are_among(group, symbols)
       and is_within(min, 0, max)
       and every at in positions { at < length }
@@ -47,6 +49,10 @@ pub spec fn has_mistake(puzzle: Puzzle, mistake: Mistake) -> Bool {
       count == puzzle.costs.size and positions == puzzle.known.size and count * positions >= 1 << 64
     :no_such_chosen_position(at) => at >= puzzle.known.size
       and any rule in puzzle.rules { rule is :chosen_total(_, chosen, _, _) and chosen.has(at) }
+    :zero_width => any rule in puzzle.rules { rule is :window_total(_, 0, _, _) }
+    :min_above_width(min, width) => min > width and any rule in puzzle.rules {
+      rule is :window_total(_, its_width, its_min, _) and its_width == width and its_min == min
+    }
   }
 }
 
@@ -59,8 +65,8 @@ spec fn is_named(puzzle: Puzzle, symbol: Text) -> Bool {
 
 spec fn is_in_rule(rule: Rule, symbol: Text) -> Bool {
   match rule {
-    :run_length(group, _, _) | :total(group, _, _) | :chosen_total(group, _, _, _) =>
-      group.has(symbol)
+    :run_length(group, _, _) | :total(group, _, _) => group.has(symbol)
+    :window_total(group, _, _, _) | :chosen_total(group, _, _, _) => group.has(symbol)
     :after_run(first, _, second, _) | :never_next(first, second) =>
       first.has(symbol) or second.has(symbol)
   }
@@ -68,8 +74,8 @@ spec fn is_in_rule(rule: Rule, symbol: Text) -> Bool {
 
 spec fn has_limits(rule: Rule, least: Size, most: Size) -> Bool {
   match rule {
-    :run_length(_, min, max) | :total(_, min, max) | :chosen_total(_, _, min, max) =>
-      min == least and max == most
+    :run_length(_, min, max) | :total(_, min, max) => min == least and max == most
+    :window_total(_, _, min, max) | :chosen_total(_, _, min, max) => min == least and max == most
     :after_run(_, _, _, _) | :never_next(_, _) => false
   }
 }
@@ -113,6 +119,8 @@ pub spec fn obeys(row: [Text], rule: Rule, shape: Shape) -> Bool {
       runs_are_followed(marks(row, symbols), from_length, marks(row, then), count, shape)
     :never_next(first, second) => is_never_next(marks(row, first), marks(row, second), shape)
     :total(symbols, min, max) => total_fits(marks(row, symbols), min, max)
+    :window_total(symbols, width, min, max) =>
+      stretches_fit(marks(row, symbols), shape, width, min, max)
     :chosen_total(symbols, positions, min, max) =>
       chosen_total_fits(marks(row, symbols), positions, min, max)
   }
@@ -181,6 +189,26 @@ pub spec fn total_fits(marks: [Bool], min: Size, max: Size?) -> Bool {
   is_within(marks.count(mark => mark), min, max)
 }
 
+// A short straight row may be lengthened with any mix of marked and unmarked positions.
+pub spec fn stretches_fit(marks: [Bool], shape: Shape, width: Size, min: Size, max: Size?) -> Bool {
+  if shape is :straight and marks.size < width {
+    return any added in 0..=width - marks.size {
+      is_within(marks.count(mark => mark) + added, min, max)
+    }
+  }
+
+  every start in 0..marks.size {
+    if shape is :circular or start + width <= marks.size {
+      is_within(marks_in(marks, shape, start, width), min, max)
+    }
+  }
+}
+
+// The number of marks in a stretch, which in a circle counts a position each time that it passes.
+pub spec fn marks_in(marks: [Bool], shape: Shape, start: Int, width: Int) -> Int {
+  range_list(start, start + width).count(at => is_marked(marks, shape, at))
+}
+
 pub spec fn chosen_total_fits(marks: [Bool], positions: [Size], min: Size, max: Size?) -> Bool {
   is_within(range_list(0, marks.size).count(at => marks[at] and is_chosen(positions, at)), min, max)
 }
@@ -221,5 +249,6 @@ pub spec fn factor(rule: Rule, shape: Shape) -> Int {
     }
     :never_next(_, _) => if shape is :circular { 4 } else { 2 }
     :total(_, min, max) | :chosen_total(_, _, min, max) => (max else min) + 1
+    :window_total(_, width, _, _) => if shape is :circular { 1 << (3 * width) } else { 1 << width }
   }
 }

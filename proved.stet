@@ -73,6 +73,6 @@ pub proof fn the_join_is_nowhere_special(row: [Text], rule: Rule) {
       marks(row, second),
       marks(turned, second),
     )
-    :total(_, _, _) | :chosen_total(_, _, _, _) => {}
+    :total(_, _, _) | :window_total(_, _, _, _) | :chosen_total(_, _, _, _) => {}
   }
 }

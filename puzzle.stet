@@ -25,6 +25,10 @@ pub type Rule =
   | never_next(first: List<Text>, second: List<Text>)
   // From `min` to `max` positions hold one of these symbols.
   | total(symbols: List<Text>, min: Size, max: Size?)
+  // Every stretch of `width` consecutive positions holds from `min` to `max` of these symbols. In a
+  // circle one starts at each position, and goes round as often as it takes. A straight row that's
+  // shorter than the width has to fit in a stretch that obeys the rule.
+  | window_total(symbols: List<Text>, width: Size, min: Size, max: Size?)
   // From `min` to `max` of these positions, counted from 0, hold one of these symbols. A position
   // that's listed twice counts once.
   | chosen_total(symbols: List<Text>, positions: List<Size>, min: Size, max: Size?)
@@ -40,6 +44,8 @@ pub type Mistake =
   | no_such_position(Size)
   | too_many_costs(count: Size, positions: Size)
   | no_such_chosen_position(Size)
+  | zero_width
+  | min_above_width(min: Size, width: Size)
 
 pub Mistake is Shown {
   fn text(self) -> Text {
@@ -52,6 +58,9 @@ pub Mistake is Shown {
         "{count} costs over {positions} positions could add up to more than an i128 holds"
       :no_such_chosen_position(at) =>
         "a chosen total lists position {at}, which is past the sequence's end"
+      :zero_width => "a window total has a width of 0"
+      :min_above_width(min, width) =>
+        "a window total's minimum of {min} is above its width of {width}"
     }
   }
 }
@@ -79,6 +88,12 @@ pub fn Puzzle.check(self) fails Mistake {
       :after_run(first, _, second, _) | :never_next(first, second) => {
         @check_group(first)
         @check_group(second)
+      }
+      :window_total(symbols, width, min, max) => {
+        @check_group(symbols)
+        check_limits(min, max)
+        if width == 0 { fail :zero_width }
+        if min > width { fail :min_above_width(min, width) }
       }
       :chosen_total(symbols, positions, min, max) => {
         @check_group(symbols)

@@ -42,6 +42,26 @@ fn symbols_after(row: [Text], at: Size, count: Size, shape: Shape) -> List<Text>
   }
 }
 
+fn stretches_fit(
+  row: [Text],
+  group: [Text],
+  width: Size,
+  min: Size,
+  max: Size?,
+  shape: Shape,
+) -> Bool {
+  if row.is_empty() { return true }
+  found = row.map(symbol => Int(group.has(symbol)))
+  if shape is :straight and row.size < width {
+    return any added in 0..=width - row.size { is_within(found.sum() + added, min, max) }
+  }
+
+  starts = if shape is :circular { row.size } else { row.size - width + 1 }
+  every start in 0..starts {
+    is_within(List.filled_by(width, step => found[(start + step) % row.size]).sum(), min, max)
+  }
+}
+
 pub fn obeys(row: [Text], rule: Rule, shape: Shape) -> Bool {
   match rule {
     :run_length(symbols, min, max) =>
@@ -55,6 +75,7 @@ pub fn obeys(row: [Text], rule: Rule, shape: Shape) -> Bool {
       not (first.has(symbol) and symbols_after(row, at, 1, shape).any(next => second.has(next)))
     }
     :total(symbols, min, max) => is_within(row.count(symbol => symbols.has(symbol)), min, max)
+    :window_total(symbols, width, min, max) => stretches_fit(row, symbols, width, min, max, shape)
     :chosen_total(symbols, positions, min, max) =>
       is_within(Set.of(positions).count(at => symbols.has(row[at])), min, max)
   }
@@ -108,11 +129,16 @@ fn random_rule(edit rng: random.Rng, symbols: [Text], length: Size) -> Rule {
   group = random_group(edit rng, symbols)
   min = rng.below(if rng.below(4) == 0 { length + 3 } else { 3 })
   max: Size? = if rng.below(3) == 0 { none } else { min + rng.below(length + 2) }
-  match rng.below(5) {
+  match rng.below(6) {
     0 => :run_length(group, min, max)
     1 => :never_next(group, random_group(edit rng, symbols))
     2 => :after_run(group, min, random_group(edit rng, symbols), rng.below(length + 3))
     3 => :chosen_total(group, random_positions(edit rng, length), min, max)
+    4 => {
+      width = 1 + rng.below(if rng.below(4) == 0 { 3 * length + 3 } else { length + 1 })
+      least = rng.below(width + 1)
+      :window_total(group, width, least, max.map(_ => least + rng.below(width - least + 2)))
+    }
     else => :total(group, min, max)
   }
 }
@@ -172,6 +198,11 @@ fn mistakes(puzzle: Puzzle) -> List<Mistake> {
         found += unknown_among(group, puzzle.symbols) + crossed_limits(min, max)
       :after_run(first, _, second, _) | :never_next(first, second) =>
         found += unknown_among(first + second, puzzle.symbols)
+      :window_total(group, width, min, max) => {
+        found += unknown_among(group, puzzle.symbols) + crossed_limits(min, max)
+        if width == 0 { found.push(:zero_width) }
+        if width < min { found.push(:min_above_width(min, width)) }
+      }
       :chosen_total(group, positions, min, max) => {
         found += unknown_among(group, puzzle.symbols) + crossed_limits(min, max)
         for at in positions {
@@ -198,7 +229,7 @@ fn slip(edit rng: random.Rng, edit puzzle: Puzzle) {
   length = puzzle.known.size
   rule_at = rng.below(puzzle.rules.size + 1)
   cost_at = rng.below(puzzle.costs.size + 1)
-  match rng.below(8) {
+  match rng.below(10) {
     0 => puzzle.symbols.insert(rng.below(puzzle.symbols.size + 1), name)
     1 => if length > 0 { puzzle.known[rng.below(length)] = name }
     2 => puzzle.rules.insert(rule_at, random_rule(edit rng, names, length))
@@ -208,6 +239,10 @@ fn slip(edit rng: random.Rng, edit puzzle: Puzzle) {
     6 => {
       positions = random_positions(edit rng, length + 2)
       puzzle.rules.insert(rule_at, :chosen_total([name], positions, rng.below(2), rng.below(3)))
+    }
+    7 | 8 => {
+      rule: Rule = :window_total([name], rng.below(4), rng.below(5), 2 + rng.below(6))
+      puzzle.rules.insert(rule_at, rule)
     }
     else => {
       position = max(length - 1, 0) + rng.below(3)
@@ -238,12 +273,14 @@ test "a random puzzle with slips is refused for its first mistake, or else solve
 }
 
 test "a fixed batch of slips has every kind of mistake, and some that aren't one" {
-  reported = List.filled_by(1000, seed => expect_slips_as_the_model_says(u64(seed)))
+  reported = List.filled_by(1500, seed => expect_slips_as_the_model_says(u64(seed)))
   expect reported.count(mistake => mistake is some(:repeated_symbol(_))) > 30
   expect reported.count(mistake => mistake is some(:unknown_symbol(_))) > 30
   expect reported.count(mistake => mistake is some(:min_above_max(_, _))) > 30
   expect reported.count(mistake => mistake is some(:no_such_position(_))) > 30
   expect reported.count(mistake => mistake is some(:no_such_chosen_position(_))) > 30
+  expect reported.count(mistake => mistake is some(:zero_width)) > 30
+  expect reported.count(mistake => mistake is some(:min_above_width(_, _))) > 30
   expect reported.count(mistake => mistake is none) > 30
 }
 
@@ -264,6 +301,13 @@ test "every small limit on runs and totals, on every short row" {
   max: Size? = if each(true, false) { none } else { min + each(0..=3) }
   rule: Rule = each(:run_length(["a"], min, max), :total(["a"], min, max))
   expect_rule_as_the_model_says(rule, ["a", "b"], longest: 7)
+}
+
+test "every limit on windows of up to eight, on every short row" {
+  width = each(1..=8)
+  min = each(0..=width)
+  max: Size? = if each(true, false) { none } else { each(min..=width + 1) }
+  expect_rule_as_the_model_says(:window_total(["a"], width, min, max), ["a", "b"], longest: 6)
 }
 
 test "every small limit on every choice of positions, on every row of five" {

@@ -29,6 +29,48 @@ fn refusal(rule: Rule) -> Text {
   "accepted"
 }
 
+test "a window counts known positions, and crosses the join" {
+  rules: List<Rule> = [:window_total(["W"], width: 3, min: 0, max: 2)]
+  expect summary(work("WW...", rules)) == "4 WWRWW -4"
+  expect possible(work("WW...", rules)) == "W W R WR WR"
+  expect summary(work("WW...", rules, :circular)) == "2 WWRWR -3"
+  expect possible(work("WW...", rules, :circular)) == "W W R WR R"
+}
+
+test "an exact window makes a pattern that has to fit the circle" {
+  rules: List<Rule> = [:window_total(["W"], width: 3, min: 2, max: 2)]
+  expect summary(work(".....", rules)) == "3 WWRWW -4"
+  expect summary(work(".....", rules, :circular)) == "0"
+  expect summary(work("......", rules, :circular)) == "3 WWRWWR -4"
+}
+
+test "a window can be wider than the row" {
+  expect summary(work("......", [:window_total(["W"], 7, min: 0, max: 5)])) == "63 WWWWWR -5"
+  expect summary(work("......", [:window_total(["R"], 7, min: 2, max: none)])) == "63 WWWWWR -5"
+  expect summary(work("....", [:window_total(["W"], 6, min: 0, max: 3)], :circular)) == "7 WRWR -2"
+}
+
+test "a row of no positions obeys every window total" {
+  rule: Rule = :window_total(each(["W"], []), width: 3, min: 3, max: 3)
+  expect summary(work("", [rule], each(Shape.all))) == "1  0"
+}
+
+test "a short row may be lengthened with what no symbol of the puzzle could give" {
+  rule: Rule = each(:window_total(["W", "R"], 7, min: 0, max: 5), :window_total([], 7, 2, none))
+  expect summary(work(".....", [rule])) == "32 WWWWW -5"
+  expect summary(work("......", [rule])) == "0"
+}
+
+test "a window's width is checked after its names and its limits" {
+  expect refusal(:window_total(["W"], 0, min: each(0, 1), max: none))
+    == "a window total has a width of 0"
+  expect refusal(:window_total(["W"], 3, min: 4, max: none))
+    == "a window total's minimum of 4 is above its width of 3"
+  expect refusal(:window_total(["W"], 0, min: 2, max: 1))
+    == "a rule's minimum of 2 is above its maximum of 1"
+  expect refusal(:window_total(["w"], 0, min: 2, max: 1)) == `"w" isn't one of the puzzle's symbols`
+}
+
 test "chosen positions may be in any order, repeat and be known" {
   puzzle = work("W.....", [
     :run_length(["W"], min: 2, max: 3),

@@ -7,9 +7,28 @@ fn leading(row: [Text], group: [Text]) -> Size {
   row.find_where(symbol => not group.has(symbol)) else row.size
 }
 
+// One unrolling of a rule. A circle's window total has a second, for the stretches at the join.
+data Pass { rule: Rule, is_at_join: Bool = false }
+
+// Lists each stretch's positions, with those past the end of a straight row left as they are. The
+// pass at the join has the two stretches that only touch it, too.
+fn stretches(width: Size, length: Size, shape: Shape, is_at_join: Bool) -> List<List<Int>> {
+  if shape is :straight {
+    return List.filled_by(
+      max(length - width, 0) + 1,
+      start => List.filled_by(width, i => start + i),
+    )
+  }
+
+  last_clear = length - 1 - (width - 1) % length
+  (first, last) = if is_at_join { (last_clear, length) } else { (0, last_clear) }
+  List.filled_by(last - first + 1, n => List.filled_by(width, i => (first + n + i) % length))
+}
+
 // What a rule remembers of a row's beginning, or none if it has turned that down already.
-fn memory(rule: Rule, begun: [Text], length: Size, shape: Shape) -> List<Int>? {
+fn memory(pass: Pass, begun: [Text], length: Size, shape: Shape) -> List<Int>? {
   left = length - begun.size
+  rule = pass.rule
   match rule {
     :run_length(group, least, most) => {
       current = leading(begun.reversed(), group)
@@ -59,37 +78,70 @@ fn memory(rule: Rule, begun: [Text], length: Size, shape: Shape) -> List<Int>? {
       if used > (most else length) or (begun.size > 0 and used + left < least) { return none }
       [max(least - used, 0), min((most else length) - used, left)]
     }
+    :window_total(group, width, least, most) => {
+      // Stretches that have the same positions to come share the tightest of their limits.
+      var limits = Map<List<Int>, (Int, Int)>()
+      for stretch in stretches(width, length, shape, pass.is_at_join) {
+        to_come = stretch.filter(at => begun.size <= at < length).sorted()
+        used = stretch.count(at => at < begun.size and group.has(begun[at]))
+        needed = least - used - stretch.count(at => at >= length)
+        edit shared = limits.get_or_insert(to_come, (0, to_come.size))
+        shared = (max(shared.0, needed), min(shared.1, (most else width) - used))
+        if shared.0 > shared.1 { return none }
+      }
+
+      limits.values().map(((needed, allowed)) => needed * (width + 1) + allowed)
+    }
     :chosen_total(group, positions, least, most) => {
       chosen = Set.of(positions)
       passed = chosen.filter(at => at < begun.size).map(at => begun[at])
-      memory(:total(group, least, most), passed, chosen.size, shape)
+      memory(Pass { rule: :total(group, least, most) }, passed, chosen.size, shape)
     }
   }
 }
 
-// The rules in the order that NOTES.md says they're unrolled in.
-fn in_order(rules: [Rule]) -> List<Rule> {
-  rules.sorted_by(rule => match rule {
+// They come in the order that NOTES.md gives.
+fn passes_of(puzzle: Puzzle) -> List<Pass> {
+  rules = puzzle.rules.sorted_by(rule => match rule {
     :run_length(_, _, _) | :after_run(_, _, _, _) | :never_next(_, _) => (0, 0)
+    :window_total(_, width, _, _) => (1, Int(width))
     :chosen_total(_, positions, _, _) =>
       (1, 1 + (positions.max() else 0) - (positions.min() else 0))
     :total(_, _, _) => (2, 0)
   })
+
+  var passes = List<Pass>()
+  for rule in rules {
+    passes.push(Pass { rule })
+    if rule is :window_total(_, _, _, _) and puzzle.shape is :circular {
+      passes.push(Pass { rule, is_at_join: true })
+    }
+  }
+
+  passes
+}
+
+fn is_kept(row: [Text], pass: Pass, shape: Shape) -> Bool {
+  if pass.rule is :window_total(_, _, _, _) and shape is :circular and not pass.is_at_join {
+    return row.is_empty() or memory(pass, row, row.size, shape) is not none
+  }
+
+  obeys(row, pass.rule, shape)
 }
 
 fn states_needed(puzzle: Puzzle) -> Size {
   length = puzzle.known.size
-  rules = in_order(puzzle.rules)
+  passes = passes_of(puzzle)
   var rows = all_rows(puzzle.symbols, length)
     .filter(row => { is_valid(row, Puzzle { ..puzzle, rules: [] }) })
 
   var needed = 0
-  for done, rule in rules {
+  for done, pass in passes {
     var count = 0
     for at in 0..length {
       var states = Set<List<List<Int>>>()
       for begun in Set.of(rows.map(row => row[..at].list())) {
-        state = rules[..=done].filter_map(applied => memory(applied, begun, length, puzzle.shape))
+        state = passes[..=done].filter_map(applied => memory(applied, begun, length, puzzle.shape))
         if state.size == done + 1 { states.add(state) }
       }
 
@@ -97,7 +149,7 @@ fn states_needed(puzzle: Puzzle) -> Size {
     }
 
     needed = max(needed, count)
-    rows.retain(row => obeys(row, rule, puzzle.shape))
+    rows.retain(row => is_kept(row, pass, puzzle.shape))
   }
 
   needed
@@ -188,6 +240,16 @@ test "no limit on runs or totals gives a straight row states that it has no use 
   expect_few_spare_states(rule, ["a", "b"], length: 9)
 }
 
+test "no window total gives a straight row states that it has no use for" {
+  width = each(1..=11)
+  min = each(0..=width)
+  expect_few_spare_states(
+    :window_total(["a"], width, min, each(min..=width)),
+    ["a", "b"],
+    length: 9,
+  )
+}
+
 test "no chosen total gives a row states that it has no use for" {
   min = each(0..=6)
   max: Size? = if each(true, false) { none } else { each(min..=6) }
@@ -223,4 +285,13 @@ test "no count of rests gives a short circle many times the states that it has a
   rule: Rule =
     :after_run(["a", "b"], from_length: each(1..=2), then: ["b", "c"], count: each(1..=9))
   expect_circle_near_the_fewest_states(rule, ["a", "b", "c", "d"], length: 8)
+}
+
+test "no window total gives a short circle many times the states that it has a use for" {
+  width = each(1..=11)
+  min = each(0..=width)
+  rule: Rule = :window_total(["a"], width, min, each(min..=width))
+  if fewest_states(rule, ["a", "b"], 9, :circular) > 0 {
+    expect_circle_near_the_fewest_states(rule, ["a", "b"], length: 9)
+  }
 }

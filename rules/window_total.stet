@@ -1,0 +1,140 @@
+// Tracks how many positions hold a symbol of a group, in each stretch of some width.
+//
+// A tracker slides a window along the row, and never across the join. The window and the rest of
+// the row each have a weight, which is the number of times that a stretch passes their positions.
+// On a straight row those are 1 and 0. A stretch that crosses the join is the other way round: it
+// holds all of the row but a window. So a circle takes two trackers, and each full turn that a
+// stretch makes adds 1 to all of their weights.
+import ./proofs/marks { marks_of }
+import ../puzzle { Shape }
+import ../unroll { Tracker }
+
+part proofs/window_total
+
+// How many more of a stretch's positions have to be in the group, and how many have to be outside
+// it. Unlike a plain count, this is the same for all the rows that can no longer miss a limit.
+pub data Need { marked: Size, unmarked: Size }
+
+pub data WindowTracker {
+  group: List<Bool>,
+  // What each stretch needs before anything has been read.
+  wanted: Need,
+  // The number of positions in the window.
+  span: Size,
+  inside_weight: Size,
+  outside_weight: Size,
+  length: Size,
+} where span <= length
+
+// Tracks the stretches that don't cross a join, other than by whole turns.
+pub fn WindowTracker.new(
+  group: [Bool],
+  width: Size,
+  min: Size,
+  max: Size?,
+  length: Size,
+  shape: Shape,
+) -> WindowTracker {
+  proved require width >= 1, min <= width
+
+  turns = if shape is :circular and length > 0 { (width - 1) / length } else { 0 }
+  last_turn = width - turns * length
+
+  // A short straight row is lengthened with whatever it lacks.
+  added = less(last_turn, length)
+  span = last_turn - added
+  wanted = Need { marked: less(min, added), unmarked: less(less(width, max else width), added) }
+
+  WindowTracker { group, wanted, span, inside_weight: turns + 1, outside_weight: turns, length }
+}
+
+// Tracks the rest of a circle's stretches.
+pub fn WindowTracker.across_join(self) -> WindowTracker {
+  WindowTracker {
+    ..self,
+    span: @length - @span,
+    inside_weight: @outside_weight,
+    outside_weight: @inside_weight,
+  }
+}
+
+// A memory has a Need for each window from `oldest_start` to `newest_start`. The rest of the row
+// counts alike for all the windows that have ended, so the first Need is the greatest of theirs.
+// The last one is shared by all the windows that have yet to start.
+pub WindowTracker is Tracker {
+  spec fn is_for(self, length: Int) -> Bool { length == @length }
+
+  spec fn can_read(self, at: Int, symbol: Int) -> Bool { at < @length and symbol < @group.size }
+
+  spec fn allows(self, row: [Size]) -> Bool { @all_are_met(marks_of(row, @group)) }
+
+  spec fn describes(self, memory: List<Need>, row: [Size], at: Int) -> Bool {
+    0 <= at <= row.size == @length and @remembers(memory, marks_of(row, @group)[..at])
+  }
+
+  spec fn can_hold(self, memory: List<Need>, at: Int) -> Bool { @is_reached(memory, at) }
+
+  spec fn number_of(self, memory: List<Need>, at: Int) -> Int { @least_code(memory, at) }
+
+  spec fn memory_count(self) -> Int { @code_count() }
+
+  fn start(self) -> List<Need> { [@wanted] }
+
+  fn next(self, memory: List<Need>, at: Size, symbol: Size) -> List<Need>? {
+    needs = @advanced(memory, at, @group[symbol])
+    oldest = @oldest_start(at + 1)
+    for i, need in needs {
+      if need.marked + need.unmarked > @weight_left(oldest + i, at + 1) { return none }
+    }
+
+    needs
+  }
+
+  fn can_end(self, memory: List<Need>) -> Bool {
+    memory.all(need => need.marked == 0 and need.unmarked == 0)
+  }
+}
+
+// Returns the needs once this position has been read.
+fn WindowTracker.advanced(self, memory: [Need], at: Size, is_marked: Bool) -> List<Need> {
+  proved require at < @length, memory.size == @newest_start(at) - @oldest_start(at) + 1
+
+  oldest = @oldest_start(at)
+  var needs = List.filled_by(@newest_start(at + 1) - oldest + 1, i => {
+    weight = if oldest + i <= at < oldest + i + @span { @inside_weight } else { @outside_weight }
+    memory[min(i, memory.size - 1)].after(is_marked, weight)
+  })
+
+  if @oldest_start(at + 1) > oldest {
+    ended = needs.remove(0)
+    needs[0] = needs[0].at_least(ended)
+  }
+
+  needs
+}
+
+fn WindowTracker.oldest_start(self, at: Size) -> Size { max(at - @span, 0) }
+
+fn WindowTracker.newest_start(self, at: Size) -> Size { min(at, @length - @span) }
+
+// What the positions from `at` on weigh, for a window that has started by then, and not passed it.
+fn WindowTracker.weight_left(self, start: Size, at: Size) -> i128 {
+  inside = i128(start + @span - at)
+  outside = i128(@length - start - @span)
+  inside * @inside_weight + outside * @outside_weight
+}
+
+fn Need.after(self, is_marked: Bool, weight: Size) -> Need {
+  if is_marked {
+    Need { ..self, marked: less(@marked, weight) }
+  } else {
+    Need { ..self, unmarked: less(@unmarked, weight) }
+  }
+}
+
+fn Need.at_least(self, other: Need) -> Need {
+  Need { marked: max(@marked, other.marked), unmarked: max(@unmarked, other.unmarked) }
+}
+
+// What's still needed of an amount, once this much has been found.
+fn less(needed: Size, found: Size) -> Size { max(needed - found, 0) }
