@@ -2,7 +2,8 @@
 import ./graph { Graph, keeps_known, widest }
 import ./meaning {
   are_marked_from, enough_states, factor, is_completion, is_filled_in, is_marked, is_sound,
-  is_well_formed, marks, most_width, obeys, runs_are_followed,
+  is_well_formed, marks, most_width, obeys, runs_are_followed, is_within, stretches_fit,
+  window_factor,
 }
 import ./puzzle { Puzzle, Rule, Shape }
 import ./rules/after_run { AfterTracker }
@@ -11,7 +12,9 @@ import ./rules/never_next { NeighborTracker }
 import ./rules/proofs/marks as scanning { marks_of }
 import ./rules/run_length { RunTracker }
 import ./rules/total { TotalTracker }
-import ./rules/window_total { WindowTracker }
+import ./rules/window_total {
+  WindowTracker, circle_is_judged, memories_are_few, straight_row_is_judged,
+}
 import ./unroll { TooManyStates, Tracker, is_short_of, unroll }
 
 part proofs/completions
@@ -128,20 +131,81 @@ fn with_rule(graph: Graph, rule: Rule, puzzle: Puzzle, max_states: Size?) -> Gra
     })
     :total(symbols, min, max) =>
       unroll(graph, max_states, TotalTracker { group: members(symbols, puzzle), min, max, length })
-    :window_total(symbols, width, min, max) => {
-      tracker = WindowTracker.new(members(symbols, puzzle), width, min, max, length, shape)
-      unjoined = unroll(graph, max_states, tracker)
-      if shape is :circular {
-        unroll(unjoined, max_states, tracker.across_join())
-      } else {
-        unjoined
-      }
-    }
+    :window_total(symbols, width, min, max) =>
+      with_windows(graph, members(symbols, puzzle), width, min, max, shape, max_states)
     :chosen_total(symbols, positions, min, max) => {
       tracker = ChosenTracker.new(members(symbols, puzzle), positions, min, max, length)
       unroll(graph, max_states, tracker)
     }
   }
+}
+
+// Returns the graph of the rows whose stretches are all within these limits too.
+fn with_windows(
+  graph: Graph,
+  group: [Bool],
+  width: Size,
+  min: Size,
+  max: Size?,
+  shape: Shape,
+  max_states: Size?,
+) -> Graph fails TooManyStates {
+  proved require width >= 1, min <= width, is_within(min, 0, max)
+  proved require every layer in graph.layers { layer.next.size == group.size }
+
+  spec most_wide = widest(graph.layers) * window_factor(width, shape)
+  claim if fails refusal {
+    is_short_of(refusal, max_states, graph.layers.size * most_wide)
+  }
+
+  claim if succeeds { widest(result.layers) <= most_wide }
+  claim if succeeds {
+    result.layers.size == graph.layers.size
+      and every layer in result.layers { layer.next.size == group.size }
+  }
+
+  claim if succeeds {
+    every row: List<Size> {
+      result.has(row)
+        == (graph.has(row) and stretches_fit(marks_of(row, group), shape, width, min, max))
+    }
+  }
+
+  tracker = WindowTracker.new(group, width, min, max, graph.layers.size, shape)
+  across = tracker.across_join()
+  proof memories_are_few(tracker, across, width, min, max, shape)
+  prove every row: List<Size> {
+    if row.size == graph.layers.size {
+      stretches_fit(marks_of(row, group), shape, width, min, max)
+        == (tracker.allows(row) and (shape is :straight or across.allows(row)))
+    }
+  } by {
+    if shape is :straight {
+      straight_row_is_judged(tracker, marks_of(row, group), width, min, max)
+    } else {
+      circle_is_judged(tracker, across, marks_of(row, group), width, min, max)
+    }
+  }
+
+  proof factors_fit(
+    graph.layers.size,
+    widest(graph.layers),
+    tracker.memory_count(),
+    1,
+    widest(graph.layers) * tracker.memory_count(),
+    window_factor(width, shape),
+  )
+  unjoined = unroll(graph, max_states, tracker)
+  if shape is :straight { return unjoined }
+  proof factors_fit(
+    graph.layers.size,
+    widest(graph.layers),
+    tracker.memory_count(),
+    across.memory_count(),
+    widest(unjoined.layers),
+    window_factor(width, shape),
+  )
+  unroll(unjoined, max_states, across)
 }
 
 // Says, for each of the puzzle's symbols, whether it's in the group.

@@ -249,6 +249,10 @@ pub spec fn factor(rule: Rule, shape: Shape) -> Int {
     }
     :never_next(_, _) => if shape is :circular { 4 } else { 2 }
     :total(_, min, max) | :chosen_total(_, _, min, max) => (max else min) + 1
-    :window_total(_, width, _, _) => if shape is :circular { 1 << (3 * width) } else { 1 << width }
+    :window_total(_, width, _, _) => window_factor(width, shape)
   }
+}
+
+pub spec fn window_factor(width: Size, shape: Shape) -> Int {
+  if shape is :circular { 1 << (3 * width) } else { 1 << width }
 }

@@ -2,10 +2,10 @@
 // can't import this file, which is only here for its proofs.
 import ./meaning {
   are_marked_from, is_completion, is_marked, is_never_next, is_run, is_within, marks, obeys,
-  runs_are_followed, runs_fit,
+  runs_are_followed, runs_fit, marks_in, stretches_fit,
 }
 import ./puzzle { Puzzle, Rule, Shape }
-import ./rules/proofs/marks as scanning { end_has_run, run_from }
+import ./rules/proofs/marks as scanning { end_has_run, run_from, stretch_repeats }
 
 part proofs/proved
 
@@ -73,6 +73,8 @@ pub proof fn the_join_is_nowhere_special(row: [Text], rule: Rule) {
       marks(row, second),
       marks(turned, second),
     )
-    :total(_, _, _) | :window_total(_, _, _, _) | :chosen_total(_, _, _, _) => {}
+    :window_total(group, width, min, max) =>
+      turned_stretches_fit(marks(row, group), marks(turned, group), width, min, max)
+    :total(_, _, _) | :chosen_total(_, _, _, _) => {}
   }
 }

@@ -1,5 +1,5 @@
 // What a caller asks, and the mistakes for which a question is refused.
-import ./meaning { has_mistake, is_well_formed }
+import ./meaning { has_mistake, is_sound, is_well_formed }
 
 pub data Puzzle {
   symbols: List<Text>,
@@ -79,29 +79,7 @@ pub fn Puzzle.check(self) fails Mistake {
     if cell is some(symbol) { @check_symbol(symbol) }
   }
 
-  for rule in @rules {
-    match rule {
-      :run_length(symbols, min, max) | :total(symbols, min, max) => {
-        @check_group(symbols)
-        check_limits(min, max)
-      }
-      :after_run(first, _, second, _) | :never_next(first, second) => {
-        @check_group(first)
-        @check_group(second)
-      }
-      :window_total(symbols, width, min, max) => {
-        @check_group(symbols)
-        check_limits(min, max)
-        if width == 0 { fail :zero_width }
-        if min > width { fail :min_above_width(min, width) }
-      }
-      :chosen_total(symbols, positions, min, max) => {
-        @check_group(symbols)
-        check_limits(min, max)
-        check_positions(positions, @known.size)
-      }
-    }
-  }
+  for rule in @rules { @check_rule(rule) }
 
   for cost in @costs {
     @check_symbol(cost.symbol)
@@ -109,6 +87,34 @@ pub fn Puzzle.check(self) fails Mistake {
   }
 
   check_cost_count(@costs.size, @known.size)
+}
+
+fn Puzzle.check_rule(self, rule: Rule) fails Mistake {
+  proved require @rules.has(rule)
+  claim succeeds == is_sound(rule, @symbols, @known.size)
+  claim if fails mistake { has_mistake(self, mistake) }
+
+  match rule {
+    :run_length(symbols, min, max) | :total(symbols, min, max) => {
+      @check_group(symbols)
+      check_limits(min, max)
+    }
+    :after_run(first, _, second, _) | :never_next(first, second) => {
+      @check_group(first)
+      @check_group(second)
+    }
+    :window_total(symbols, width, min, max) => {
+      @check_group(symbols)
+      check_limits(min, max)
+      if width == 0 { fail :zero_width }
+      if min > width { fail :min_above_width(min, width) }
+    }
+    :chosen_total(symbols, positions, min, max) => {
+      @check_group(symbols)
+      check_limits(min, max)
+      check_positions(positions, @known.size)
+    }
+  }
 }
 
 fn Puzzle.check_group(self, group: [Text]) fails Mistake {

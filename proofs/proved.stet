@@ -80,3 +80,27 @@ proof fn turned_neighbors(
   require is_never_next(first, second, :circular)
   claim is_never_next(turned_first, turned_second, :circular)
 }
+
+proof fn turned_stretch(marks: [Bool], turned: [Bool], start: Int, width: Int) {
+  require is_turn_of(marks, turned), width >= 0
+  decreases width
+  claim marks_in(turned, :circular, start, width) == marks_in(marks, :circular, start + 1, width)
+
+  if width > 0 {
+    turned_stretch(marks, turned, start, width - 1)
+    turned_mark(marks, turned, start + width - 1)
+  }
+}
+
+proof fn turned_stretches_fit(marks: [Bool], turned: [Bool], width: Size, min: Size, max: Size?) {
+  require is_turn_of(marks, turned), stretches_fit(marks, :circular, width, min, max)
+  claim stretches_fit(turned, :circular, width, min, max)
+
+  prove every start in 0..turned.size {
+    is_within(marks_in(turned, :circular, start, width), min, max)
+  } by {
+    turned_stretch(marks, turned, start, width)
+    stretch_repeats(marks, 0, width)
+    prove is_within(marks_in(marks, :circular, unturned(start, marks.size), width), min, max)
+  }
+}

@@ -5,11 +5,12 @@
 // On a straight row those are 1 and 0. A stretch that crosses the join is the other way round: it
 // holds all of the row but a window. So a circle takes two trackers, and each full turn that a
 // stretch makes adds 1 to all of their weights.
-import ./proofs/marks { marks_of }
+import ../meaning { is_marked, is_within, marks_in, stretches_fit }
+import ./proofs/marks { marks_of, stretch_repeats }
 import ../puzzle { Shape }
 import ../unroll { Tracker }
 
-part proofs/window_total
+part proofs/window_total, proofs/stretches
 
 // How many more of a stretch's positions have to be in the group, and how many have to be outside
 // it. Unlike a plain count, this is the same for all the rows that can no longer miss a limit.
@@ -35,7 +36,9 @@ pub fn WindowTracker.new(
   length: Size,
   shape: Shape,
 ) -> WindowTracker {
-  proved require width >= 1, min <= width
+  proved require width >= 1, min <= width, is_within(min, 0, max)
+  claim result.group == group, result.length == length
+  claim result.is_set_for(width, min, max, shape)
 
   turns = if shape is :circular and length > 0 { (width - 1) / length } else { 0 }
   last_turn = width - turns * length
@@ -50,6 +53,8 @@ pub fn WindowTracker.new(
 
 // Tracks the rest of a circle's stretches.
 pub fn WindowTracker.across_join(self) -> WindowTracker {
+  claim result.is_reverse_of(self)
+
   WindowTracker {
     ..self,
     span: @length - @span,
@@ -76,33 +81,57 @@ pub WindowTracker is Tracker {
 
   spec fn number_of(self, memory: List<Need>, at: Int) -> Int { @least_code(memory, at) }
 
-  spec fn memory_count(self) -> Int { @code_count() }
+  spec fn memory_count(self) -> Int {
+    claim every at: Size {
+      every memory: List<Need> {
+        every other: List<Need> { @are_told_apart(memory, other, at) }
+      }
+    } by {
+      memories_are_numbered(self, memory, other, at)
+    }
 
-  fn start(self) -> List<Need> { [@wanted] }
+    @code_count()
+  }
+
+  fn start(self) -> List<Need> {
+    proof beginning_is_reached(self, [@wanted], [])
+    [@wanted]
+  }
 
   fn next(self, memory: List<Need>, at: Size, symbol: Size) -> List<Need>? {
     needs = @advanced(memory, at, @group[symbol])
-    oldest = @oldest_start(at + 1)
-    for i, need in needs {
-      if need.marked + need.unmarked > @weight_left(oldest + i, at + 1) { return none }
+    proof step_is_reached(self, memory, at, @group[symbol], needs)
+    prove every row: List<Size> {
+      if @describes(memory, row, at) and at < row.size and row[at] == symbol {
+        if @have_room(needs, at + 1) { @describes(needs, row, at + 1) } else { not @allows(row) }
+      }
+    } by {
+      step_is_judged(self, memory, marks_of(row, @group), at, needs)
     }
 
-    needs
+    if @can_meet(needs, at + 1) { needs } else { none }
   }
 
   fn can_end(self, memory: List<Need>) -> Bool {
+    prove every row: List<Size> {
+      if @describes(memory, row, row.size) { @allows(row) == are_met(memory) }
+    } by {
+      end_is_judged(self, memory, marks_of(row, @group))
+    }
+
     memory.all(need => need.marked == 0 and need.unmarked == 0)
   }
 }
 
 // Returns the needs once this position has been read.
-fn WindowTracker.advanced(self, memory: [Need], at: Size, is_marked: Bool) -> List<Need> {
+fn WindowTracker.advanced(self, memory: [Need], at: Size, mark: Bool) -> List<Need> {
   proved require at < @length, memory.size == @newest_start(at) - @oldest_start(at) + 1
+  claim @is_step(memory, at, mark, true, result), @is_step(memory, at, mark, false, result)
 
   oldest = @oldest_start(at)
   var needs = List.filled_by(@newest_start(at + 1) - oldest + 1, i => {
     weight = if oldest + i <= at < oldest + i + @span { @inside_weight } else { @outside_weight }
-    memory[min(i, memory.size - 1)].after(is_marked, weight)
+    memory[min(i, memory.size - 1)].after(mark, weight)
   })
 
   if @oldest_start(at + 1) > oldest {
@@ -113,19 +142,32 @@ fn WindowTracker.advanced(self, memory: [Need], at: Size, is_marked: Bool) -> Li
   needs
 }
 
+// Whether enough of the row is left for each of these needs.
+fn WindowTracker.can_meet(self, needs: [Need], at: Size) -> Bool {
+  proved require at <= @length, needs.size == @newest_start(at) - @oldest_start(at) + 1
+  claim result == @have_room(needs, at)
+
+  every i, need in needs {
+    need.marked + need.unmarked <= @weight_left(@oldest_start(at) + i, at)
+  }
+}
+
 fn WindowTracker.oldest_start(self, at: Size) -> Size { max(at - @span, 0) }
 
 fn WindowTracker.newest_start(self, at: Size) -> Size { min(at, @length - @span) }
 
 // What the positions from `at` on weigh, for a window that has started by then, and not passed it.
 fn WindowTracker.weight_left(self, start: Size, at: Size) -> i128 {
+  proved require start <= at <= start + @span <= @length
+  claim result == @room(start, at)
+
   inside = i128(start + @span - at)
   outside = i128(@length - start - @span)
   inside * @inside_weight + outside * @outside_weight
 }
 
-fn Need.after(self, is_marked: Bool, weight: Size) -> Need {
-  if is_marked {
+fn Need.after(self, mark: Bool, weight: Size) -> Need {
+  if mark {
     Need { ..self, marked: less(@marked, weight) }
   } else {
     Need { ..self, unmarked: less(@unmarked, weight) }

@@ -1,5 +1,5 @@
 // Restates meaning.stet in the terms of a scan from left to right, as the trackers make.
-import ../../meaning { are_marked_from, is_marked, is_run }
+import ../../meaning { are_marked_from, is_marked, is_run, marks_in }
 import ../../puzzle { Shape }
 
 // The marks of a row of numbered symbols.
@@ -76,5 +76,19 @@ pub proof fn turn_changes_nothing(marks: [Bool], from: Int, count: Int) {
 
   prove every at in from..from + count {
     is_marked(marks, :circular, at + marks.size) == is_marked(marks, :circular, at)
+  }
+}
+
+// Moving a stretch on by a whole turn changes nothing.
+pub proof fn stretch_repeats(marks: [Bool], start: Int, width: Int) {
+  require marks.size > 0, width >= 0
+  decreases width
+  claim marks_in(marks, :circular, start + marks.size, width)
+    == marks_in(marks, :circular, start, width)
+
+  if width > 0 {
+    stretch_repeats(marks, start, width - 1)
+    last = start + width - 1
+    prove is_marked(marks, :circular, last + marks.size) == is_marked(marks, :circular, last)
   }
 }
