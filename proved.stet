@@ -2,10 +2,12 @@
 // can't import this file, which is only here for its proofs.
 import ./meaning {
   are_marked_from, is_completion, is_marked, is_never_next, is_run, is_within, marks, obeys,
-  runs_are_followed, runs_fit, marks_in, stretches_fit,
+  runs_are_followed, runs_fit, marks_in, chosen_total_fits, is_chosen, stretches_fit,
 }
 import ./puzzle { Puzzle, Rule, Shape }
-import ./rules/proofs/marks as scanning { end_has_run, run_from, stretch_repeats }
+import ./rules/proofs/marks as scanning {
+  end_has_run, first_turn_is_counted, run_from, stretch_repeats,
+}
 
 part proofs/proved
 
@@ -30,6 +32,73 @@ pub proof fn nobody_works_past_the_limit(
   spec step = if crosses { to_join + end } else { to_join }
   end_has_run(worked, :circular, end)
   prove (start + step) % row.size == end
+}
+
+// Whichever day you count from, on a straight row or on a circle that's repeated for ever, you
+// never work more than `max` days within the width, and a whole width has at least `min`.
+pub proof fn no_stretch_is_past_its_limits(
+  puzzle: Puzzle,
+  row: [Text],
+  shifts: List<Text>,
+  width: Size,
+  min: Size,
+  max: Size,
+  start: Size,
+  days: Size,
+) {
+  require puzzle.rules.has(:window_total(shifts, width, min, max)), is_completion(puzzle, row)
+  require row.size > 0, days <= width, puzzle.shape is :circular or start + days <= row.size
+
+  spec worked =
+    range_list(start, start + days).count(day => shifts.has(row[day.floor_mod(row.size)]))
+  claim worked <= max
+  claim if days == width { worked >= min }
+
+  spec marked = marks(row, shifts)
+  prove stretches_fit(marked, puzzle.shape, width, min, max)
+  days_are_marks(row, shifts, puzzle.shape, start, days)
+  part_of_stretch_fits(marked, puzzle.shape, width, min, max, start, days)
+}
+
+// "At most 5 shifts in any 7" and "at least 2 rests in any 7" agree, however short the row is.
+pub proof fn shifts_and_rests_agree(
+  row: [Text],
+  shape: Shape,
+  shifts: List<Text>,
+  rests: List<Text>,
+  width: Size,
+  most_shifts: Size,
+  fewest_rests: Size,
+) {
+  require every symbol in row { shifts.has(symbol) != rests.has(symbol) }
+  require most_shifts + fewest_rests == width
+  claim obeys(row, :window_total(shifts, width, 0, most_shifts), shape)
+    == obeys(row, :window_total(rests, width, fewest_rests, none), shape)
+
+  opposites_fit_alike(
+    marks(row, shifts),
+    marks(row, rests),
+    shape,
+    width,
+    most_shifts,
+    fewest_rests,
+  )
+}
+
+// Someone who asked for no night on some days never gets one on any of them.
+pub proof fn a_day_off_is_kept(
+  puzzle: Puzzle,
+  row: [Text],
+  nights: List<Text>,
+  days: List<Size>,
+  day: Size,
+) {
+  require puzzle.rules.has(:chosen_total(nights, days, 0, 0)), is_completion(puzzle, row)
+  require days.has(day), day < row.size
+  claim not nights.has(row[day])
+
+  prove chosen_total_fits(marks(row, nights), days, 0, 0)
+  prove range_list(0, row.size)[day] == day and is_chosen(days, day)
 }
 
 // No run is empty, so a length of 0 allows the same rows as a length of 1.

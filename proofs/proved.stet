@@ -104,3 +104,114 @@ proof fn turned_stretches_fit(marks: [Bool], turned: [Bool], width: Size, min: S
     prove is_within(marks_in(marks, :circular, unturned(start, marks.size), width), min, max)
   }
 }
+
+proof fn days_are_marks(row: [Text], group: [Text], shape: Shape, start: Int, days: Int) {
+  require row.size > 0, start >= 0, days >= 0, shape is :circular or start + days <= row.size
+  decreases days
+  claim range_list(start, start + days).count(day => group.has(row[day.floor_mod(row.size)]))
+    == marks_in(marks(row, group), shape, start, days)
+
+  if days > 0 {
+    days_are_marks(row, group, shape, start, days - 1)
+    last = start + days - 1
+    prove is_marked(marks(row, group), shape, last) == group.has(row[last.floor_mod(row.size)])
+  }
+}
+
+// Any stretch of a circle is like one that starts on its first turn.
+proof fn every_turn_fits(marks: [Bool], width: Size, min: Size, max: Size, start: Int) {
+  require marks.size > 0, start >= 0, stretches_fit(marks, :circular, width, min, max)
+  decreases start
+  claim min <= marks_in(marks, :circular, start, width) <= max
+
+  if start >= marks.size {
+    every_turn_fits(marks, width, min, max, start - marks.size)
+    stretch_repeats(marks, start - marks.size, width)
+  }
+}
+
+proof fn part_has_no_more(
+  marks: [Bool],
+  shape: Shape,
+  from: Int,
+  width: Int,
+  start: Int,
+  days: Int,
+) {
+  require from <= start, days >= 0, start + days <= from + width
+  claim marks_in(marks, shape, start, days) <= marks_in(marks, shape, from, width)
+}
+
+proof fn part_of_stretch_fits(
+  marks: [Bool],
+  shape: Shape,
+  width: Size,
+  least: Size,
+  most: Size,
+  start: Size,
+  days: Size,
+) {
+  require stretches_fit(marks, shape, width, least, most), marks.size > 0, days <= width
+  require shape is :circular or start + days <= marks.size
+  claim marks_in(marks, shape, start, days) <= most
+  claim if days == width { marks_in(marks, shape, start, days) >= least }
+
+  if shape is :circular {
+    every_turn_fits(marks, width, least, most, start)
+    part_has_no_more(marks, shape, start, width, start, days)
+  } else if marks.size < width {
+    part_has_no_more(marks, shape, 0, marks.size, start, days)
+    first_turn_is_counted(marks, shape, marks.size)
+  } else if width == 0 {
+    prove is_within(marks_in(marks, shape, 0, width), least, most)
+  } else {
+    from = min(start, marks.size - width)
+    part_has_no_more(marks, shape, from, width, start, days)
+    prove is_within(marks_in(marks, shape, from, width), least, most)
+  }
+}
+
+spec fn are_opposite(a: [Bool], b: [Bool]) -> Bool {
+  a.size == b.size and every at in 0..a.size { a[at] != b[at] }
+}
+
+proof fn opposites_add_up(a: [Bool], b: [Bool], shape: Shape, start: Int, width: Int) {
+  require are_opposite(a, b), start >= 0, width >= 0
+  require if shape is :circular { a.size > 0 } else { start + width <= a.size }
+  decreases width
+  claim marks_in(a, shape, start, width) + marks_in(b, shape, start, width) == width
+
+  if width > 0 {
+    opposites_add_up(a, b, shape, start, width - 1)
+    prove is_marked(a, shape, start + width - 1) != is_marked(b, shape, start + width - 1)
+  }
+}
+
+proof fn opposites_fit_alike(
+  a: [Bool],
+  b: [Bool],
+  shape: Shape,
+  width: Size,
+  most: Size,
+  fewest: Size,
+) {
+  require are_opposite(a, b), most + fewest == width
+  claim stretches_fit(a, shape, width, 0, most) == stretches_fit(b, shape, width, fewest, none)
+
+  if shape is :straight and a.size < width {
+    opposites_add_up(a, b, shape, 0, a.size)
+    first_turn_is_counted(a, shape, a.size)
+    first_turn_is_counted(b, shape, a.size)
+    (worked, rested) = (a.count(mark => mark), b.count(mark => mark))
+    prove is_within(worked + 0, 0, most) == is_within(rested + (width - a.size), fewest, none)
+    return
+  }
+
+  prove every start in 0..a.size {
+    if shape is :circular or start + width <= a.size {
+      marks_in(a, shape, start, width) + marks_in(b, shape, start, width) == width
+    }
+  } by {
+    opposites_add_up(a, b, shape, start, width)
+  }
+}

@@ -6,7 +6,7 @@
 // holds all of the row but a window. So a circle takes two trackers, and each full turn that a
 // stretch makes adds 1 to all of their weights.
 import ../meaning { is_marked, is_within, marks_in, stretches_fit }
-import ./proofs/marks { marks_of, stretch_repeats }
+import ./proofs/marks { first_turn_is_counted, marks_before, marks_of, stretch_repeats }
 import ../puzzle { Shape }
 import ../unroll { Tracker }
 

@@ -92,3 +92,18 @@ pub proof fn stretch_repeats(marks: [Bool], start: Int, width: Int) {
     prove is_marked(marks, :circular, last + marks.size) == is_marked(marks, :circular, last)
   }
 }
+
+pub spec fn marks_before(marks: [Bool], at: Int) -> Int {
+  marks[..min(max(at, 0), marks.size)].count(mark => mark)
+}
+
+pub proof fn first_turn_is_counted(marks: [Bool], shape: Shape, end: Int) {
+  require 0 <= end <= marks.size
+  decreases end
+  claim marks_in(marks, shape, 0, end) == marks_before(marks, end)
+
+  if end > 0 {
+    first_turn_is_counted(marks, shape, end - 1)
+    prove is_marked(marks, shape, end - 1) == marks[end - 1]
+  }
+}

@@ -32,10 +32,6 @@ pub spec fn WindowTracker.is_reverse_of(self, other: WindowTracker) -> Bool {
     and @outside_weight == other.inside_weight
 }
 
-spec fn marks_before(marks: [Bool], at: Int) -> Int {
-  marks[..min(max(at, 0), marks.size)].count(mark => mark)
-}
-
 proof fn tally_is_counted(tracker: WindowTracker, marks: [Bool], start: Int) {
   require start >= 0
   decreases marks.size
@@ -69,17 +65,6 @@ proof fn stretch_splits(marks: [Bool], shape: Shape, start: Int, width: Int) {
   require start >= 0, width >= 0
   claim marks_in(marks, shape, start, width)
     == marks_in(marks, shape, 0, start + width) - marks_in(marks, shape, 0, start)
-}
-
-proof fn first_turn_is_counted(marks: [Bool], shape: Shape, end: Int) {
-  require 0 <= end <= marks.size
-  decreases end
-  claim marks_in(marks, shape, 0, end) == marks_before(marks, end)
-
-  if end > 0 {
-    first_turn_is_counted(marks, shape, end - 1)
-    prove is_marked(marks, shape, end - 1) == marks[end - 1]
-  }
 }
 
 proof fn turns_are_counted(marks: [Bool], turns: Int, end: Int) {
