@@ -152,3 +152,20 @@ test "a ward's month that repeats is limited week by week" {
   expect summary(ward(28, :circular, [five_in_seven]))
     == "4987109542 EERREERRRREERRRREERRRREERRRR 1000"
 }
+
+test "the second example in README.md gives what it says" {
+  answer = filler.fill(Puzzle {
+    symbols: ["W", "R"],
+    known: List.filled(14, none),
+    rules: [
+      :window_total(["W"], width: 7, min: 0, max: 5),
+      :chosen_total(["W"], positions: [5, 6, 12, 13], min: 0, max: 2),
+      :chosen_total(["W"], positions: [2], min: 0, max: 0),
+    ],
+    shape: :circular,
+    costs: [Cost { symbol: "W", amount: -1 }],
+  })
+
+  expect answer.count.decimal() == "4879"
+  expect answer.cheapest?.symbols.join("") == "WWRWWWRWWRWWWR"
+}
