@@ -26,10 +26,20 @@ pub fn ChosenTracker.new(
   claim result.total.group == group, result.total.min == min, result.total.max == max
 
   var is_listed = List.filled(length, false)
-  for at in positions { is_listed[at] = true }
+  for done, at in positions {
+    invariant is_listed.size == length
+    invariant every i in 0..length { is_listed[i] == is_chosen(positions[..done], i) }
+
+    is_listed[at] = true
+  }
 
   var ranks: List<Size> = [0]
-  for at in 0..length { ranks.push(ranks[at] + Int(is_listed[at])) }
+  for at in 0..length {
+    invariant ranks.size == at + 1, ranks[at] <= at
+    invariant every i, rank in ranks { rank == chosen_before(positions, i) }
+
+    ranks.push(ranks[at] + Int(is_listed[at]))
+  }
 
   ChosenTracker { total: TotalTracker { group, min, max, length: ranks[length] }, positions, ranks }
 }
