@@ -187,14 +187,6 @@ fn with_windows(
     }
   }
 
-  proof factors_fit(
-    graph.layers.size,
-    widest(graph.layers),
-    tracker.memory_count(),
-    1,
-    widest(graph.layers) * tracker.memory_count(),
-    window_factor(width, shape),
-  )
   unjoined = unroll(graph, max_states, tracker)
   if shape is :straight { return unjoined }
   proof factors_fit(

@@ -55,7 +55,6 @@ pub proof fn no_stretch_is_past_its_limits(
   claim if days == width { worked >= min }
 
   spec marked = marks(row, shifts)
-  prove stretches_fit(marked, puzzle.shape, width, min, max)
   days_are_marks(row, shifts, puzzle.shape, start, days)
   part_of_stretch_fits(marked, puzzle.shape, width, min, max, start, days)
 }
@@ -97,7 +96,6 @@ pub proof fn a_day_off_is_kept(
   require days.has(day), day < row.size
   claim not nights.has(row[day])
 
-  prove chosen_total_fits(marks(row, nights), days, 0, 0)
   prove range_list(0, row.size)[day] == day and is_chosen(days, day)
 }
 

@@ -101,7 +101,6 @@ proof fn turned_stretches_fit(marks: [Bool], turned: [Bool], width: Size, min: S
   } by {
     turned_stretch(marks, turned, start, width)
     stretch_repeats(marks, 0, width)
-    prove is_within(marks_in(marks, :circular, unturned(start, marks.size), width), min, max)
   }
 }
 
@@ -161,13 +160,9 @@ proof fn part_of_stretch_fits(
     part_has_no_more(marks, shape, start, width, start, days)
   } else if marks.size < width {
     part_has_no_more(marks, shape, 0, marks.size, start, days)
-    first_turn_is_counted(marks, shape, marks.size)
-  } else if width == 0 {
-    prove is_within(marks_in(marks, shape, 0, width), least, most)
   } else {
     from = min(start, marks.size - width)
     part_has_no_more(marks, shape, from, width, start, days)
-    prove is_within(marks_in(marks, shape, from, width), least, most)
   }
 }
 
@@ -181,10 +176,7 @@ proof fn opposites_add_up(a: [Bool], b: [Bool], shape: Shape, start: Int, width:
   decreases width
   claim marks_in(a, shape, start, width) + marks_in(b, shape, start, width) == width
 
-  if width > 0 {
-    opposites_add_up(a, b, shape, start, width - 1)
-    prove is_marked(a, shape, start + width - 1) != is_marked(b, shape, start + width - 1)
-  }
+  if width > 0 { opposites_add_up(a, b, shape, start, width - 1) }
 }
 
 proof fn opposites_fit_alike(
@@ -202,16 +194,5 @@ proof fn opposites_fit_alike(
     opposites_add_up(a, b, shape, 0, a.size)
     first_turn_is_counted(a, shape, a.size)
     first_turn_is_counted(b, shape, a.size)
-    (worked, rested) = (a.count(mark => mark), b.count(mark => mark))
-    prove is_within(worked + 0, 0, most) == is_within(rested + (width - a.size), fewest, none)
-    return
-  }
-
-  prove every start in 0..a.size {
-    if shape is :circular or start + width <= a.size {
-      marks_in(a, shape, start, width) + marks_in(b, shape, start, width) == width
-    }
-  } by {
-    opposites_add_up(a, b, shape, start, width)
   }
 }

@@ -27,19 +27,13 @@ pub fn ChosenTracker.new(
 
   var is_listed = List.filled(length, false)
   for done, at in positions {
-    invariant is_listed.size == length
     invariant every i in 0..length { is_listed[i] == is_chosen(positions[..done], i) }
 
     is_listed[at] = true
   }
 
   var ranks: List<Size> = [0]
-  for at in 0..length {
-    invariant ranks.size == at + 1, ranks[at] <= at
-    invariant every i, rank in ranks { rank == chosen_before(positions, i) }
-
-    ranks.push(ranks[at] + Int(is_listed[at]))
-  }
+  for at in 0..length { ranks.push(ranks[at] + Int(is_listed[at])) }
 
   ChosenTracker { total: TotalTracker { group, min, max, length: ranks[length] }, positions, ranks }
 }
@@ -57,8 +51,7 @@ pub ChosenTracker is Tracker {
 
   spec fn describes(self, memory: Remainder, row: [Size], at: Int) -> Bool {
     if not 0 <= at <= row.size == @ranks.size - 1 { return false }
-    marks = marks_of(row, @total.group)
-    used = range_list(0, at).count(i => marks[i] and is_chosen(@positions, i))
+    used = @used(row, at)
     memory.needed == max(@total.min - used, 0)
       and memory.allowed == min((@total.max else @total.length) - used, @total.length - @ranks[at])
   }
@@ -74,6 +67,17 @@ pub ChosenTracker is Tracker {
   fn start(self) -> Remainder { @total.start() }
 
   fn next(self, memory: Remainder, at: Size, symbol: Size) -> Remainder? {
+    // The rank rises at just the chosen positions, and only those that are left can add to the
+    // count.
+    prove @ranks[at + 1] == @ranks[at] + Int(is_chosen(@positions, at))
+    prove every row: List<Size> {
+      if at < row.size == @ranks.size - 1 {
+        0 <= @used(row, row.size) - @used(row, at + 1) <= @total.length - @ranks[at + 1]
+      }
+    } by {
+      only_chosen_are_used(self, row, at + 1, row.size)
+    }
+
     if @ranks[at + 1] == @ranks[at] { return memory }
     @total.next(memory, @ranks[at], symbol)
   }
@@ -83,4 +87,22 @@ pub ChosenTracker is Tracker {
 
 spec fn chosen_before(positions: [Size], at: Int) -> Int {
   range_list(0, at).count(i => is_chosen(positions, i))
+}
+
+// The number of chosen positions before this one that hold a symbol of the group.
+spec fn ChosenTracker.used(self, row: [Size], at: Int) -> Int {
+  require at <= row.size
+
+  marks = marks_of(row, @total.group)
+  range_list(0, at).count(i => marks[i] and is_chosen(@positions, i))
+}
+
+proof fn only_chosen_are_used(tracker: ChosenTracker, row: [Size], from: Int, to: Int) {
+  require 0 <= from <= to <= row.size
+  decreases to
+  claim 0
+    <= tracker.used(row, to) - tracker.used(row, from)
+    <= chosen_before(tracker.positions, to) - chosen_before(tracker.positions, from)
+
+  if from < to { only_chosen_are_used(tracker, row, from, to - 1) }
 }

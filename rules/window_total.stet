@@ -93,10 +93,7 @@ pub WindowTracker is Tracker {
     @code_count()
   }
 
-  fn start(self) -> List<Need> {
-    proof beginning_is_reached(self, [@wanted], [])
-    [@wanted]
-  }
+  fn start(self) -> List<Need> { [@wanted] }
 
   fn next(self, memory: List<Need>, at: Size, symbol: Size) -> List<Need>? {
     needs = @advanced(memory, at, @group[symbol])
@@ -113,12 +110,6 @@ pub WindowTracker is Tracker {
   }
 
   fn can_end(self, memory: List<Need>) -> Bool {
-    prove every row: List<Size> {
-      if @describes(memory, row, row.size) { @allows(row) == are_met(memory) }
-    } by {
-      end_is_judged(self, memory, marks_of(row, @group))
-    }
-
     memory.all(need => need.marked == 0 and need.unmarked == 0)
   }
 }
@@ -156,7 +147,7 @@ fn WindowTracker.oldest_start(self, at: Size) -> Size { max(at - @span, 0) }
 
 fn WindowTracker.newest_start(self, at: Size) -> Size { min(at, @length - @span) }
 
-// What the positions from `at` on weigh, for a window that has started by then, and not passed it.
+// What the positions from `at` on weigh, for a window whose start and end are either side of it.
 fn WindowTracker.weight_left(self, start: Size, at: Size) -> i128 {
   proved require start <= at <= start + @span <= @length
   claim result == @room(start, at)

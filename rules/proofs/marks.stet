@@ -102,8 +102,5 @@ pub proof fn first_turn_is_counted(marks: [Bool], shape: Shape, end: Int) {
   decreases end
   claim marks_in(marks, shape, 0, end) == marks_before(marks, end)
 
-  if end > 0 {
-    first_turn_is_counted(marks, shape, end - 1)
-    prove is_marked(marks, shape, end - 1) == marks[end - 1]
-  }
+  if end > 0 { first_turn_is_counted(marks, shape, end - 1) }
 }

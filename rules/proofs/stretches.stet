@@ -44,27 +44,10 @@ proof fn tally_is_counted(tracker: WindowTracker, marks: [Bool], start: Int) {
   if marks.size == 0 { return }
   last = marks.size - 1
   tally_is_counted(tracker, marks[..last], start)
-  last_mark_counts(marks, start)
-  last_mark_counts(marks, start + tracker.span)
-  last_mark_counts(marks, marks.size)
-  prove marks_before(marks[..last], marks.size) == marks_before(marks[..last], last)
-}
-
-proof fn last_mark_counts(marks: [Bool], at: Int) {
-  require marks.size > 0
-
-  spec last = marks.size - 1
-  claim marks_before(marks, at) == marks_before(marks[..last], at) + Int(at > last and marks[last])
 }
 
 spec fn WindowTracker.is_met(self, marks: [Bool], start: Int) -> Bool {
   @lack(marks, true, start) == 0 and @lack(marks, false, start) == 0
-}
-
-proof fn stretch_splits(marks: [Bool], shape: Shape, start: Int, width: Int) {
-  require start >= 0, width >= 0
-  claim marks_in(marks, shape, start, width)
-    == marks_in(marks, shape, 0, start + width) - marks_in(marks, shape, 0, start)
 }
 
 proof fn turns_are_counted(marks: [Bool], turns: Int, end: Int) {
@@ -73,13 +56,10 @@ proof fn turns_are_counted(marks: [Bool], turns: Int, end: Int) {
   claim marks_in(marks, :circular, 0, turns * marks.size + end)
     == turns * marks_before(marks, marks.size) + marks_before(marks, end)
 
-  if turns == 0 {
-    first_turn_is_counted(marks, :circular, end)
-  } else {
+  if turns > 0 {
     rest = (turns - 1) * marks.size + end
     turns_are_counted(marks, turns - 1, end)
     first_turn_is_counted(marks, :circular, marks.size)
-    stretch_splits(marks, :circular, marks.size, rest)
     stretch_repeats(marks, 0, rest)
   }
 }
@@ -97,7 +77,6 @@ proof fn window_is_stretch(
   require shape is :circular or width <= marks.size, 0 <= start <= marks.size - tracker.span
   claim tracker.is_met(marks, start) == is_within(marks_in(marks, shape, start, width), least, most)
 
-  stretch_splits(marks, shape, start, width)
   first_turn_is_counted(marks, shape, start)
   if shape is :circular {
     turns_are_counted(marks, tracker.outside_weight, start + tracker.span)
@@ -106,7 +85,6 @@ proof fn window_is_stretch(
   }
 
   tally_is_counted(tracker, marks, start)
-  prove tracker.tally(marks, true, start) == marks_in(marks, shape, start, width)
   sides_add_up(tracker, marks, start)
   prove tracker.tally(marks, true, start) + tracker.tally(marks, false, start) == width
 }
@@ -128,10 +106,8 @@ proof fn gap_is_stretch(
   claim across.is_met(marks, gap)
     == is_within(marks_in(marks, :circular, start, width), least, most)
 
-  stretch_splits(marks, :circular, start, width)
   first_turn_is_counted(marks, :circular, start)
   turns_are_counted(marks, tracker.outside_weight + 1, gap)
-  prove start + width == (tracker.outside_weight + 1) * marks.size + gap
   tally_is_counted(across, marks, gap)
   prove across.tally(marks, true, gap) == marks_in(marks, :circular, start, width)
   sides_add_up(across, marks, gap)
@@ -149,11 +125,8 @@ pub proof fn straight_row_is_judged(
   claim tracker.all_are_met(marks) == stretches_fit(marks, :straight, width, least, most)
 
   if marks.size < width {
-    tally_is_counted(tracker, marks, 0)
     sides_add_up(tracker, marks, 0)
     count = marks.count(mark => mark)
-    prove tracker.tally(marks, true, 0) == count
-    prove tracker.all_are_met(marks) == tracker.is_met(marks, 0)
     added = max(least - count, 0)
     prove tracker.is_met(marks, 0)
       == (added <= width - marks.size and is_within(count + added, least, most))
@@ -203,6 +176,7 @@ pub proof fn circle_is_judged(
   }
 }
 
+// The first tracker's memory depends on at most `width` marks, and the second's on twice as many.
 pub proof fn memories_are_few(
   tracker: WindowTracker,
   across: WindowTracker,
@@ -215,13 +189,5 @@ pub proof fn memories_are_few(
   claim tracker.memory_count() <= 1 << width
   claim if shape is :circular {
     tracker.memory_count() * across.memory_count() <= 1 << (3 * width)
-  }
-
-  digits = tracker.head_size() + tracker.tail_size()
-  more_digits = across.head_size() + across.tail_size()
-  prove digits <= width
-  if shape is :circular {
-    prove more_digits <= 2 * width
-    shift_of_sum(digits, more_digits)
   }
 }

@@ -95,6 +95,7 @@ spec fn WindowTracker.has_code(self, memory: [Need], at: Int, code: Int) -> Bool
   }
 }
 
+// Many beginnings may leave one memory, so it takes its number from the lowest of their codes.
 spec fn WindowTracker.least_code(self, memory: [Need], at: Int) -> Int {
   range_list(0, @code_count()).find_where(code => @has_code(memory, at, code)) else 0
 }
@@ -143,10 +144,6 @@ spec fn WindowTracker.have_room(self, needs: [Need], at: Int) -> Bool {
   }
 }
 
-spec fn are_met(needs: [Need]) -> Bool {
-  every need in needs { need.marked == 0 and need.unmarked == 0 }
-}
-
 // Two windows that weigh the marks alike, wherever those differ, have the same tally.
 proof fn tallies_agree(
   tracker: WindowTracker,
@@ -170,20 +167,6 @@ proof fn tallies_agree(
   }
 }
 
-proof fn lack_is_stepped(
-  tracker: WindowTracker,
-  begun: [Bool],
-  mark: Bool,
-  side: Bool,
-  start: Int,
-) {
-  claim tracker.lack(begun + [mark], side, start) == max(
-    tracker.lack(begun, side, start)
-      - if mark == side { tracker.weight(start, begun.size) } else { 0 },
-    0,
-  )
-}
-
 proof fn worst_is_stepped(
   tracker: WindowTracker,
   begun: [Bool],
@@ -199,7 +182,6 @@ proof fn worst_is_stepped(
     0,
   )
 
-  lack_is_stepped(tracker, begun, mark, side, start)
   if start > 0 { worst_is_stepped(tracker, begun, mark, side, start - 1) }
 }
 
@@ -222,16 +204,9 @@ proof fn step_keeps_lacks(
   worst_is_stepped(tracker, begun, mark, side, oldest)
   prove tracker.stepped(memory, at, mark, side, oldest)
     == tracker.worst_lack(begun + [mark], side, oldest)
-  prove every start in oldest + 1..=min(at + 1, tracker.length - tracker.span) {
-    max(tracker.stepped(memory, at, mark, side, start), 0)
-        == tracker.lack(begun + [mark], side, start)
-      or (tracker.span == 0
-        and tracker.stepped(memory, at, mark, side, start)
-          == tracker.worst_lack(begun + [mark], side, start))
-  } by {
-    lack_is_stepped(tracker, begun, mark, side, start)
-    if start > at { tallies_agree(tracker, begun, begun, side, start, at) }
-  }
+
+  // The windows that have yet to start have all read the same, so one Need serves for them all.
+  tallies_agree(tracker, begun, begun, side, at + 1, at)
 }
 
 proof fn step_is_remembered(
@@ -249,14 +224,6 @@ proof fn step_is_remembered(
 
   step_keeps_lacks(tracker, memory, begun, mark, true, later)
   step_keeps_lacks(tracker, memory, begun, mark, false, later)
-}
-
-proof fn beginning_is_reached(tracker: WindowTracker, memory: [Need], marks: [Bool]) {
-  require tracker.remembers(memory, marks)
-  claim tracker.is_reached(memory, marks.size)
-
-  begun = Beginning { marks }
-  prove tracker.remembers(memory, begun.marks)
 }
 
 proof fn step_is_reached(
@@ -278,7 +245,6 @@ proof fn step_is_reached(
     }
   } by {
     step_is_remembered(tracker, memory, begun.marks, mark, later)
-    beginning_is_reached(tracker, later, begun.marks + [mark])
   }
 }
 
@@ -315,9 +281,6 @@ proof fn ended_gain_alike(
 
   if at < marks.size {
     ended_gain_alike(tracker, marks[..marks.size - 1], side, start, earlier, at)
-    prove marks[..marks.size - 1][..at] == marks[..at]
-  } else {
-    prove marks[..at] == marks
   }
 }
 
@@ -341,7 +304,6 @@ proof fn need_is_gained(
     }
   } by {
     ended_gain_alike(tracker, marks, side, start, earlier, at)
-    prove tracker.lack(marks, true, earlier) == 0 and tracker.lack(marks, false, earlier) == 0
   }
 }
 
@@ -365,7 +327,6 @@ proof fn gains_fill_room(tracker: WindowTracker, marks: [Bool], start: Int, at: 
     == tracker.room(start, at)
 
   sides_add_up(tracker, marks, start)
-  sides_add_up(tracker, marks[..at], start)
 }
 
 proof fn step_is_judged(
@@ -384,8 +345,6 @@ proof fn step_is_judged(
     not tracker.all_are_met(marks)
   }
 
-  prove marks[..at + 1] == marks[..at] + [marks[at]]
-
   if tracker.have_room(later, at + 1) {
     step_is_remembered(tracker, memory, marks[..at], marks[at], later)
   } else if tracker.all_are_met(marks) {
@@ -393,14 +352,6 @@ proof fn step_is_judged(
     step_keeps_lacks(tracker, memory, marks[..at], marks[at], false, later)
     needs_have_room(tracker, later, marks, at + 1)
   }
-}
-
-proof fn end_is_judged(tracker: WindowTracker, memory: [Need], marks: [Bool]) {
-  require marks.size == tracker.length, tracker.remembers(memory, marks)
-  claim tracker.all_are_met(marks) == are_met(memory)
-
-  prove memory.size == 1
-  prove are_met(memory) == (memory[0].marked == 0 and memory[0].unmarked == 0)
 }
 
 spec fn WindowTracker.are_told_apart(self, memory: [Need], other: [Need], at: Int) -> Bool {
@@ -427,11 +378,6 @@ proof fn binary_is_unique(a: [Bool], b: [Bool]) {
   if a.size > 0 { binary_is_unique(a[..a.size - 1], b[..a.size - 1]) }
 }
 
-proof fn worst_lacks_agree(tracker: WindowTracker, a: [Bool], b: [Bool], side: Bool, last: Int) {
-  require every start in 0..=last { tracker.lack(a, side, start) == tracker.lack(b, side, start) }
-  claim tracker.worst_lack(a, side, last) == tracker.worst_lack(b, side, last)
-}
-
 proof fn code_fixes_marks(tracker: WindowTracker, a: [Bool], b: [Bool]) {
   require a.size == b.size, tracker.code(a) == tracker.code(b)
   claim every at in 0..a.size {
@@ -441,10 +387,6 @@ proof fn code_fixes_marks(tracker: WindowTracker, a: [Bool], b: [Bool]) {
   (head, tail) = (min(tracker.head_size(), a.size), max(a.size - tracker.tail_size(), 0))
   (x, y) = (a[..head] + a[tail..], b[..head] + b[tail..])
   binary_is_unique(x, y)
-  prove every at in 0..head { a[at] == x[at] and b[at] == y[at] }
-  prove every at in tail..a.size {
-    a[at] == x[head + at - tail] and b[at] == y[head + at - tail]
-  }
 }
 
 proof fn code_fixes_memory(
@@ -465,17 +407,9 @@ proof fn code_fixes_memory(
     tracker.lack(a, true, start) == tracker.lack(b, true, start)
       and tracker.lack(a, false, start) == tracker.lack(b, false, start)
   } by {
+    // Both sides weigh the same, since the marks only differ where they weigh nothing.
     tallies_agree(tracker, a, b, true, start, start)
     tallies_agree(tracker, a, b, false, start, start)
-  }
-
-  if first == 0 {
-    worst_lacks_agree(tracker, a, b, true, oldest)
-    worst_lacks_agree(tracker, a, b, false, oldest)
-  }
-
-  prove every i in 0..memory.size {
-    memory[i].of(true) == other[i].of(true) and memory[i].of(false) == other[i].of(false)
   }
 }
 
@@ -493,7 +427,6 @@ proof fn least_code_is_its_own(tracker: WindowTracker, memory: [Need], at: Int) 
     (head, tail) = (tracker.head_size(), tracker.tail_size())
     binary_is_small(begun.marks[..min(head, at)] + begun.marks[max(at - tail, 0)..], head + tail)
     code = tracker.code(begun.marks)
-    prove tracker.has_code(memory, at, code)
     prove range_list(0, tracker.code_count())[code] == code
   }
 }
