@@ -116,7 +116,7 @@ pub WindowTracker is Tracker {
 
 // Returns the needs once this position has been read.
 fn WindowTracker.advanced(self, memory: [Need], at: Size, mark: Bool) -> List<Need> {
-  proved require at < @length, memory.size == @newest_start(at) - @oldest_start(at) + 1
+  proved require at < @length, memory.size == @need_count(at)
   claim @is_step(memory, at, mark, true, result), @is_step(memory, at, mark, false, result)
 
   oldest = @oldest_start(at)
@@ -135,7 +135,7 @@ fn WindowTracker.advanced(self, memory: [Need], at: Size, mark: Bool) -> List<Ne
 
 // Whether enough of the row is left for each of these needs.
 fn WindowTracker.can_meet(self, needs: [Need], at: Size) -> Bool {
-  proved require at <= @length, needs.size == @newest_start(at) - @oldest_start(at) + 1
+  proved require at <= @length, needs.size == @need_count(at)
   claim result == @have_room(needs, at)
 
   every i, need in needs {

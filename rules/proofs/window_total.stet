@@ -43,11 +43,17 @@ pub spec fn WindowTracker.all_are_met(self, marks: [Bool]) -> Bool {
   }
 }
 
+// The size of a memory. The claims don't call `oldest_start` or `newest_start` for it, since a
+// project that imports the package would then have to assume that those return.
+spec fn WindowTracker.need_count(self, at: Int) -> Int {
+  min(at, @length - @span) - max(at - @span, 0) + 1
+}
+
 // Whether this memory has the right needs for one side, after a row's beginning.
 spec fn WindowTracker.has_lacks(self, memory: [Need], begun: [Bool], side: Bool) -> Bool {
   oldest = max(begun.size - @span, 0)
   begun.size <= @length
-    and memory.size == min(begun.size, @length - @span) - oldest + 1
+    and memory.size == @need_count(begun.size)
     and memory[0].of(side) == @worst_lack(begun, side, oldest)
     and every i in 1..memory.size { memory[i].of(side) == @lack(begun, side, oldest + i) }
 }
@@ -110,14 +116,12 @@ spec fn WindowTracker.is_step(
   later: [Need],
 ) -> Bool {
   (oldest, next_oldest) = (max(at - @span, 0), max(at + 1 - @span, 0))
-  memory.size > 0
-    and later.size == min(at + 1, @length - @span) - next_oldest + 1
-    and every i, need in later {
-      need.of(side) == max(
-        @stepped(memory, at, mark, side, next_oldest + i),
-        if i == 0 { @stepped(memory, at, mark, side, oldest) } else { 0 },
-      )
-    }
+  memory.size > 0 and later.size == @need_count(at + 1) and every i, need in later {
+    need.of(side) == max(
+      @stepped(memory, at, mark, side, next_oldest + i),
+      if i == 0 { @stepped(memory, at, mark, side, oldest) } else { 0 },
+    )
+  }
 }
 
 spec fn WindowTracker.stepped(
