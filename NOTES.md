@@ -2,6 +2,7 @@
 
 ## Open questions
 - **What may a short straight row be lengthened with, to obey a window total?** With positions in the group or out of it, whichever it needs, even if the group has all of the puzzle's symbols or none. So three shifts obey "at most 5 shifts in any 7" in a puzzle that has no rests. The alternative is to allow only the puzzle's own symbols, which would give that puzzle no completion.
+- **Does a two-week window have to be practical on a long circle?** It's quick on a straight year and on a circle of four weeks, but a circle of eight weeks takes seconds and a circular year takes minutes and gigabytes. Each position needs a state for every pair of an opening and a latest fortnight. The alternative is to solve a circle once for each opening, on one shared graph, which is a redesign.
 
 ## What must always hold
 1. A completion that I'm given obeys every one of my rules.

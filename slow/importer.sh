@@ -1,5 +1,5 @@
 #!/bin/sh
-# Adds the package to a new project, as README.md says to, and proves two callers there.
+# Adds the package to a new project, as README.md says to, and proves three callers there.
 # An importer proves the package's claims again, and a proof that passes here can fail there.
 # Run it from the package's folder. It takes about two minutes.
 set -eu
@@ -13,13 +13,19 @@ stet new app tool empty
 cd app
 stet add "$package" local/filler
 
-# The first is the example in README.md.
-sed -n '/^```stet$/,/^```$/p' "$package/README.md" | grep -v '^```' > src/main.stet
-stet prove --thorough --fix
-stet run > ../printed
-printf '3\nnight or rest\nnight rest rest rest day for 5\n' | diff - ../printed
+# Proves and runs the example in README.md that has this number, and compares what it prints.
+try_example() {
+  awk -v wanted="$1" '/^```/ { inside = /stet/ && ++seen == wanted; next } inside' \
+    "$package/README.md" > src/main.stet
+  stet prove --thorough --fix
+  stet run > ../printed
+  printf "$2" | diff - ../printed
+}
 
-# The second takes any puzzle and any limit, and can only be released on the strength of fill's
+try_example 1 '3\nnight or rest\nnight rest rest rest day for 5\n'
+try_example 2 '4879\nWWRWWWRWWRWWWR\n'
+
+# The third takes any puzzle and any limit, and can only be released on the strength of fill's
 # claims. It says `must not panic`, so every index and sum in the package is proved again too.
 cat > src/main.stet <<'END'
 must not panic
