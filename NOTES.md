@@ -27,7 +27,3 @@
 - `max_states` applies to each rule's unrolling separately. Runs and neighbors go first, then window and chosen totals from the shortest reach to the longest, and totals last. The reach is a window's width, or the span from the lowest chosen position to the highest. A circle's window total is unrolled twice, the second time for the stretches that cross the join. The limit counts the states before each position, including those that are then trimmed, but not those after the last. A puzzle with no rules needs none.
 - A group may be empty, or name a symbol twice.
 - A sequence of no positions has one completion, unless a total or a chosen total asks for at least one symbol. It obeys every window total.
-- A window total's stretches lie wholly inside a straight row. A row that's shorter than the width obeys it if it could be lengthened to one stretch that does.
-- In a circle, a stretch starts at every position. One that's wider than the circle keeps going round, and counts a position each time that it passes.
-- A chosen position that's listed twice counts once. A minimum that the list can't reach gives a count of 0, and isn't a mistake.
-- A width of 0, a minimum above the width and a chosen position past the end are mistakes.
