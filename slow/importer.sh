@@ -1,7 +1,7 @@
 #!/bin/sh
 # Adds the package to a new project, as README.md says to, and proves three callers there.
 # An importer proves the package's claims again, and a proof that passes here can fail there.
-# Run it from the package's folder. It takes about two minutes.
+# Run it from the package's folder. It takes a few minutes.
 set -eu
 
 package=$PWD
