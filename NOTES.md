@@ -1,29 +1,31 @@
 # Notes
 
 ## Open questions
-- **What may a short straight row be lengthened with, to obey a window total?** With positions in the group or out of it, whichever it needs, even if the group has all of the puzzle's symbols or none. So three shifts obey "at most 5 shifts in any 7" in a puzzle that has no rests. The alternative is to allow only the puzzle's own symbols, which would give that puzzle no completion.
-- **Does a two-week window have to be practical on a long circle?** It's quick on a straight year and on a circle of four weeks, but a circle of eight weeks takes seconds and a circular year takes minutes and gigabytes. Each position needs a state for every pair of an opening and a latest fortnight. The alternative is to solve a circle once for each opening, on one shared graph, which is a redesign.
+- **Does a circle begin cold?** The ticket for start costs says that a row which opens with one of the group pays there. In a circle such as `WRRW`, that would charge the run that crosses the join twice, against rule 6 below. So rule 6 wins, and that run pays once. The alternative is to make an exception to rule 6, and then turning a rota would change its cost.
+- **Does a run that fills a circle pay its start cost?** It pays once, since it's one run and the machine begins cold. The alternative is that it pays nothing, since each of its positions follows another of the group. That would suit a rota that repeats for ever, and would need fewer states.
 
 ## What must always hold
 1. A completion that I'm given obeys every one of my rules.
 2. A position that I filled in is never changed.
 3. A symbol is listed at a position exactly when some valid completion puts it there.
-4. No valid completion costs less than the one that I'm given, and I'm given one whenever there is one.
+4. No valid completion costs less than the one that I'm given, start costs included, and its stated cost is exact. I'm given one whenever there is one.
 5. The number of completions is exact, however large it is.
 6. In a circle, a run that crosses the join counts as one run.
 7. No puzzle makes `fill` panic or run forever, though a large one can use up the memory.
 8. A puzzle that has no mistake is refused exactly when it needs more states than my `max_states`.
 9. My program can be proved and released with this package in it.
 10. In any completion, every stretch is within its window total's limits, across a circle's join too, and so is every chosen total.
+11. Start costs never change the count or the possible symbols.
 
 ## Other rules
 - Rotations of a circle are different completions.
-- Changing from one symbol to another has no cost.
+- A start cost is paid once for each run of its group, at known positions too. Start costs add to each other and to the other costs, and may be negative. Changing from one symbol to another has no other cost.
 - In a circle of one position, that position is its own neighbor.
 - The symbols that have to follow a run may include the run's own. In a circle, they may reach all the way round to that run, and then apply to it too.
 - A `from_length` of 0 means the same as 1.
 - A run's `min` of 0 means the same as 1, unless its `max` is 0. Then `min: 0` is accepted, and bans the group's symbols, while `min: 1` is refused as above the `max`.
-- Of several mistakes, the first is reported. The symbols are checked first, then the known positions, the rules and the costs, each in its own order. Within a rule or a cost, names come before numbers. A rule's `min` is checked against its `max`, and then come its width, where 0 is reported ahead of a `min` above it, or its positions in their order. The number of costs is checked last.
-- `max_states` applies to each rule's unrolling separately. Runs and neighbors go first, then window and chosen totals from the shortest reach to the longest, and totals last. The reach is a window's width, or the span from the lowest chosen position to the highest. A circle's window total is unrolled twice, the second time for the stretches that cross the join. The limit counts the states before each position, including those that are then trimmed, but not those after the last. A puzzle with no rules needs none.
+- Of several mistakes, the first is reported. The symbols are checked first, then the known positions, the rules, the costs and the start costs, each in its own order. Within a rule or a cost, names come before numbers. A rule's `min` is checked against its `max`, and then come its width, where 0 is reported ahead of a `min` above it, or its positions in their order. The number of costs, which includes the start costs, is checked last.
+- `max_states` applies to each rule's unrolling separately. Runs and neighbors go first, then window and chosen totals from the shortest reach to the longest, and then totals. Each start cost is unrolled after those, like one more rule. The reach is a window's width, or the span from the lowest chosen position to the highest. A circle's window total is unrolled twice, the second time for the stretches that cross the join. The limit counts the states before each position, including those that are then trimmed, but not those after the last. A puzzle with no rules and no start costs needs none.
 - A group may be empty, or name a symbol twice.
+- A short straight row may be lengthened by positions in or out of a window total's group, even if the group has all of the puzzle's symbols or none.
 - A sequence of no positions has one completion, unless a total or a chosen total asks for at least one symbol. It obeys every window total.
