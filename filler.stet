@@ -9,7 +9,7 @@ must not panic
 import big { Nat }
 import ./completions { completions, is_graph_of, is_numbered, spelled }
 import ./graph {
-  Graph, are_within, has_at_most, is_no_later, largest_price, paths, price_of, reached,
+  Graph, Prices, are_priced, has_at_most, is_no_later, largest_price, paths, price_of, reached,
 }
 import ./meaning {
   charge, cost_of, count_from, enough_states, has_mistake, is_completion, is_well_formed,
@@ -122,13 +122,13 @@ fn cheapest(graph: Graph, puzzle: Puzzle) -> Completion? {
   claim if result is some(best) { wins_ties(puzzle, best) }
 
   table = prices(puzzle)
-  proof prices_fit(puzzle, table)
+  proof prices_fit(puzzle, graph, table)
   prove every row: List<Size> {
     if graph.has(row) {
-      price_of(row, table) == cost_of(spelled(puzzle, row), puzzle.costs)
+      price_of(graph.layers, graph.start, table, row) == cost_of(spelled(puzzle, row), puzzle.costs)
     }
   } by {
-    price_is_cost(puzzle, table, row)
+    price_is_cost(puzzle, graph, table, row)
   }
 
   prove every row: List<Text> {
@@ -144,10 +144,10 @@ fn cheapest(graph: Graph, puzzle: Puzzle) -> Completion? {
   best
 }
 
-// Returns what each symbol costs at each position, as `result[position][symbol]`.
-fn prices(puzzle: Puzzle) -> List<List<i128>> {
+// Returns what each symbol costs at each position.
+fn prices(puzzle: Puzzle) -> List<Prices> {
   proved require is_well_formed(puzzle)
-  claim are_prices(puzzle, puzzle.costs, result)
+  claim are_charges(puzzle, result)
 
   var table = List.filled(puzzle.known.size, List.filled(puzzle.symbols.size, i128(0)))
   for done, cost in puzzle.costs {
@@ -165,7 +165,10 @@ fn prices(puzzle: Puzzle) -> List<List<i128>> {
     }
   }
 
-  table
+  var by_position = List<Prices>()
+  by_position.reserve(table.size)
+  for row in take table { by_position.push(:by_symbol(row)) }
+  by_position
 }
 
 // The claims are written in these terms, and in those of meaning.stet.

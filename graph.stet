@@ -205,31 +205,44 @@ fn Layer.ways_from(self, node: Size, following: [Nat]) -> Nat {
   total
 }
 
+// What a layer's edges cost, as `prices[symbol]`, or as `prices[symbol][node]` if that depends on
+// the node that they leave.
+pub type Prices = by_symbol(List<i128>) | by_edge(List<List<i128>>)
+
+pub fn Prices.of(self, node: Size, symbol: Size) -> i128 {
+  proved require @has_edge(node, symbol)
+  claim result == @amount(node, symbol)
+
+  match self {
+    :by_symbol(prices) => prices[symbol]
+    :by_edge(prices) => prices[symbol][node]
+  }
+}
+
 pub data Route { symbols: List<Size>, cost: i128 }
 
 // The first edge of the cheapest way from a node to the end, and what all of that way costs.
 data Choice { symbol: Size, cost: i128 }
 
-// Returns the cheapest row, given each `prices[position][symbol]`. Of several that cost the same,
+// Returns the cheapest row, given the prices of each layer. Of several that cost the same,
 // it's the one with the lower symbol where they first differ.
-pub fn Graph.cheapest(self, prices: [List<i128>]) -> Route? {
-  proved require prices.size == @layers.size
-  proved require every at, layer in @layers {
-    prices[at].size == layer.next.size and are_within(prices[at], largest_price(@layers.size))
-  }
+pub fn Graph.cheapest(self, prices: [Prices]) -> Route? {
+  proved require are_priced(@layers, prices, largest_price(@layers.size))
 
   claim if result is some(route) {
-    @has(route.symbols) and route.cost == price_of(route.symbols, prices)
+    @has(route.symbols) and route.cost == price_of(@layers, @start, prices, route.symbols)
   }
 
   claim every row: List<Size> {
     if @has(row) {
-      result is some(route) and route.cost <= price_of(row, prices)
+      result is some(route) and route.cost <= price_of(@layers, @start, prices, row)
     }
   }
 
   claim every row: List<Size> {
-    if @has(row) and result is some(route) and route.cost == price_of(row, prices) {
+    if @has(row)
+        and result is some(route)
+        and route.cost == price_of(@layers, @start, prices, row) {
       is_no_later(route.symbols, row)
     }
   }
@@ -250,10 +263,10 @@ pub fn Graph.cheapest(self, prices: [List<i128>]) -> Route? {
     invariant costs.size == width_at(@layers, at, 1)
     invariant are_within(costs, (@layers.size - at) * most)
     invariant every i in at..@layers.size {
-      are_best(@layers[i], prices.get(i) else [], history[i + 1], history[i], best_symbols[i])
+      are_best(@layers[i], prices[i], history[i + 1], history[i], best_symbols[i])
     }
 
-    proof one_more_price_fits(prices[at], costs, @layers.size, at)
+    proof one_more_price_fits(layer, prices[at], costs, @layers.size, at)
     choices = List.filled_by(layer.width, node => layer.best_from(node, prices[at], costs))
     costs = choices.map(choice => choice.cost)
     best_symbols[at] = choices.map(choice => choice.symbol)
@@ -265,7 +278,8 @@ pub fn Graph.cheapest(self, prices: [List<i128>]) -> Route? {
   for at, layer in @layers {
     invariant symbols.size == at, reached(@layers, start, symbols) == node
     invariant if start < costs.size {
-      node < history[at].size and price_of(symbols, prices) + history[at][node] == costs[start]
+      node < history[at].size
+        and price_of(@layers, start, prices, symbols) + history[at][node] == costs[start]
     }
 
     invariant follows_choices(@layers, start, best_symbols, symbols)
@@ -276,13 +290,13 @@ pub fn Graph.cheapest(self, prices: [List<i128>]) -> Route? {
   }
 
   prove every row: List<Size> {
-    if @has(row) and start < costs.size { costs[start] <= price_of(row, prices) }
+    if @has(row) and start < costs.size { costs[start] <= price_of(@layers, start, prices, row) }
   } by {
     none_is_cheaper(@layers, start, prices, history, best_symbols, row)
   }
 
   prove every row: List<Size> {
-    if @has(row) and start < costs.size and costs[start] == price_of(row, prices) {
+    if @has(row) and start < costs.size and costs[start] == price_of(@layers, start, prices, row) {
       is_no_later(symbols, row)
     }
   } by {
@@ -293,10 +307,10 @@ pub fn Graph.cheapest(self, prices: [List<i128>]) -> Route? {
 }
 
 // Takes the least cost of reaching the end from each node of the following layer.
-fn Layer.best_from(self, node: Size, prices: [i128], following: [i128]) -> Choice {
+fn Layer.best_from(self, node: Size, prices: Prices, following: [i128]) -> Choice {
   proved require node < @width, any edges in @next { edges[node] is not none }
   proved require @leads_within(following.size)
-  proved require prices.size == @next.size, sums_fit(prices, following)
+  proved require sums_fit(self, prices, following)
   claim is_best(self, node, prices, following, result.symbol, result.cost, @next.size)
 
   var best: Choice? = none
@@ -308,7 +322,7 @@ fn Layer.best_from(self, node: Size, prices: [i128], following: [i128]) -> Choic
     }
 
     target = edges[node] else continue
-    cost = prices[symbol] + following[target]
+    cost = prices.of(node, symbol) + following[target]
     if best is not some(earlier) or cost < earlier.cost { best = Choice { symbol, cost } }
   }
 
@@ -341,11 +355,40 @@ pub spec fn paths(layers: [Layer], at: Int, node: Node?) -> Int {
     .sum(symbol => paths(layers, at + 1, layers[at].step(node, symbol)))
 }
 
-pub spec fn price_of(row: [Size], prices: [List<i128>]) -> Int {
-  if row.size == 0 { return 0 }
-  last = row.size - 1
-  price_of(row[..last], prices)
-    + if last < prices.size and row[last] < prices[last].size { prices[last][row[last]] } else { 0 }
+// What it costs to take the edges that the first symbols of a row lead along.
+pub spec fn price_of(layers: [Layer], start: Node?, prices: [Prices], prefix: [Size]) -> Int {
+  if prefix.size == 0 or prefix.size > prices.size { return 0 }
+  last = prefix.size - 1
+  node = reached(layers, start, prefix[..last]) else return 0
+  price_of(layers, start, prices, prefix[..last]) + prices[last].amount(node, prefix[last])
+}
+
+pub spec fn Prices.has_edge(self, node: Int, symbol: Int) -> Bool {
+  match self {
+    :by_symbol(prices) => 0 <= symbol < prices.size
+    :by_edge(prices) => 0 <= symbol < prices.size and 0 <= node < prices[symbol].size
+  }
+}
+
+pub spec fn Prices.amount(self, node: Int, symbol: Int) -> Int {
+  if not @has_edge(node, symbol) { return 0 }
+  match self {
+    :by_symbol(prices) => prices[symbol]
+    :by_edge(prices) => prices[symbol][node]
+  }
+}
+
+// Each of the layer's edges has a price, of this size or less.
+pub spec fn Prices.cover(self, layer: Layer, most: Int) -> Bool {
+  every symbol in 0..layer.next.size {
+    every node in 0..layer.width {
+      @has_edge(node, symbol) and -most <= @amount(node, symbol) <= most
+    }
+  }
+}
+
+pub spec fn are_priced(layers: [Layer], prices: [Prices], most: Int) -> Bool {
+  prices.size == layers.size and every at, layer in layers { prices[at].cover(layer, most) }
 }
 
 // If the rows differ, the first has the lower symbol where they first do.

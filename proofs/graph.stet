@@ -238,30 +238,37 @@ proof fn paths_add_up(layers: [Layer], at: Size, node: Node, following: [Nat]) {
     .sum(symbol => ways_after(layers[at].next[symbol][node], following))
 }
 
-spec fn sums_fit(prices: [i128], following: [i128]) -> Bool {
-  every price in prices {
-    every cost in following { -(1 << 127) <= price + cost < 1 << 127 }
+spec fn sums_fit(layer: Layer, prices: Prices, following: [i128]) -> Bool {
+  every symbol in 0..layer.next.size {
+    every node in 0..layer.width {
+      prices.has_edge(node, symbol)
+        and every cost in following { -(1 << 127) <= prices.amount(node, symbol) + cost < 1 << 127 }
+    }
   }
 }
 
-proof fn one_more_price_fits(prices: [i128], following: [i128], length: Int, at: Int) {
+proof fn one_more_price_fits(
+  layer: Layer,
+  prices: Prices,
+  following: [i128],
+  length: Int,
+  at: Int,
+) {
   spec most = largest_price(length)
 
   require 0 <= at < length,
-    are_within(prices, most),
+    prices.cover(layer, most),
     are_within(following, (length - at - 1) * most)
 
-  claim sums_fit(prices, following)
+  claim sums_fit(layer, prices, following)
 }
 
 // What it costs to get to the end by this edge, if there is one.
-spec fn cost_by(layer: Layer, node: Int, symbol: Int, prices: [i128], following: [i128]) -> Int? {
-  if not (0 <= node < layer.width and 0 <= symbol < min(layer.next.size, prices.size)) {
-    return none
-  }
+spec fn cost_by(layer: Layer, node: Int, symbol: Int, prices: Prices, following: [i128]) -> Int? {
+  if not (0 <= node < layer.width and 0 <= symbol < layer.next.size) { return none }
 
   if layer.next[symbol][node] is some(target) and target < following.size {
-    prices[symbol] + following[target]
+    prices.amount(node, symbol) + following[target]
   } else {
     none
   }
@@ -271,7 +278,7 @@ spec fn cost_by(layer: Layer, node: Int, symbol: Int, prices: [i128], following:
 spec fn is_best(
   layer: Layer,
   node: Int,
-  prices: [i128],
+  prices: Prices,
   following: [i128],
   symbol: Size,
   cost: i128,
@@ -289,7 +296,7 @@ spec fn is_best(
 
 spec fn are_best(
   layer: Layer,
-  prices: [i128],
+  prices: Prices,
   following: [i128],
   costs: [i128],
   symbols: [Size],
@@ -302,22 +309,23 @@ spec fn are_best(
 // Every node has its best symbol and its least cost, which is 0 at the end.
 spec fn are_all_best(
   layers: [Layer],
-  prices: [List<i128>],
+  prices: [Prices],
   costs: [List<i128>],
   symbols: [List<Size>],
 ) -> Bool {
   costs.size == layers.size + 1
+    and prices.size == layers.size
     and symbols.size == layers.size
     and costs[layers.size] == [0]
     and every at, layer in layers {
-      are_best(layer, prices.get(at) else [], costs[at + 1], costs[at], symbols[at])
+      are_best(layer, prices[at], costs[at + 1], costs[at], symbols[at])
     }
 }
 
 proof fn none_is_cheaper(
   layers: [Layer],
   start: Node,
-  prices: [List<i128>],
+  prices: [Prices],
   costs: [List<i128>],
   symbols: [List<Size>],
   prefix: [Size],
@@ -327,7 +335,7 @@ proof fn none_is_cheaper(
   decreases prefix.size
   claim if reached(layers, start, prefix) is some(node) {
     node < costs[prefix.size].size
-      and costs[0][start] <= price_of(prefix, prices) + costs[prefix.size][node]
+      and costs[0][start] <= price_of(layers, start, prices, prefix) + costs[prefix.size][node]
   }
 
   if prefix.size > 0 {
@@ -354,7 +362,7 @@ spec fn follows_choices(
 proof fn cheapest_wastes_nothing(
   layers: [Layer],
   start: Node,
-  prices: [List<i128>],
+  prices: [Prices],
   costs: [List<i128>],
   symbols: [List<Size>],
   row: [Size],
@@ -362,11 +370,12 @@ proof fn cheapest_wastes_nothing(
 ) {
   require are_all_best(layers, prices, costs, symbols), start < costs[0].size
   require 0 <= done <= row.size, row.size == layers.size
-  require reached(layers, start, row) is not none, price_of(row, prices) == costs[0][start]
+  require reached(layers, start, row) is not none,
+    price_of(layers, start, prices, row) == costs[0][start]
   decreases row.size - done
   claim reached(layers, start, row[..done]) is some(node)
     and node < costs[done].size
-    and price_of(row[..done], prices) + costs[done][node] == costs[0][start]
+    and price_of(layers, start, prices, row[..done]) + costs[done][node] == costs[0][start]
 
   stays_on_path(layers, start, row, done)
   none_is_cheaper(layers, start, prices, costs, symbols, row[..done])
@@ -378,7 +387,7 @@ proof fn cheapest_wastes_nothing(
 proof fn tie_is_won(
   layers: [Layer],
   start: Node,
-  prices: [List<i128>],
+  prices: [Prices],
   costs: [List<i128>],
   symbols: [List<Size>],
   route: [Size],
@@ -386,7 +395,8 @@ proof fn tie_is_won(
 ) {
   require are_all_best(layers, prices, costs, symbols), start < costs[0].size
   require row.size == layers.size
-  require reached(layers, start, row) is not none, price_of(row, prices) == costs[0][start]
+  require reached(layers, start, row) is not none,
+    price_of(layers, start, prices, row) == costs[0][start]
   require follows_choices(layers, start, symbols, route)
   claim is_no_later(route, row)
 
