@@ -201,7 +201,7 @@ fn with_windows(
 }
 
 // Says, for each of the puzzle's symbols, whether it's in the group.
-fn members(group: [Text], puzzle: Puzzle) -> List<Bool> {
+pub fn members(group: [Text], puzzle: Puzzle) -> List<Bool> {
   claim result.size == puzzle.symbols.size
   claim every row: List<Size> {
     if is_numbered(puzzle, row) { marks_of(row, result) == marks(spelled(puzzle, row), group) }

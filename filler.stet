@@ -12,9 +12,10 @@ import ./graph {
   Graph, Prices, are_priced, has_at_most, is_no_later, largest_price, paths, price_of, reached,
 }
 import ./meaning {
-  charge, cost_of, count_from, enough_states, has_mistake, is_completion, is_well_formed,
+  charge, cost_of, count_from, enough_states, full_cost, has_mistake, is_completion, is_well_formed,
 }
 import ./puzzle as puzzles
+import ./starts { Priced, with_start_costs }
 import ./unroll
 
 part proofs/filler
@@ -23,6 +24,7 @@ pub type Puzzle = puzzles.Puzzle
 pub type Rule = puzzles.Rule
 pub type Shape = puzzles.Shape
 pub type Cost = puzzles.Cost
+pub type StartCost = puzzles.StartCost
 pub type Mistake = puzzles.Mistake
 pub type TooManyStates = unroll.TooManyStates
 
@@ -83,10 +85,12 @@ pub fn fill(puzzle: Puzzle, max_states: Size? = none) -> Answer fails Mistake | 
   }
 
   puzzle.check()
-  graph = completions(puzzle, max_states)
+  plain = Priced { graph: completions(puzzle, max_states), prices: prices(puzzle) }
+  priced = with_start_costs(plain, puzzle, max_states)
+  graph = priced.graph
   proof paths_are_counted(puzzle, graph, [])
   Answer {
-    cheapest: cheapest(graph, puzzle),
+    cheapest: cheapest(graph, priced.prices, puzzle),
     count: graph.count(),
     possible: List.filled_by(puzzle.known.size, at => possible_at(graph, puzzle, at)),
   }
@@ -116,12 +120,11 @@ fn possible_at(graph: Graph, puzzle: Puzzle, at: Size) -> List<Text> {
   possible
 }
 
-fn cheapest(graph: Graph, puzzle: Puzzle) -> Completion? {
+fn cheapest(graph: Graph, table: [Prices], puzzle: Puzzle) -> Completion? {
   proved require is_well_formed(puzzle), is_graph_of(puzzle, graph)
   claim is_cheapest(puzzle, result)
   claim if result is some(best) { wins_ties(puzzle, best) }
 
-  table = prices(puzzle)
   proof prices_fit(puzzle, graph, table)
   prove every row: List<Size> {
     if graph.has(row) {
@@ -177,16 +180,16 @@ fn prices(puzzle: Puzzle) -> List<Prices> {
 spec fn is_cheapest(puzzle: Puzzle, cheapest: Completion?) -> Bool {
   best = cheapest else return every row: List<Text> { not is_completion(puzzle, row) }
   is_completion(puzzle, best.symbols)
-    and best.cost == cost_of(best.symbols, puzzle.costs)
+    and best.cost == full_cost(puzzle, best.symbols)
     and every row: List<Text> {
-      if is_completion(puzzle, row) { best.cost <= cost_of(row, puzzle.costs) }
+      if is_completion(puzzle, row) { best.cost <= full_cost(puzzle, row) }
     }
 }
 
 // Where another completion of the same cost first differs, its symbol is listed later.
 spec fn wins_ties(puzzle: Puzzle, best: Completion) -> Bool {
   every row: List<Text> {
-    if is_completion(puzzle, row) and cost_of(row, puzzle.costs) == best.cost {
+    if is_completion(puzzle, row) and full_cost(puzzle, row) == best.cost {
       every at in 0..min(row.size, best.symbols.size) {
         if row[..at] == best.symbols[..at] and row[at] != best.symbols[at] {
           rank(puzzle, best.symbols[at]) < rank(puzzle, row[at])

@@ -111,6 +111,13 @@ pub fn Graph.trimmed(take layers: List<Layer>, can_end: [Bool]) -> Graph {
   Graph { start: renumbered[0], layers: kept }
 }
 
+// Makes a graph from layers that were unrolled forward from node 0, and have no dead ends to drop.
+pub fn Graph.untrimmed(take layers: List<Layer>) -> Graph {
+  proved require has_no_orphans(layers, 0), has_no_dead_ends(layers), has_ends(layers, 0)
+
+  Graph { start: 0, layers }
+}
+
 // Takes the new number of each node in the following layer, which is none if it was dropped.
 // Returns what's left of this layer, and the new numbers of its own nodes.
 fn Layer.without_dead_ends(self, following: [Node?]) -> (Layer, List<Node?>) {

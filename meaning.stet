@@ -1,5 +1,5 @@
 // What a puzzle means, in the terms that the claims use. None of this is ever run.
-import ./puzzle { Cost, Mistake, Puzzle, Rule, Shape }
+import ./puzzle { Cost, Mistake, Puzzle, Rule, Shape, StartCost }
 
 pub spec fn is_well_formed(puzzle: Puzzle) -> Bool {
   symbols = puzzle.symbols
@@ -10,11 +10,14 @@ pub spec fn is_well_formed(puzzle: Puzzle) -> Bool {
       if cell is some(symbol) { symbols.has(symbol) }
     })
     and (every rule in puzzle.rules { is_sound(rule, symbols, puzzle.known.size) })
-    and puzzle.costs.size * puzzle.known.size < 1 << 64
+    and (every cost in puzzle.start_costs { are_among(cost.symbols, symbols) })
+    and cost_count(puzzle) * puzzle.known.size < 1 << 64
     and every cost in puzzle.costs {
       symbols.has(cost.symbol) and (cost.position is not some(at) or at < puzzle.known.size)
     }
 }
+
+pub spec fn cost_count(puzzle: Puzzle) -> Int { puzzle.costs.size + puzzle.start_costs.size }
 
 pub spec fn is_sound(rule: Rule, symbols: [Text], length: Int) -> Bool {
   match rule {
@@ -45,8 +48,9 @@ pub spec fn has_mistake(puzzle: Puzzle, mistake: Mistake) -> Bool {
       and any rule in puzzle.rules { has_limits(rule, min, max) }
     :no_such_position(at) => at >= puzzle.known.size
       and any cost in puzzle.costs { cost.position == at }
-    :too_many_costs(count, positions) =>
-      count == puzzle.costs.size and positions == puzzle.known.size and count * positions >= 1 << 64
+    :too_many_costs(count, positions) => count == cost_count(puzzle)
+      and positions == puzzle.known.size
+      and count * positions >= 1 << 64
     :no_such_chosen_position(at) => at >= puzzle.known.size
       and any rule in puzzle.rules { rule is :chosen_total(_, chosen, _, _) and chosen.has(at) }
     :zero_width => any rule in puzzle.rules { rule is :window_total(_, 0, _, _) }
@@ -56,11 +60,12 @@ pub spec fn has_mistake(puzzle: Puzzle, mistake: Mistake) -> Bool {
   }
 }
 
-// Whether a known position, a rule or a cost uses this name.
+// Whether a known position, a rule or either kind of cost uses this name.
 spec fn is_named(puzzle: Puzzle, symbol: Text) -> Bool {
   (any cell in puzzle.known { cell == symbol })
     or (any rule in puzzle.rules { is_in_rule(rule, symbol) })
-    or any cost in puzzle.costs { cost.symbol == symbol }
+    or (any cost in puzzle.costs { cost.symbol == symbol })
+    or any cost in puzzle.start_costs { cost.symbols.has(symbol) }
 }
 
 spec fn is_in_rule(rule: Rule, symbol: Text) -> Bool {
@@ -99,6 +104,10 @@ pub spec fn count_from(puzzle: Puzzle, prefix: [Text], more: Int) -> Int {
   puzzle.symbols.sum(symbol => count_from(puzzle, prefix + [symbol], more - 1))
 }
 
+pub spec fn full_cost(puzzle: Puzzle, row: [Text]) -> Int {
+  cost_of(row, puzzle.costs) + cost_of_starts(row, puzzle.start_costs, puzzle.shape)
+}
+
 pub spec fn cost_of(row: [Text], costs: [Cost]) -> Int {
   range_list(0, row.size).sum(at => charge(costs, at, row[at]))
 }
@@ -110,6 +119,20 @@ pub spec fn charge(costs: [Cost], at: Int, symbol: Text) -> Int {
   } else {
     0
   })
+}
+
+pub spec fn cost_of_starts(row: [Text], costs: [StartCost], shape: Shape) -> Int {
+  costs.sum(cost => cost.amount * start_count(marks(row, cost.symbols), shape))
+}
+
+pub spec fn start_count(marks: [Bool], shape: Shape) -> Int {
+  range_list(0, marks.size).count(at => is_start(marks, shape, at))
+}
+
+// The position is marked, and the one before it isn't. A run that fills a circle starts at 0.
+pub spec fn is_start(marks: [Bool], shape: Shape, at: Int) -> Bool {
+  is_marked(marks, shape, at)
+    and (not is_marked(marks, shape, at - 1) or (at == 0 and every mark in marks { mark }))
 }
 
 pub spec fn obeys(row: [Text], rule: Rule, shape: Shape) -> Bool {
@@ -219,11 +242,18 @@ pub spec fn is_chosen(positions: [Size], at: Int) -> Bool {
 
 // No puzzle needs a larger `max_states` than this, and most need far less.
 pub spec fn enough_states(puzzle: Puzzle) -> Int {
-  if puzzle.rules.size == 0 {
-    0
-  } else {
-    puzzle.known.size * most_width(puzzle.rules, puzzle.shape)
-  }
+  if puzzle.rules.size == 0 and puzzle.start_costs.size == 0 { return 0 }
+  puzzle.known.size
+    * (most_width(puzzle.rules, puzzle.shape) * start_factor(puzzle.start_costs.size, puzzle.shape))
+}
+
+// The most by which this many start costs multiply the states.
+pub spec fn start_factor(count: Int, shape: Shape) -> Int {
+  decreases count
+  claim result >= 1
+
+  if count <= 0 { return 1 }
+  start_factor(count - 1, shape) * if shape is :circular { 5 } else { 2 }
 }
 
 // The most states that these rules can give a position.

@@ -8,6 +8,7 @@ pub data Puzzle {
   rules: List<Rule> = [],
   shape: Shape = :straight,
   costs: List<Cost> = [],
+  start_costs: List<StartCost> = [],
 }
 
 // In a circle, the first position follows the last.
@@ -36,6 +37,10 @@ pub type Rule =
 // What it costs to use a symbol at one position, counted from 0, or at any position if that's none.
 // The costs that apply are added up, at known positions too. A negative one is a preference.
 pub data Cost { symbol: Text, amount: Int, position: Size? = none }
+
+// What it costs to start a run of these symbols. Each run pays once, even if it opens the row,
+// crosses a circle's join or fills the circle. These add to each other and to the other costs.
+pub data StartCost { symbols: List<Text>, amount: Int }
 
 pub type Mistake =
   | repeated_symbol(Text)
@@ -86,7 +91,9 @@ pub fn Puzzle.check(self) fails Mistake {
     if cost.position is some(at) and at >= @known.size { fail :no_such_position(at) }
   }
 
-  check_cost_count(@costs.size, @known.size)
+  for cost in @start_costs { @check_group(cost.symbols) }
+
+  check_cost_count(@costs.size + @start_costs.size, @known.size)
 }
 
 fn Puzzle.check_rule(self, rule: Rule) fails Mistake {

@@ -72,7 +72,7 @@ pub trait Tracker {
 }
 
 // What a node of the new graph stands for: a node of the old one, and what the tracker remembers.
-data State<Memory: Key + Copy + Owned> { node: Node, memory: Memory }
+internal data State<Memory: Key + Copy + Owned> { node: Node, memory: Memory }
 
 pub data TooManyStates { max_states: Size }
 
@@ -161,7 +161,7 @@ internal fn unroll<T: Tracker>(graph: Graph, max_states: Size?, tracker: T) -> G
 }
 
 // Returns the layer whose nodes are these states, and the states that its edges lead to.
-fn unroll_layer<T: Tracker>(
+internal fn unroll_layer<T: Tracker>(
   layer: Layer,
   at: Size,
   states: [State<T.Memory>],

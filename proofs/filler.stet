@@ -64,7 +64,7 @@ proof fn price_is_cost(puzzle: Puzzle, graph: Graph, table: [Prices], row: [Size
 proof fn ties_are_spelled(puzzle: Puzzle, route: [Size], best: Completion) {
   require is_well_formed(puzzle), is_numbered(puzzle, route), best.symbols == spelled(puzzle, route)
   require every row: List<Text> {
-    if is_completion(puzzle, row) and cost_of(row, puzzle.costs) == best.cost {
+    if is_completion(puzzle, row) and full_cost(puzzle, row) == best.cost {
       is_no_later(route, numbered(puzzle, row))
     }
   }
@@ -72,7 +72,7 @@ proof fn ties_are_spelled(puzzle: Puzzle, route: [Size], best: Completion) {
   claim wins_ties(puzzle, best)
 
   prove every row: List<Text> {
-    if is_completion(puzzle, row) and cost_of(row, puzzle.costs) == best.cost {
+    if is_completion(puzzle, row) and full_cost(puzzle, row) == best.cost {
       every at in 0..min(row.size, best.symbols.size) {
         if row[..at] == best.symbols[..at] and row[at] != best.symbols[at] {
           rank(puzzle, best.symbols[at]) < rank(puzzle, row[at])

@@ -1,6 +1,6 @@
 // Compares the package with a model that tries every row. The model is written from the words of
 // SPEC.md and NOTES.md, and calls nothing of the package's.
-import filler { Completion, Cost, Mistake, Puzzle, Rule, Shape }
+import filler { Completion, Cost, Mistake, Puzzle, Rule, Shape, StartCost }
 import random
 
 // They come in dictionary order, by the order of the symbols.
@@ -86,23 +86,25 @@ pub fn is_valid(row: [Text], puzzle: Puzzle) -> Bool {
     and puzzle.rules.all(rule => obeys(row, rule, puzzle.shape))
 }
 
-fn cost_of(row: [Text], costs: [Cost]) -> Int {
-  costs.sum(cost => {
+fn cost_of(row: [Text], puzzle: Puzzle) -> Int {
+  for_starts =
+    puzzle.start_costs.sum(cost => cost.amount * runs(row, cost.symbols, puzzle.shape).size)
+  for_starts + puzzle.costs.sum(cost => {
     charged = if cost.position is some(at) { row[at..=at] } else { row }
     cost.amount * charged.count(symbol => symbol == cost.symbol)
   })
 }
 
-fn first_cheapest(rows: [List<Text>], costs: [Cost]) -> Completion? {
-  least = try rows.map(row => cost_of(row, costs)).min()
-  Completion { symbols: try rows.first_where(row => cost_of(row, costs) == least), cost: least }
+fn first_cheapest(rows: [List<Text>], puzzle: Puzzle) -> Completion? {
+  least = try rows.map(row => cost_of(row, puzzle)).min()
+  Completion { symbols: try rows.first_where(row => cost_of(row, puzzle) == least), cost: least }
 }
 
 // Returns the number of completions.
 fn expect_as_the_model_says(puzzle: Puzzle) -> Size {
   valid = all_rows(puzzle.symbols, puzzle.known.size).filter(row => is_valid(row, puzzle))
   answer = filler.fill(puzzle)
-  expect answer.cheapest == first_cheapest(valid, puzzle.costs)
+  expect answer.cheapest == first_cheapest(valid, puzzle)
   expect answer.count.decimal() == "{valid.size}"
   expect answer.possible == List.filled_by(puzzle.known.size, at => {
     puzzle.symbols.filter(symbol => valid.any(row => row[at] == symbol))
@@ -152,6 +154,10 @@ fn random_cost(edit rng: random.Rng, symbols: [Text], length: Size) -> Cost {
   }
 }
 
+fn random_start_cost(edit rng: random.Rng, symbols: [Text]) -> StartCost {
+  StartCost { symbols: random_group(edit rng, symbols), amount: rng.below(9) - 4 }
+}
+
 pub fn random_puzzle(seed: u64) -> Puzzle {
   var rng = random.new(seed)
   all_symbols: List<Text> = ["c", "a", "d", "b"]
@@ -166,6 +172,15 @@ pub fn random_puzzle(seed: u64) -> Puzzle {
   }
 }
 
+pub fn random_puzzle_with_starts(seed: u64) -> Puzzle {
+  var puzzle = random_puzzle(seed), rng = random.new(seed +% 1)
+  for _ in 0..=rng.below(4) {
+    puzzle.start_costs.push(random_start_cost(edit rng, puzzle.symbols))
+  }
+
+  puzzle
+}
+
 test "a random puzzle gets the model's answer" (seed: u64) {
   _ = expect_as_the_model_says(random_puzzle(seed))
 }
@@ -174,6 +189,19 @@ test "a fixed batch of puzzles gets the model's answers, and many of them have a
   counts = List.filled_by(1000, seed => expect_as_the_model_says(random_puzzle(u64(seed))))
   expect counts.count(count => count > 1) > 250
   expect counts.count(count => count == 0) > 100
+}
+
+test "a random puzzle with start costs gets the model's answer" (seed: u64) {
+  _ = expect_as_the_model_says(random_puzzle_with_starts(seed))
+}
+
+test "a fixed batch with start costs gets the model's answers, and they change many of the plans" {
+  puzzles = List.filled_by(1000, seed => random_puzzle_with_starts(u64(seed)))
+  for puzzle in puzzles { _ = expect_as_the_model_says(puzzle) }
+  expect puzzles.count(puzzle => {
+    without = Puzzle { ..puzzle, start_costs: [] }
+    filler.fill(puzzle).cheapest?.symbols != filler.fill(without).cheapest?.symbols
+  }) > 100
 }
 
 fn unknown_among(names: [Text], symbols: [Text]) -> List<Mistake> {
@@ -219,6 +247,8 @@ fn mistakes(puzzle: Puzzle) -> List<Mistake> {
     }
   }
 
+  for cost in puzzle.start_costs { found += unknown_among(cost.symbols, puzzle.symbols) }
+
   found
 }
 
@@ -229,7 +259,7 @@ fn slip(edit rng: random.Rng, edit puzzle: Puzzle) {
   length = puzzle.known.size
   rule_at = rng.below(puzzle.rules.size + 1)
   cost_at = rng.below(puzzle.costs.size + 1)
-  match rng.below(10) {
+  match rng.below(11) {
     0 => puzzle.symbols.insert(rng.below(puzzle.symbols.size + 1), name)
     1 => if length > 0 { puzzle.known[rng.below(length)] = name }
     2 => puzzle.rules.insert(rule_at, random_rule(edit rng, names, length))
@@ -243,6 +273,10 @@ fn slip(edit rng: random.Rng, edit puzzle: Puzzle) {
     7 | 8 => {
       rule: Rule = :window_total([name], rng.below(4), rng.below(5), 2 + rng.below(6))
       puzzle.rules.insert(rule_at, rule)
+    }
+    9 => {
+      cost = random_start_cost(edit rng, names)
+      puzzle.start_costs.insert(rng.below(puzzle.start_costs.size + 1), cost)
     }
     else => {
       position = max(length - 1, 0) + rng.below(3)
@@ -321,6 +355,19 @@ test "every small limit on every choice of positions, on every row of five" {
       puzzle = Puzzle { symbols: ["a", "b"], known: row.map(symbol => some(symbol)), rules: [rule] }
       expect filler.fill(puzzle).count.is_zero() != obeys(row, rule, :straight)
     }
+  }
+}
+
+test "each run pays its start cost once, on every short row" {
+  symbols: List<Text> = ["a", "b", "c"]
+  start_costs = [
+    StartCost { symbols: ["a", "b"], amount: 1 },
+    StartCost { symbols: ["a"], amount: 10 },
+  ]
+  shape = each(Shape.all)
+  for row in all_rows(symbols, each(0..=6)) {
+    puzzle = Puzzle { symbols, known: row.map(symbol => some(symbol)), shape, start_costs }
+    expect filler.fill(puzzle).cheapest == Completion { symbols: row, cost: cost_of(row, puzzle) }
   }
 }
 

@@ -1,7 +1,7 @@
 // Finds the least max_states that a puzzle needs, by trying every way that a row can begin. Two
 // beginnings share a state if each rule remembers the same of both.
 import filler { Puzzle, Rule, Shape, TooManyStates }
-import ./model { all_rows, is_valid, obeys, random_puzzle, runs }
+import ./model { all_rows, is_valid, obeys, random_puzzle, random_puzzle_with_starts, runs }
 
 fn leading(row: [Text], group: [Text]) -> Size {
   row.find_where(symbol => not group.has(symbol)) else row.size
@@ -129,6 +129,33 @@ fn is_kept(row: [Text], pass: Pass, shape: Shape) -> Bool {
   obeys(row, pass.rule, shape)
 }
 
+// What a start cost remembers: whether a run is under way, and in a circle, whether there's a first
+// run for the last to join, and whether that's the same run.
+fn start_memory(group: [Text], begun: [Text], shape: Shape) -> List<Int> {
+  opening = if shape is :circular { leading(begun, group) } else { 0 }
+  [Int(leading(begun.reversed(), group) > 0), Int(opening > 0), Int(0 < opening == begun.size)]
+}
+
+// Start costs come last and drop no rows, so the last of them needs the most states.
+fn states_for_starts(puzzle: Puzzle, completions: [List<Text>]) -> Size {
+  if puzzle.start_costs.is_empty() { return 0 }
+  length = puzzle.known.size
+  passes = passes_of(puzzle)
+  var count = 0
+  for at in 0..length {
+    var states = Set<List<List<Int>>>()
+    for begun in Set.of(completions.map(row => row[..at].list())) {
+      for_rules = passes.filter_map(pass => memory(pass, begun, length, puzzle.shape))
+      for_starts = puzzle.start_costs.map(cost => start_memory(cost.symbols, begun, puzzle.shape))
+      states.add(for_rules + for_starts)
+    }
+
+    count += states.size
+  }
+
+  count
+}
+
 fn states_needed(puzzle: Puzzle) -> Size {
   length = puzzle.known.size
   passes = passes_of(puzzle)
@@ -152,7 +179,7 @@ fn states_needed(puzzle: Puzzle) -> Size {
     rows.retain(row => is_kept(row, pass, puzzle.shape))
   }
 
-  needed
+  max(needed, states_for_starts(puzzle, rows))
 }
 
 // Returns the number of states that the puzzle needs.
@@ -174,6 +201,17 @@ test "a random puzzle is solved with the states that it needs, and not with one 
 test "a fixed batch of puzzles has the model's thresholds, and many are above a state a position" {
   needs = List.filled_by(1300, seed => expect_threshold_as_the_model_says(random_puzzle(u64(seed))))
   expect needs.count(needed => needed > 10) > 150
+}
+
+test "a random puzzle with start costs has the model's threshold" (seed: u64) {
+  _ = expect_threshold_as_the_model_says(random_puzzle_with_starts(seed))
+}
+
+test "a fixed batch with start costs has the model's thresholds, and they raise many of those" {
+  puzzles = List.filled_by(500, seed => random_puzzle_with_starts(u64(seed)))
+  expect puzzles.count(puzzle => {
+    expect_threshold_as_the_model_says(puzzle) > states_needed(Puzzle { ..puzzle, start_costs: [] })
+  }) > 100
 }
 
 test "a rota with every kind of rule has the model's threshold, wherever its total is listed" {
