@@ -1,6 +1,6 @@
 // Rosters that are limited week by week, with answers that the package's owner worked out.
 import big { Nat }
-import filler { Cost, Puzzle, Rule, Shape }
+import filler { Cost, Puzzle, Rule, Shape, StartCost }
 
 // A row such as "W..R" of work, which is preferred, and rests. A dot is still to be filled.
 fn work(row: Str, rules: [Rule], shape: Shape = :straight) -> Puzzle {
@@ -145,6 +145,20 @@ test "a ward's month is limited week by week, at weekends and on one night" {
   rules.push(:chosen_total(shifts, [5, 6, 12, 13, 19, 20, 26, 27], min: 0, max: 4))
   rules.push(:chosen_total(["N"], [11], min: 0, max: 0))
   expect summary(ward(28, :straight, rules)) == "115705318 EEEEERREEEEERREEEERRNNRRNNRR 1920"
+}
+
+test "a ward's month pays to call a nurse in, and more for a block of nights" {
+  rules: List<Rule> = [
+    :total(["N"], min: 4, max: 7),
+    :total(shifts, min: 18, max: 20),
+    five_in_seven,
+  ]
+  start_costs = [
+    StartCost { symbols: ["N"], amount: 200 },
+    StartCost { symbols: shifts, amount: 50 },
+  ]
+  expect summary(Puzzle { ..ward(28, :straight, rules), start_costs })
+    == "647575678 EEEEERREEEEERREEENNRRENNRRRR 2520"
 }
 
 test "a ward's month that repeats is limited week by week" {
