@@ -9,7 +9,8 @@ must not panic
 import big { Nat }
 import ./completions { completions, is_graph_of, is_numbered, spelled }
 import ./graph {
-  Graph, Prices, are_priced, has_at_most, is_no_later, largest_price, paths, price_of, reached,
+  Graph, Prices, are_priced, are_within, has_at_most, is_no_later, largest_price, paths, price_of,
+  reached,
 }
 import ./meaning {
   charge, cost_of, count_from, enough_states, full_cost, has_mistake, is_completion, is_well_formed,
@@ -85,12 +86,11 @@ pub fn fill(puzzle: Puzzle, max_states: Size? = none) -> Answer fails Mistake | 
   }
 
   puzzle.check()
-  plain = Priced { graph: completions(puzzle, max_states), prices: prices(puzzle) }
-  priced = with_start_costs(plain, puzzle, max_states)
-  graph = priced.graph
+  plain = Priced { graph: completions(puzzle, max_states), prices: :by_position(prices(puzzle)) }
+  Priced { graph, prices: table } = with_start_costs(plain, puzzle, max_states)
   proof paths_are_counted(puzzle, graph, [])
   Answer {
-    cheapest: cheapest(graph, priced.prices, puzzle),
+    cheapest: cheapest(graph, table, puzzle),
     count: graph.count(),
     possible: List.filled_by(puzzle.known.size, at => possible_at(graph, puzzle, at)),
   }
@@ -120,19 +120,10 @@ fn possible_at(graph: Graph, puzzle: Puzzle, at: Size) -> List<Text> {
   possible
 }
 
-fn cheapest(graph: Graph, table: [Prices], puzzle: Puzzle) -> Completion? {
+fn cheapest(graph: Graph, take table: Prices, puzzle: Puzzle) -> Completion? {
   proved require is_well_formed(puzzle), is_graph_of(puzzle, graph)
   claim is_cheapest(puzzle, result)
   claim if result is some(best) { wins_ties(puzzle, best) }
-
-  proof prices_fit(puzzle, graph, table)
-  prove every row: List<Size> {
-    if graph.has(row) {
-      price_of(graph.layers, graph.start, table, row) == cost_of(spelled(puzzle, row), puzzle.costs)
-    }
-  } by {
-    price_is_cost(puzzle, graph, table, row)
-  }
 
   prove every row: List<Text> {
     if is_completion(puzzle, row) {
@@ -147,10 +138,10 @@ fn cheapest(graph: Graph, table: [Prices], puzzle: Puzzle) -> Completion? {
   best
 }
 
-// Returns what each symbol costs at each position.
-fn prices(puzzle: Puzzle) -> List<Prices> {
+// Returns what each symbol costs at each position, as `result[position][symbol]`.
+fn prices(puzzle: Puzzle) -> List<List<i128>> {
   proved require is_well_formed(puzzle)
-  claim are_charges(puzzle, result)
+  claim are_prices(puzzle, puzzle.costs, result)
 
   var table = List.filled(puzzle.known.size, List.filled(puzzle.symbols.size, i128(0)))
   for done, cost in puzzle.costs {
@@ -168,10 +159,7 @@ fn prices(puzzle: Puzzle) -> List<Prices> {
     }
   }
 
-  var by_position = List<Prices>()
-  by_position.reserve(table.size)
-  for row in take table { by_position.push(:by_symbol(row)) }
-  by_position
+  table
 }
 
 // The claims are written in these terms, and in those of meaning.stet.

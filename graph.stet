@@ -212,17 +212,29 @@ fn Layer.ways_from(self, node: Size, following: [Nat]) -> Nat {
   total
 }
 
-// What a layer's edges cost, as `prices[symbol]`, or as `prices[symbol][node]` if that depends on
-// the node that they leave.
-pub type Prices = by_symbol(List<i128>) | by_edge(List<List<i128>>)
+// What each symbol costs at each position. That may also depend on the node that its edge leaves.
+pub type Prices = by_position(List<List<i128>>) | by_node(List<NodePrices>)
 
-pub fn Prices.of(self, node: Size, symbol: Size) -> i128 {
-  proved require @has_edge(node, symbol)
-  claim result == @amount(node, symbol)
+// A node's prices are `lists[list_of[node]]`. Most nodes share theirs, which saves a lot of memory.
+pub data NodePrices { lists: List<List<i128>>, list_of: List<u32> }
+
+// Says which of the position's lists of prices is this node's.
+pub fn Prices.list_of(self, at: Size, node: Size) -> u32 {
+  proved require @has_node(at, node)
 
   match self {
-    :by_symbol(prices) => prices[symbol]
-    :by_edge(prices) => prices[symbol][node]
+    :by_position(_) => 0
+    :by_node(layers) => layers[at].list_of[node]
+  }
+}
+
+// Returns one of the position's lists, which has a price for each symbol.
+pub fn Prices.list(self, at: Size, number: u32) -> [i128] {
+  proved require @has_list(at, number)
+
+  match self {
+    :by_position(lists) => lists[at]
+    :by_node(layers) => layers[at].lists[number]
   }
 }
 
@@ -231,9 +243,9 @@ pub data Route { symbols: List<Size>, cost: i128 }
 // The first edge of the cheapest way from a node to the end, and what all of that way costs.
 data Choice { symbol: Size, cost: i128 }
 
-// Returns the cheapest row, given the prices of each layer. Of several that cost the same,
+// Returns the cheapest row, given the prices of the edges. Of several that cost the same,
 // it's the one with the lower symbol where they first differ.
-pub fn Graph.cheapest(self, prices: [Prices]) -> Route? {
+pub fn Graph.cheapest(self, prices: Prices) -> Route? {
   proved require are_priced(@layers, prices, largest_price(@layers.size))
 
   claim if result is some(route) {
@@ -270,11 +282,14 @@ pub fn Graph.cheapest(self, prices: [Prices]) -> Route? {
     invariant costs.size == width_at(@layers, at, 1)
     invariant are_within(costs, (@layers.size - at) * most)
     invariant every i in at..@layers.size {
-      are_best(@layers[i], prices[i], history[i + 1], history[i], best_symbols[i])
+      are_best(@layers[i], i, prices, history[i + 1], history[i], best_symbols[i])
     }
 
-    proof one_more_price_fits(layer, prices[at], costs, @layers.size, at)
-    choices = List.filled_by(layer.width, node => layer.best_from(node, prices[at], costs))
+    proof one_more_price_fits(layer, prices, costs, @layers.size, at)
+    choices = List.filled_by(layer.width, node => {
+      layer.best_from(node, prices.list(at, prices.list_of(at, node)), costs)
+    })
+
     costs = choices.map(choice => choice.cost)
     best_symbols[at] = choices.map(choice => choice.symbol)
     spec history = history.with_item_at(at, costs)
@@ -314,10 +329,10 @@ pub fn Graph.cheapest(self, prices: [Prices]) -> Route? {
 }
 
 // Takes the least cost of reaching the end from each node of the following layer.
-fn Layer.best_from(self, node: Size, prices: Prices, following: [i128]) -> Choice {
+fn Layer.best_from(self, node: Size, prices: [i128], following: [i128]) -> Choice {
   proved require node < @width, any edges in @next { edges[node] is not none }
   proved require @leads_within(following.size)
-  proved require sums_fit(self, prices, following)
+  proved require prices.size == @next.size, sums_fit(prices, following)
   claim is_best(self, node, prices, following, result.symbol, result.cost, @next.size)
 
   var best: Choice? = none
@@ -329,7 +344,7 @@ fn Layer.best_from(self, node: Size, prices: Prices, following: [i128]) -> Choic
     }
 
     target = edges[node] else continue
-    cost = prices.of(node, symbol) + following[target]
+    cost = prices[symbol] + following[target]
     if best is not some(earlier) or cost < earlier.cost { best = Choice { symbol, cost } }
   }
 
@@ -363,39 +378,50 @@ pub spec fn paths(layers: [Layer], at: Int, node: Node?) -> Int {
 }
 
 // What it costs to take the edges that the first symbols of a row lead along.
-pub spec fn price_of(layers: [Layer], start: Node?, prices: [Prices], prefix: [Size]) -> Int {
-  if prefix.size == 0 or prefix.size > prices.size { return 0 }
+pub spec fn price_of(layers: [Layer], start: Node?, prices: Prices, prefix: [Size]) -> Int {
+  if prefix.size == 0 { return 0 }
   last = prefix.size - 1
   node = reached(layers, start, prefix[..last]) else return 0
-  price_of(layers, start, prices, prefix[..last]) + prices[last].amount(node, prefix[last])
+  price_of(layers, start, prices, prefix[..last])
+    + (prices.leaving(last, node).get(prefix[last]) else 0)
 }
 
-pub spec fn Prices.has_edge(self, node: Int, symbol: Int) -> Bool {
+pub spec fn Prices.has_list(self, at: Size, number: u32) -> Bool {
   match self {
-    :by_symbol(prices) => 0 <= symbol < prices.size
-    :by_edge(prices) => 0 <= symbol < prices.size and 0 <= node < prices[symbol].size
+    :by_position(lists) => at < lists.size
+    :by_node(layers) => at < layers.size and number < layers[at].lists.size
   }
 }
 
-pub spec fn Prices.amount(self, node: Int, symbol: Int) -> Int {
-  if not @has_edge(node, symbol) { return 0 }
+pub spec fn Prices.has_node(self, at: Int, node: Int) -> Bool {
   match self {
-    :by_symbol(prices) => prices[symbol]
-    :by_edge(prices) => prices[symbol][node]
+    :by_position(lists) => 0 <= at < lists.size
+    :by_node(layers) => 0 <= at < layers.size
+      and 0 <= node < layers[at].list_of.size
+      and layers[at].list_of[node] < layers[at].lists.size
   }
 }
 
-// Each of the layer's edges has a price, of this size or less.
-pub spec fn Prices.cover(self, layer: Layer, most: Int) -> Bool {
-  every symbol in 0..layer.next.size {
-    every node in 0..layer.width {
-      @has_edge(node, symbol) and -most <= @amount(node, symbol) <= most
-    }
+// The prices of the edges that leave a node.
+pub spec fn Prices.leaving(self, at: Int, node: Int) -> [i128] {
+  if not @has_node(at, node) { return [] }
+  match self {
+    :by_position(lists) => lists[at]
+    :by_node(layers) => layers[at].lists[layers[at].list_of[node]]
   }
 }
 
-pub spec fn are_priced(layers: [Layer], prices: [Prices], most: Int) -> Bool {
-  prices.size == layers.size and every at, layer in layers { prices[at].cover(layer, most) }
+// Each of this layer's nodes has a price for each symbol, of this size or less.
+pub spec fn Prices.cover(self, at: Int, layer: Layer, most: Int) -> Bool {
+  every node in 0..layer.width {
+    @has_node(at, node)
+      and @leaving(at, node).size == layer.next.size
+      and are_within(@leaving(at, node), most)
+  }
+}
+
+pub spec fn are_priced(layers: [Layer], prices: Prices, most: Int) -> Bool {
+  every at, layer in layers { prices.cover(at, layer, most) }
 }
 
 // If the rows differ, the first has the lower symbol where they first do.

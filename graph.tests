@@ -5,8 +5,11 @@ test "an edge's price can depend on the node that it leaves" {
   graph = Graph.trimmed([first, second], [true])
 
   // Symbol 1 is the dearer to open with, but then it's cheap to keep.
-  expect graph.cheapest([:by_symbol([1, 3]), :by_edge([[5, 9], [7, 2]])])
-    == Route { symbols: [1, 1], cost: 5 }
-  expect graph.cheapest([:by_symbol([1, 4]), :by_edge([[5, 9], [7, 2]])])
-    == Route { symbols: [0, 0], cost: 6 }
+  (opening, symbols, cost): (i128, List<Size>, i128) = each((3, [1, 1], 5), (4, [0, 0], 6))
+  prices: Prices = :by_node([
+    NodePrices { lists: [[1, opening]], list_of: [0] },
+    NodePrices { lists: [[9, 2], [5, 7]], list_of: [1, 0] },
+  ])
+
+  expect graph.cheapest(prices) == Route { symbols, cost }
 }

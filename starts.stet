@@ -3,13 +3,12 @@
 // What a symbol costs then depends on those before it. So each start cost is unrolled like a rule,
 // until every node knows which of its edges start a run. No row is lost, so nothing is trimmed.
 import ./completions { members }
-import ./graph { Graph, Layer, Prices }
+import ./graph { Graph, Layer, NodePrices, Prices }
 import ./puzzle { Puzzle }
 import ./rules/start_cost { Progress, StartTracker }
-import ./unroll { State, TooManyStates, unroll_layer }
+import ./unroll { State, TooManyStates, node_for, unroll_layer }
 
-// A graph, and the prices of each of its layers.
-pub data Priced { graph: Graph, prices: List<Prices> }
+pub data Priced { graph: Graph, prices: Prices }
 
 // Returns a graph of the same rows, each of which also pays the puzzle's start costs.
 pub fn with_start_costs(take priced: Priced, puzzle: Puzzle, max_states: Size?) -> Priced
@@ -28,17 +27,17 @@ fn with_start_cost(priced: Priced, tracker: StartTracker, amount: Int, max_state
     fails TooManyStates {
   start = priced.graph.start else return priced
   var states: List<State<Progress>> = [State { node: start, memory: tracker.start() }]
-  var layers = List<Layer>(), prices = List<Prices>(), state_count: i128 = 0
+  var layers = List<Layer>(), prices = List<NodePrices>(), state_count: i128 = 0
   for at, layer in priced.graph.layers {
     state_count += states.size
     if max_states is some(most) and state_count > most { fail TooManyStates { max_states: most } }
     (unrolled, following) = unroll_layer(layer, at, states, tracker)
     layers.push(unrolled)
-    prices.push(layer_prices(priced.prices[at], at, states, tracker, amount))
+    prices.push(layer_prices(priced.prices, at, states, tracker, amount))
     states = following
   }
 
-  Priced { graph: Graph.untrimmed(layers), prices }
+  Priced { graph: Graph.untrimmed(layers), prices: :by_node(prices) }
 }
 
 // Prices the edges that leave these states, given the prices of the nodes that they came from.
@@ -48,8 +47,19 @@ fn layer_prices(
   states: [State<Progress>],
   tracker: StartTracker,
   amount: Int,
-) -> Prices {
-  :by_edge(List.filled_by(tracker.group.size, symbol => states.map(state => {
-    earlier.of(state.node, symbol) + i128(amount) * tracker.runs_added(state.memory, at, symbol)
-  })))
+) -> NodePrices {
+  // Nodes share a list if they did before, and have the same memory.
+  var kinds = Set<(u32, Progress)>(), list_of = List<u32>()
+  for state in states {
+    list_of.push(node_for((earlier.list_of(at, state.node), state.memory), edit kinds))
+  }
+
+  lists = kinds.into_list().map(((number, memory)) => {
+    list = earlier.list(at, number)
+    List.filled_by(list.size, symbol => {
+      list[symbol] + i128(amount) * tracker.runs_added(memory, at, symbol)
+    })
+  })
+
+  NodePrices { lists, list_of }
 }

@@ -218,7 +218,7 @@ internal fn unroll_layer<T: Tracker>(
 }
 
 // Numbers the states in the order that they're first reached.
-fn node_for<S: Key + Copy + Owned>(take state: S, edit states: Set<S>) -> Node {
+internal fn node_for<S: Key + Copy + Owned>(take state: S, edit states: Set<S>) -> Node {
   claim (old states).keys().is_prefix_of(states.keys())
   claim result < states.size and states.keys()[result] == state
   claim states.size == old states.size

@@ -41,21 +41,11 @@ spec fn are_prices(puzzle: Puzzle, costs: [Cost], table: [List<i128>]) -> Bool {
   }
 }
 
-spec fn are_charges(puzzle: Puzzle, table: [Prices]) -> Bool {
-  table.size == puzzle.known.size and every at, prices in table {
-    prices is :by_symbol(amounts)
-      and amounts.size == puzzle.symbols.size
-      and every number, symbol in puzzle.symbols {
-        amounts[number] == charge(puzzle.costs, at, symbol)
-      }
-  }
-}
-
-proof fn price_is_cost(puzzle: Puzzle, graph: Graph, table: [Prices], row: [Size]) {
-  require are_charges(puzzle, table), is_numbered(puzzle, row), row.size <= table.size
+proof fn price_is_cost(puzzle: Puzzle, graph: Graph, table: List<List<i128>>, row: [Size]) {
   require reached(graph.layers, graph.start, row) is not none
+  require are_prices(puzzle, puzzle.costs, table), is_numbered(puzzle, row), row.size <= table.size
   decreases row.size
-  claim price_of(graph.layers, graph.start, table, row)
+  claim price_of(graph.layers, graph.start, :by_position(table), row)
     == cost_of(spelled(puzzle, row), puzzle.costs)
 
   if row.size > 0 { price_is_cost(puzzle, graph, table, row[..row.size - 1]) }
@@ -89,17 +79,17 @@ proof fn charge_is_limited(costs: [Cost], at: Int, symbol: Text) {
   if costs.size > 0 { charge_is_limited(costs[..costs.size - 1], at, symbol) }
 }
 
-proof fn prices_fit(puzzle: Puzzle, graph: Graph, table: [Prices]) {
-  require is_well_formed(puzzle), is_graph_of(puzzle, graph), are_charges(puzzle, table)
-  claim are_priced(graph.layers, table, largest_price(table.size))
+proof fn prices_fit(puzzle: Puzzle, table: [List<i128>]) {
+  require is_well_formed(puzzle), are_prices(puzzle, puzzle.costs, table)
+  claim every prices in table { are_within(prices, largest_price(table.size)) }
 
   if table.size == 0 { return }
   prove puzzle.costs.size << 63 <= largest_price(table.size)
-  prove every at in 0..table.size {
-    every symbol in puzzle.symbols {
-      -(puzzle.costs.size << 63) <= charge(puzzle.costs, at, symbol) <= puzzle.costs.size << 63
+  prove every at, prices in table {
+    every number, price in prices {
+      -(puzzle.costs.size << 63) <= price <= puzzle.costs.size << 63
     }
   } by {
-    charge_is_limited(puzzle.costs, at, symbol)
+    charge_is_limited(puzzle.costs, at, puzzle.symbols[number])
   }
 }

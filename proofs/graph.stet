@@ -238,12 +238,9 @@ proof fn paths_add_up(layers: [Layer], at: Size, node: Node, following: [Nat]) {
     .sum(symbol => ways_after(layers[at].next[symbol][node], following))
 }
 
-spec fn sums_fit(layer: Layer, prices: Prices, following: [i128]) -> Bool {
-  every symbol in 0..layer.next.size {
-    every node in 0..layer.width {
-      prices.has_edge(node, symbol)
-        and every cost in following { -(1 << 127) <= prices.amount(node, symbol) + cost < 1 << 127 }
-    }
+spec fn sums_fit(prices: [i128], following: [i128]) -> Bool {
+  every price in prices {
+    every cost in following { -(1 << 127) <= price + cost < 1 << 127 }
   }
 }
 
@@ -257,18 +254,20 @@ proof fn one_more_price_fits(
   spec most = largest_price(length)
 
   require 0 <= at < length,
-    prices.cover(layer, most),
+    prices.cover(at, layer, most),
     are_within(following, (length - at - 1) * most)
 
-  claim sums_fit(layer, prices, following)
+  claim every node in 0..layer.width { sums_fit(prices.leaving(at, node), following) }
 }
 
 // What it costs to get to the end by this edge, if there is one.
-spec fn cost_by(layer: Layer, node: Int, symbol: Int, prices: Prices, following: [i128]) -> Int? {
-  if not (0 <= node < layer.width and 0 <= symbol < layer.next.size) { return none }
+spec fn cost_by(layer: Layer, node: Int, symbol: Int, prices: [i128], following: [i128]) -> Int? {
+  if not (0 <= node < layer.width and 0 <= symbol < min(layer.next.size, prices.size)) {
+    return none
+  }
 
   if layer.next[symbol][node] is some(target) and target < following.size {
-    prices.amount(node, symbol) + following[target]
+    prices[symbol] + following[target]
   } else {
     none
   }
@@ -278,7 +277,7 @@ spec fn cost_by(layer: Layer, node: Int, symbol: Int, prices: Prices, following:
 spec fn is_best(
   layer: Layer,
   node: Int,
-  prices: Prices,
+  prices: [i128],
   following: [i128],
   symbol: Size,
   cost: i128,
@@ -296,36 +295,44 @@ spec fn is_best(
 
 spec fn are_best(
   layer: Layer,
+  at: Int,
   prices: Prices,
   following: [i128],
   costs: [i128],
   symbols: [Size],
 ) -> Bool {
   costs.size == layer.width and symbols.size == layer.width and every node in 0..layer.width {
-    is_best(layer, node, prices, following, symbols[node], costs[node], layer.next.size)
+    is_best(
+      layer,
+      node,
+      prices.leaving(at, node),
+      following,
+      symbols[node],
+      costs[node],
+      layer.next.size,
+    )
   }
 }
 
 // Every node has its best symbol and its least cost, which is 0 at the end.
 spec fn are_all_best(
   layers: [Layer],
-  prices: [Prices],
+  prices: Prices,
   costs: [List<i128>],
   symbols: [List<Size>],
 ) -> Bool {
   costs.size == layers.size + 1
-    and prices.size == layers.size
     and symbols.size == layers.size
     and costs[layers.size] == [0]
     and every at, layer in layers {
-      are_best(layer, prices[at], costs[at + 1], costs[at], symbols[at])
+      are_best(layer, at, prices, costs[at + 1], costs[at], symbols[at])
     }
 }
 
 proof fn none_is_cheaper(
   layers: [Layer],
   start: Node,
-  prices: [Prices],
+  prices: Prices,
   costs: [List<i128>],
   symbols: [List<Size>],
   prefix: [Size],
@@ -362,7 +369,7 @@ spec fn follows_choices(
 proof fn cheapest_wastes_nothing(
   layers: [Layer],
   start: Node,
-  prices: [Prices],
+  prices: Prices,
   costs: [List<i128>],
   symbols: [List<Size>],
   row: [Size],
@@ -387,7 +394,7 @@ proof fn cheapest_wastes_nothing(
 proof fn tie_is_won(
   layers: [Layer],
   start: Node,
-  prices: [Prices],
+  prices: Prices,
   costs: [List<i128>],
   symbols: [List<Size>],
   route: [Size],
