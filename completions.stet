@@ -1,9 +1,8 @@
 // Builds the graph of a puzzle's completions, where symbols go by their numbers.
 import ./graph { Graph, keeps_known, widest }
 import ./meaning {
-  are_marked_from, enough_states, factor, is_completion, is_filled_in, is_marked, is_sound,
-  is_well_formed, marks, most_width, obeys, runs_are_followed, is_within, stretches_fit,
-  window_factor,
+  are_marked_from, factor, is_completion, is_filled_in, is_marked, is_sound, is_well_formed, marks,
+  most_width, obeys, runs_are_followed, is_within, stretches_fit, window_factor,
 }
 import ./puzzle { Puzzle, Rule, Shape }
 import ./rules/after_run { AfterTracker }
@@ -22,7 +21,12 @@ part proofs/completions
 pub fn completions(puzzle: Puzzle, max_states: Size?) -> Graph fails TooManyStates {
   proved require is_well_formed(puzzle)
   claim if succeeds { is_graph_of(puzzle, result) }
-  claim if fails refusal { is_short_of(refusal, max_states, enough_states(puzzle)) }
+
+  spec most_wide = most_width(puzzle.rules, puzzle.shape)
+  claim if succeeds { widest(result.layers) <= most_wide }
+  claim if fails refusal {
+    puzzle.rules.size > 0 and is_short_of(refusal, max_states, puzzle.known.size * most_wide)
+  }
 
   known = puzzle.known.map(cell => cell.map(symbol => puzzle.number_of(symbol)))
   var graph = Graph.of_known(known, puzzle.symbols.size)

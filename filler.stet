@@ -10,14 +10,15 @@ import big { Nat }
 import ./completions { completions, is_graph_of, is_numbered, spelled }
 import ./graph {
   Graph, Prices, are_priced, are_within, has_at_most, is_no_later, largest_price, paths, price_of,
-  reached,
+  reached, widest,
 }
 import ./meaning {
-  charge, cost_of, count_from, enough_states, full_cost, has_mistake, is_completion, is_well_formed,
+  charge, cost_count, cost_of, most_width, start_factor, count_from, enough_states, full_cost,
+  has_mistake, is_completion, is_well_formed,
 }
 import ./puzzle as puzzles
 import ./starts { Priced, with_start_costs }
-import ./unroll
+import ./unroll { is_short_of }
 
 part proofs/filler
 
@@ -75,6 +76,9 @@ pub fn fill(puzzle: Puzzle, max_states: Size? = none) -> Answer fails Mistake | 
   // No rule's graph is finished with more states than the caller allows.
   claim before Graph.trimmed(layers, _) { has_at_most(layers, max_states) }
 
+  // Nor is a start cost's.
+  claim before Graph.untrimmed(layers) { has_at_most(layers, max_states) }
+
   // Known positions are never changed.
   claim if succeeds {
     every at, cell in puzzle.known {
@@ -86,14 +90,41 @@ pub fn fill(puzzle: Puzzle, max_states: Size? = none) -> Answer fails Mistake | 
   }
 
   puzzle.check()
-  plain = Priced { graph: completions(puzzle, max_states), prices: :by_position(prices(puzzle)) }
-  Priced { graph, prices: table } = with_start_costs(plain, puzzle, max_states)
+  Priced { graph, prices: table } = priced_completions(puzzle, max_states)
   proof paths_are_counted(puzzle, graph, [])
   Answer {
     cheapest: cheapest(graph, table, puzzle),
     count: graph.count(),
     possible: List.filled_by(puzzle.known.size, at => possible_at(graph, puzzle, at)),
   }
+}
+
+// Returns the graph of the completions, with prices that add up to the cost of each.
+fn priced_completions(puzzle: Puzzle, max_states: Size?) -> Priced fails TooManyStates {
+  proved require is_well_formed(puzzle)
+  claim if succeeds {
+    is_graph_of(puzzle, result.graph) and are_costs(puzzle, result.graph, result.prices)
+  }
+
+  claim if fails refusal { is_short_of(refusal, max_states, enough_states(puzzle)) }
+
+  proof states_are_enough(puzzle, 1)
+  graph = completions(puzzle, max_states)
+  table = prices(puzzle)
+  proof states_are_enough(puzzle, widest(graph.layers))
+  proof prices_fit(puzzle, graph, table)
+  prove every row: List<Size> {
+    if graph.has(row) {
+      price_of(graph.layers, graph.start, :by_position(table), row)
+        == cost_of(spelled(puzzle, row), puzzle.costs)
+    }
+  } by {
+    price_is_cost(puzzle, graph, table, row)
+  }
+
+  priced = with_start_costs(Priced { graph, prices: :by_position(table) }, puzzle, max_states)
+  proof sums_are_safe(puzzle, priced)
+  priced
 }
 
 fn possible_at(graph: Graph, puzzle: Puzzle, at: Size) -> List<Text> {
@@ -121,7 +152,7 @@ fn possible_at(graph: Graph, puzzle: Puzzle, at: Size) -> List<Text> {
 }
 
 fn cheapest(graph: Graph, take table: Prices, puzzle: Puzzle) -> Completion? {
-  proved require is_well_formed(puzzle), is_graph_of(puzzle, graph)
+  proved require is_well_formed(puzzle), is_graph_of(puzzle, graph), are_costs(puzzle, graph, table)
   claim is_cheapest(puzzle, result)
   claim if result is some(best) { wins_ties(puzzle, best) }
 

@@ -221,6 +221,7 @@ pub data NodePrices { lists: List<List<i128>>, list_of: List<u32> }
 // Says which of the position's lists of prices is this node's.
 pub fn Prices.list_of(self, at: Size, node: Size) -> u32 {
   proved require @has_node(at, node)
+  claim @has_list(at, result), @listed(at, result) == @leaving(at, node)
 
   match self {
     :by_position(_) => 0
@@ -231,6 +232,7 @@ pub fn Prices.list_of(self, at: Size, node: Size) -> u32 {
 // Returns one of the position's lists, which has a price for each symbol.
 pub fn Prices.list(self, at: Size, number: u32) -> [i128] {
   proved require @has_list(at, number)
+  claim result == @listed(at, number)
 
   match self {
     :by_position(lists) => lists[at]
@@ -278,6 +280,7 @@ pub fn Graph.cheapest(self, prices: Prices) -> Route? {
   var costs: List<i128> = [0], best_symbols = List.filled(@layers.size, List<Size>())
   spec var history = range_list(0, @layers.size + 1).map(_ => costs)
   for at, layer in reverse @layers {
+    invariant history.size == @layers.size + 1, best_symbols.size == @layers.size
     invariant history[at] == costs, history[@layers.size] == [0]
     invariant costs.size == width_at(@layers, at, 1)
     invariant are_within(costs, (@layers.size - at) * most)
@@ -286,6 +289,10 @@ pub fn Graph.cheapest(self, prices: Prices) -> Route? {
     }
 
     proof one_more_price_fits(layer, prices, costs, @layers.size, at)
+    prove every node in 0..layer.width {
+      prices.has_node(at, node) and prices.leaving(at, node).size == layer.next.size
+    }
+
     choices = List.filled_by(layer.width, node => {
       layer.best_from(node, prices.list(at, prices.list_of(at, node)), costs)
     })
@@ -295,30 +302,30 @@ pub fn Graph.cheapest(self, prices: Prices) -> Route? {
     spec history = history.with_item_at(at, costs)
   }
 
+  prove start < costs.size
   prove are_all_best(@layers, prices, history, best_symbols)
   var symbols = List<Size>(), node = start
   for at, layer in @layers {
     invariant symbols.size == at, reached(@layers, start, symbols) == node
-    invariant if start < costs.size {
-      node < history[at].size
-        and price_of(@layers, start, prices, symbols) + history[at][node] == costs[start]
-    }
-
+    invariant node < history[at].size
+    invariant price_of(@layers, start, prices, symbols) + history[at][node] == costs[start]
     invariant follows_choices(@layers, start, best_symbols, symbols)
 
+    prove are_best(layer, at, prices, history[at + 1], history[at], best_symbols[at])
+    prove node < best_symbols[at].size and node < layer.width
     symbol = best_symbols[at][node]
     symbols.push(symbol)
-    node = layer.next[symbol][node] else panic("a chosen symbol has an edge")
+    node = layer.follow(node, symbol)
   }
 
   prove every row: List<Size> {
-    if @has(row) and start < costs.size { costs[start] <= price_of(@layers, start, prices, row) }
+    if @has(row) { costs[start] <= price_of(@layers, start, prices, row) }
   } by {
     none_is_cheaper(@layers, start, prices, history, best_symbols, row)
   }
 
   prove every row: List<Size> {
-    if @has(row) and start < costs.size and costs[start] == price_of(@layers, start, prices, row) {
+    if @has(row) and costs[start] == price_of(@layers, start, prices, row) {
       is_no_later(symbols, row)
     }
   } by {
@@ -326,6 +333,13 @@ pub fn Graph.cheapest(self, prices: Prices) -> Route? {
   }
 
   Route { symbols, cost: costs[start] }
+}
+
+fn Layer.follow(self, node: Node, symbol: Size) -> Node {
+  proved require @step(node, symbol) is not none
+  claim @step(node, symbol) == result
+
+  @next[symbol][node] else panic("a chosen symbol has an edge")
 }
 
 // Takes the least cost of reaching the end from each node of the following layer.
@@ -393,6 +407,14 @@ pub spec fn Prices.has_list(self, at: Size, number: u32) -> Bool {
   }
 }
 
+pub spec fn Prices.listed(self, at: Size, number: u32) -> [i128] {
+  if not @has_list(at, number) { return [] }
+  match self {
+    :by_position(lists) => lists[at]
+    :by_node(layers) => layers[at].lists[number]
+  }
+}
+
 pub spec fn Prices.has_node(self, at: Int, node: Int) -> Bool {
   match self {
     :by_position(lists) => 0 <= at < lists.size
@@ -452,7 +474,7 @@ pub spec fn Layer.leads_within(self, count: Int) -> Bool {
   }
 }
 
-spec fn Layer.has_exit(self, node: Node) -> Bool {
+pub spec fn Layer.has_exit(self, node: Node) -> Bool {
   any symbol in 0..@next.size { @step(node, symbol) is not none }
 }
 
@@ -483,7 +505,7 @@ pub spec fn are_linked(layers: [Layer], ends: Int) -> Bool {
 }
 
 // An edge leaves the start, and only node 0 follows the last layer.
-spec fn has_ends(layers: [Layer], start: Node?) -> Bool {
+pub spec fn has_ends(layers: [Layer], start: Node?) -> Bool {
   if layers.size == 0 { return start is not some(node) or node == 0 }
   (start is not some(node) or layers[0].has_exit(node)) and layers[layers.size - 1].leads_within(1)
 }
@@ -505,7 +527,7 @@ pub spec fn has_no_orphans(layers: [Layer], start: Node?) -> Bool {
 }
 
 // Every edge but those of the last layer is followed by another.
-spec fn has_no_dead_ends(layers: [Layer]) -> Bool {
+pub spec fn has_no_dead_ends(layers: [Layer]) -> Bool {
   every at in 1..layers.size {
     every node: Node {
       if layers[at - 1].leads_to(node) { layers[at].has_exit(node) }

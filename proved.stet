@@ -2,11 +2,12 @@
 // can't import this file, which is only here for its proofs.
 import ./meaning {
   are_marked_from, is_completion, is_marked, is_never_next, is_run, is_within, marks, obeys,
-  runs_are_followed, runs_fit, marks_in, chosen_total_fits, is_chosen, stretches_fit,
+  runs_are_followed, runs_fit, marks_in, chosen_total_fits, is_chosen, stretches_fit, count_from,
+  is_start, start_count,
 }
-import ./puzzle { Puzzle, Rule, Shape }
+import ./puzzle { Puzzle, Rule, Shape, StartCost }
 import ./rules/proofs/marks as scanning {
-  end_has_run, first_turn_is_counted, run_from, stretch_repeats,
+  end_has_run, first_turn_is_counted, run_from, run_before, stretch_repeats,
 }
 
 part proofs/proved
@@ -144,4 +145,46 @@ pub proof fn the_join_is_nowhere_special(row: [Text], rule: Rule) {
       turned_stretches_fit(marks(row, group), marks(turned, group), width, min, max)
     :total(_, _, _) | :chosen_total(_, _, _, _) => {}
   }
+}
+
+// Nobody pays twice for one run. Each run pays where it begins, and nowhere along the way, even if
+// that crosses the join. One that fills a circle could be said to begin anywhere, so take it
+// from 0.
+pub proof fn each_run_pays_once(worked: [Bool], shape: Shape, start: Int, length: Int) {
+  require is_run(worked, shape, start, length), length < worked.size or start == 0
+  claim every step in 0..length {
+    is_start(worked, shape, (start + step) % worked.size) == (step == 0)
+  }
+
+  prove every step in 0..length {
+    is_start(worked, shape, (start + step) % worked.size) == (step == 0)
+  } by {
+    step_of_run(worked, shape, start, length, step)
+  }
+}
+
+// A machine that's never used pays nothing, and one that's used at all has to be started.
+pub proof fn only_use_is_paid_for(worked: [Bool], shape: Shape) {
+  claim (start_count(worked, shape) > 0) == any mark in worked { mark }
+
+  marks_need_a_start(worked, shape)
+}
+
+// A rota pays for as many starts whichever day you write it from.
+pub proof fn turning_saves_no_start(row: [Text], group: [Text]) {
+  require row.size > 0
+
+  spec turned = row[1..] + [row[0]]
+  claim start_count(marks(turned, group), :circular) == start_count(marks(row, group), :circular)
+
+  turned_starts(marks(row, group), marks(turned, group))
+}
+
+// Start costs never change which rows are completions, or how many there are.
+pub proof fn start_costs_forbid_nothing(puzzle: Puzzle, start_costs: List<StartCost>, row: [Text]) {
+  spec other = Puzzle { ..puzzle, start_costs }
+  claim is_completion(other, row) == is_completion(puzzle, row)
+  claim count_from(other, [], puzzle.known.size) == count_from(puzzle, [], puzzle.known.size)
+
+  counts_agree(puzzle, other, [], puzzle.known.size)
 }

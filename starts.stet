@@ -2,39 +2,175 @@
 //
 // What a symbol costs then depends on those before it. So each start cost is unrolled like a rule,
 // until every node knows which of its edges start a run. No row is lost, so nothing is trimmed.
-import ./completions { members }
-import ./graph { Graph, Layer, NodePrices, Prices }
-import ./puzzle { Puzzle }
-import ./rules/start_cost { Progress, StartTracker }
-import ./unroll { State, TooManyStates, node_for, unroll_layer }
+import ./completions { has_size_of, is_graph_of, members, spelled }
+import ./graph {
+  Graph, Layer, Node, NodePrices, Prices, are_linked, are_priced, are_within, graph_is_linked,
+  has_at_most, has_ends, has_no_dead_ends, has_no_orphans, node_count, node_is_reached, price_of,
+  reached, stays_on_path, widest, width_at,
+}
+import ./meaning { cost_count, cost_of_starts, is_well_formed, start_count, start_factor }
+import ./puzzle { Puzzle, Shape }
+import ./rules/proofs/marks { marks_of }
+import ./rules/start_cost { Progress, StartTracker, change_is_exact, cold }
+import ./unroll {
+  State, TooManyStates, is_short_of, is_unrolled, node_for, states_are_few, unroll_layer,
+}
+
+part proofs/starts
 
 pub data Priced { graph: Graph, prices: Prices }
 
 // Returns a graph of the same rows, each of which also pays the puzzle's start costs.
 pub fn with_start_costs(take priced: Priced, puzzle: Puzzle, max_states: Size?) -> Priced
     fails TooManyStates {
+  proved require is_graph_of(puzzle, priced.graph), priced.sums_at_most(puzzle.costs.size)
+  claim if fails refusal {
+    puzzle.start_costs.size > 0
+      and is_short_of(
+        refusal,
+        max_states,
+        puzzle.known.size
+          * (widest(priced.graph.layers) * start_factor(puzzle.start_costs.size, puzzle.shape)),
+      )
+  }
+
+  claim if succeeds {
+    is_graph_of(puzzle, result.graph) and result.sums_at_most(cost_count(puzzle))
+  }
+
+  claim if succeeds {
+    every row: List<Size> {
+      if result.graph.has(row) {
+        result.price(row)
+          == priced.price(row)
+            + cost_of_starts(spelled(puzzle, row), puzzle.start_costs, puzzle.shape)
+      }
+    }
+  }
+
+  spec plain = priced
   var charged = take priced
-  for cost in puzzle.start_costs {
+  for done, cost in puzzle.start_costs {
+    invariant has_size_of(puzzle, charged.graph), charged.sums_at_most(puzzle.costs.size + done)
+    invariant widest(charged.graph.layers)
+      <= widest(plain.graph.layers) * start_factor(done, puzzle.shape)
+    invariant every row: List<Size> { charged.graph.has(row) == plain.graph.has(row) }
+    invariant every row: List<Size> {
+      if plain.graph.has(row) {
+        charged.price(row)
+          == plain.price(row)
+            + cost_of_starts(spelled(puzzle, row), puzzle.start_costs[..done], puzzle.shape)
+      }
+    }
+
+    proof start_cost_fits_width(
+      puzzle,
+      done,
+      widest(plain.graph.layers),
+      widest(charged.graph.layers),
+    )
     group = members(cost.symbols, puzzle)
     tracker = StartTracker { group, length: puzzle.known.size, shape: puzzle.shape }
-    charged = with_start_cost(charged, tracker, cost.amount, max_states)
+    spec terms = Size(puzzle.costs.size + done)
+    charged = with_start_cost(charged, tracker, cost.amount, max_states, proof_only(terms))
   }
 
   charged
 }
 
-fn with_start_cost(priced: Priced, tracker: StartTracker, amount: Int, max_states: Size?) -> Priced
-    fails TooManyStates {
-  start = priced.graph.start else return priced
+// `terms` is the number of amounts that a price may be the sum of so far.
+fn with_start_cost(
+  priced: Priced,
+  tracker: StartTracker,
+  amount: Int,
+  max_states: Size?,
+  terms: ProofOnly<Size>,
+) -> Priced fails TooManyStates {
+  proved require tracker.length == priced.graph.layers.size, priced.sums_at_most(terms)
+  proved require every layer in priced.graph.layers { layer.next.size == tracker.group.size }
+
+  spec most_wide = widest(priced.graph.layers) * tracker.memory_count()
+  claim if fails refusal { is_short_of(refusal, max_states, tracker.length * most_wide) }
+  claim if succeeds { widest(result.graph.layers) <= most_wide }
+  claim before Graph.untrimmed(finished) { has_at_most(finished, max_states) }
+  claim if succeeds {
+    result.graph.layers.size == tracker.length
+      and every layer in result.graph.layers { layer.next.size == tracker.group.size }
+  }
+
+  claim if succeeds { result.sums_at_most(terms + 1) }
+  claim if succeeds {
+    every row: List<Size> { result.graph.has(row) == priced.graph.has(row) }
+  }
+
+  claim if succeeds {
+    every row: List<Size> {
+      if priced.graph.has(row) {
+        result.price(row)
+          == priced.price(row) + amount * start_count(marks_of(row, tracker.group), tracker.shape)
+      }
+    }
+  }
+
+  graph = priced.graph
+  prove every row: List<Size> {
+    if graph.has(row) { graph.start is not none }
+  } by {
+    stays_on_path(graph.layers, graph.start, row, 0)
+  }
+
+  start = graph.start else return priced
+  proof graph_is_linked(graph)
   var states: List<State<Progress>> = [State { node: start, memory: tracker.start() }]
   var layers = List<Layer>(), prices = List<NodePrices>(), state_count: i128 = 0
-  for at, layer in priced.graph.layers {
+  spec var history = range_list(0, 1).map(_ => states)
+  for at, layer in graph.layers {
+    invariant layers.size == at, prices.size == at, history.size == at + 1, history[at] == states
+    invariant has_no_orphans(layers, 0), are_linked(layers, states.size), states.size <= node_count
+    invariant 0 <= state_count <= at * node_count, state_count <= at * most_wide
+    invariant state_count == layers.sum(done => done.width), has_at_most(layers, max_states)
+    invariant every done in layers { done.width <= most_wide }
+    invariant states.all_distinct(state => state)
+    invariant every state in states { tracker.can_hold(state.memory, at) }
+    invariant every state in states { state.node < width_at(graph.layers, at, 1) }
+    invariant if at == 0 {
+      states.size == 1
+    } else {
+      every node in 0..states.size { layers[at - 1].leads_to(node) }
+    }
+
+    invariant is_unrolling(graph, tracker, layers, history)
+    invariant every i in 0..at {
+      are_charged(prices[i], priced.prices, i, history[i], tracker, amount)
+    }
+
+    proof states_are_few(tracker, states, at, widest(graph.layers))
+    prove (at + 1) * most_wide <= graph.layers.size * most_wide
     state_count += states.size
     if max_states is some(most) and state_count > most { fail TooManyStates { max_states: most } }
     (unrolled, following) = unroll_layer(layer, at, states, tracker)
     layers.push(unrolled)
     prices.push(layer_prices(priced.prices, at, states, tracker, amount))
     states = following
+    spec history = history + [states]
+  }
+
+  prove if states.size > 1 { states[0] == states[1] }
+  proof nothing_needs_trimming(graph, tracker, layers, history)
+  proof charges_are_limited(priced, tracker, amount, layers, prices, history, terms)
+  prove every row: List<Size> {
+    if row.size == layers.size { (reached(layers, 0, row) is not none) == graph.has(row) }
+  } by {
+    row_is_followed(graph, tracker, layers, history, row, row.size)
+  }
+
+  prove every row: List<Size> {
+    if graph.has(row) {
+      price_of(layers, 0, :by_node(prices), row)
+        == priced.price(row) + amount * start_count(marks_of(row, tracker.group), tracker.shape)
+    }
+  } by {
+    row_is_charged(priced, tracker, amount, layers, prices, history, row, row.size)
   }
 
   Priced { graph: Graph.untrimmed(layers), prices: :by_node(prices) }
@@ -48,18 +184,58 @@ fn layer_prices(
   tracker: StartTracker,
   amount: Int,
 ) -> NodePrices {
+  proved require every state in states {
+    earlier.has_node(at, state.node) and has_room(earlier.leaving(at, state.node), tracker)
+  }
+
+  claim are_charged(result, earlier, at, states, tracker, amount)
+
   // Nodes share a list if they did before, and have the same memory.
   var kinds = Set<(u32, Progress)>(), list_of = List<u32>()
-  for state in states {
+  for done, state in states {
+    invariant list_of.size == done
+    invariant every kind in kinds.keys() {
+      earlier.has_list(at, kind.0) and has_room(earlier.listed(at, kind.0), tracker)
+    }
+
+    invariant every node, number in list_of {
+      number < kinds.size
+        and kinds.keys()[number].1 == states[node].memory
+        and earlier.listed(at, kinds.keys()[number].0) == earlier.leaving(at, states[node].node)
+    }
+
     list_of.push(node_for((earlier.list_of(at, state.node), state.memory), edit kinds))
   }
 
   lists = kinds.into_list().map(((number, memory)) => {
-    list = earlier.list(at, number)
-    List.filled_by(list.size, symbol => {
-      list[symbol] + i128(amount) * tracker.runs_added(memory, at, symbol)
-    })
+    charged_list(earlier.list(at, number), memory, at, tracker, amount)
   })
 
   NodePrices { lists, list_of }
+}
+
+fn charged_list(
+  earlier: [i128],
+  memory: Progress,
+  at: Size,
+  tracker: StartTracker,
+  amount: Int,
+) -> List<i128> {
+  proved require has_room(earlier, tracker)
+  claim is_charged(result, earlier, memory, at, tracker, amount)
+
+  List.filled_by(earlier.size, symbol => {
+    earlier[symbol] + i128(amount) * tracker.runs_added(memory, at, symbol)
+  })
+}
+
+// The claims are written in these terms.
+
+pub spec fn Priced.price(self, row: [Size]) -> Int {
+  price_of(@graph.layers, @graph.start, @prices, row)
+}
+
+// Every edge has a price, which is no larger than the sum of this many Ints could be.
+pub spec fn Priced.sums_at_most(self, terms: Int) -> Bool {
+  are_priced(@graph.layers, @prices, terms << 63)
 }

@@ -79,12 +79,10 @@ proof fn charge_is_limited(costs: [Cost], at: Int, symbol: Text) {
   if costs.size > 0 { charge_is_limited(costs[..costs.size - 1], at, symbol) }
 }
 
-proof fn prices_fit(puzzle: Puzzle, table: [List<i128>]) {
-  require is_well_formed(puzzle), are_prices(puzzle, puzzle.costs, table)
-  claim every prices in table { are_within(prices, largest_price(table.size)) }
+proof fn prices_fit(puzzle: Puzzle, graph: Graph, table: List<List<i128>>) {
+  require is_graph_of(puzzle, graph), are_prices(puzzle, puzzle.costs, table)
+  claim are_priced(graph.layers, :by_position(table), puzzle.costs.size << 63)
 
-  if table.size == 0 { return }
-  prove puzzle.costs.size << 63 <= largest_price(table.size)
   prove every at, prices in table {
     every number, price in prices {
       -(puzzle.costs.size << 63) <= price <= puzzle.costs.size << 63
@@ -92,4 +90,47 @@ proof fn prices_fit(puzzle: Puzzle, table: [List<i128>]) {
   } by {
     charge_is_limited(puzzle.costs, at, puzzle.symbols[number])
   }
+}
+
+proof fn sums_are_safe(puzzle: Puzzle, priced: Priced) {
+  spec length = priced.graph.layers.size
+
+  require cost_count(puzzle) * length < 1 << 64, priced.sums_at_most(cost_count(puzzle))
+
+  claim are_priced(priced.graph.layers, priced.prices, largest_price(length))
+
+  if length > 0 { terms_fit(cost_count(puzzle), length) }
+}
+
+proof fn terms_fit(terms: Int, length: Int) {
+  require terms >= 0, length > 0, terms * length < 1 << 64
+  claim terms << 63 <= largest_price(length)
+
+  spec most = largest_price(length)
+  prove (most + 1) * length >= 1 << 127
+  prove (terms << 63) * length < 1 << 127
+  prove (most + 1 - (terms << 63)) * length > 0
+}
+
+// The prices along each row add up to its cost, and no sum of them overflows.
+spec fn are_costs(puzzle: Puzzle, graph: Graph, prices: Prices) -> Bool {
+  are_priced(graph.layers, prices, largest_price(graph.layers.size)) and every row: List<Size> {
+    if graph.has(row) {
+      price_of(graph.layers, graph.start, prices, row) == full_cost(puzzle, spelled(puzzle, row))
+    }
+  }
+}
+
+proof fn states_are_enough(puzzle: Puzzle, width: Int) {
+  spec most_wide = most_width(puzzle.rules, puzzle.shape)
+  spec more = start_factor(puzzle.start_costs.size, puzzle.shape)
+
+  require width <= most_wide
+
+  claim if puzzle.rules.size > 0 { puzzle.known.size * most_wide <= enough_states(puzzle) }
+  claim if puzzle.start_costs.size > 0 {
+    puzzle.known.size * (width * more) <= enough_states(puzzle)
+  }
+
+  prove most_wide <= most_wide * more and width * more <= most_wide * more
 }

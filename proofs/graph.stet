@@ -152,7 +152,7 @@ pub proof fn stays_on_path(layers: [Layer], start: Node?, row: [Size], at: Int) 
   if at < row.size { stays_on_path(layers, start, row, at + 1) }
 }
 
-proof fn node_is_reached(layers: [Layer], start: Node?, at: Size, node: Node) {
+pub proof fn node_is_reached(layers: [Layer], start: Node?, at: Size, node: Node) {
   require has_no_orphans(layers, start),
     at < layers.size <= Size.max_items(),
     node < layers[at].width

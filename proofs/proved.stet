@@ -196,3 +196,95 @@ proof fn opposites_fit_alike(
     first_turn_is_counted(b, shape, a.size)
   }
 }
+
+proof fn step_of_run(marks: [Bool], shape: Shape, start: Int, length: Int, step: Int) {
+  require is_run(marks, shape, start, length), length < marks.size or start == 0, 0 <= step < length
+
+  spec at = (start + step) % marks.size
+  claim is_start(marks, shape, at) == (step == 0)
+
+  prove is_marked(marks, shape, start + step)
+  prove at == if start + step < marks.size { start + step } else { start + step - marks.size }
+  prove is_marked(marks, shape, at)
+  if length == marks.size {
+    prove every i in 0..marks.size { is_marked(marks, shape, i) and marks[i] }
+  } else {
+    prove is_marked(marks, shape, at - 1) == is_marked(marks, shape, start + step - 1)
+    if at == 0 and step > 0 { prove not marks[start - 1] }
+  }
+}
+
+proof fn marks_need_a_start(marks: [Bool], shape: Shape) {
+  claim (start_count(marks, shape) > 0) == any mark in marks { mark }
+
+  prove every at in 0..marks.size { is_marked(marks, shape, at) == marks[at] }
+  prove every at in 0..marks.size {
+    if marks[at] { start_count(marks, shape) > 0 }
+  } by {
+    spec first = at - run_before(marks, at)
+    spec last = marks.size - run_before(marks, marks.size)
+    spec start = if first == 0 and shape is :circular and last < marks.size { last } else { first }
+    prove is_start(marks, shape, start)
+    prove range_list(0, marks.size)[start] == start
+  }
+}
+
+// The marked positions before `end` that follow an unmarked one, in a circle.
+spec fn rises(marks: [Bool], end: Int) -> Int {
+  decreases end
+
+  if end <= 0 { return 0 }
+  rises(marks, end - 1)
+    + Int(is_marked(marks, :circular, end - 1) and not is_marked(marks, :circular, end - 2))
+}
+
+proof fn starts_are_rises(marks: [Bool], end: Int) {
+  require 0 <= end <= marks.size
+  decreases end
+  claim range_list(0, end).count(at => is_start(marks, :circular, at))
+    == rises(marks, end) + Int(end > 0 and every mark in marks { mark })
+
+  if end > 0 { starts_are_rises(marks, end - 1) }
+}
+
+proof fn turned_rises(marks: [Bool], turned: [Bool], end: Int) {
+  require is_turn_of(marks, turned), end >= 0
+  decreases end
+  claim rises(turned, end) == rises(marks, end + 1) - rises(marks, 1)
+
+  if end > 0 {
+    turned_rises(marks, turned, end - 1)
+    turned_mark(marks, turned, end - 1)
+    turned_mark(marks, turned, end - 2)
+  }
+}
+
+proof fn turned_starts(marks: [Bool], turned: [Bool]) {
+  require is_turn_of(marks, turned)
+  claim start_count(turned, :circular) == start_count(marks, :circular)
+
+  starts_are_rises(marks, marks.size)
+  starts_are_rises(turned, marks.size)
+  turned_rises(marks, turned, marks.size)
+  turned_mark(marks, turned, marks.size - 1)
+  turned_mark(marks, turned, marks.size - 2)
+  prove every at in 1..marks.size { marks[at] == turned[at - 1] }
+  prove marks[0] == turned[marks.size - 1]
+  prove (every mark in marks { mark }) == every mark in turned { mark }
+}
+
+proof fn counts_agree(puzzle: Puzzle, other: Puzzle, prefix: [Text], more: Int) {
+  require puzzle.symbols == other.symbols, puzzle.known == other.known
+  require puzzle.rules == other.rules, puzzle.shape == other.shape
+  decreases more
+  claim count_from(other, prefix, more) == count_from(puzzle, prefix, more)
+
+  if more > 0 {
+    prove every symbol in puzzle.symbols {
+      count_from(other, prefix + [symbol], more - 1)
+        == count_from(puzzle, prefix + [symbol], more - 1)
+    } by {
+      counts_agree(puzzle, other, prefix + [symbol], more - 1)
+    }
+  }
+}

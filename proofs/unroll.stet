@@ -36,7 +36,7 @@ spec fn is_edge<T: Tracker>(
   }
 }
 
-spec fn is_unrolled<T: Tracker>(
+pub spec fn is_unrolled<T: Tracker>(
   layer: Layer,
   at: Size,
   states: [State<T.Memory>],
@@ -90,7 +90,12 @@ proof fn one_more_layer<T: Tracker>(
 }
 
 // Each state has its own pair of a node and a memory.
-proof fn states_are_few<T: Tracker>(tracker: T, states: [State<T.Memory>], at: Size, width: Int) {
+pub proof fn states_are_few<T: Tracker>(
+  tracker: T,
+  states: [State<T.Memory>],
+  at: Size,
+  width: Int,
+) {
   require width >= 0, states.all_distinct(state => state)
   require every state in states { state.node < width and tracker.can_hold(state.memory, at) }
   claim states.size <= width * tracker.memory_count()

@@ -1,8 +1,11 @@
 // Tracks where the runs of a group start. It forbids nothing, and only tells apart the rows that
 // will be charged differently.
+import ../meaning { is_marked, is_start, start_count }
 import ./proofs/marks { marks_of }
 import ../puzzle { Shape }
 import ../unroll { Tracker }
+
+part proofs/start_cost
 
 pub data StartTracker { group: List<Bool>, length: Size, shape: Shape }
 
@@ -11,12 +14,13 @@ pub type Opening = absent | under_way | ended
 
 pub data Progress { is_running: Bool, opening: Opening }
 
-const cold = Progress { is_running: false, opening: :absent }
+pub const cold = Progress { is_running: false, opening: :absent }
 
 // How many more runs there are once this symbol has been read. A circle's last run is counted when
 // it starts, and is taken back if it turns out to be part of the first.
 pub fn StartTracker.runs_added(self, memory: Progress, at: Size, symbol: Size) -> Int {
   proved require symbol < @group.size
+  claim result == @change(memory, at, symbol)
 
   if not @group[symbol] { return 0 }
   joins_opening = at == @length - 1 and memory.opening is :ended
