@@ -302,7 +302,7 @@ pub fn Graph.cheapest(self, prices: Prices) -> Route? {
     spec history = history.with_item_at(at, costs)
   }
 
-  prove start < costs.size
+  // Every node now has its best symbol, so following those from the start is cheapest.
   prove are_all_best(@layers, prices, history, best_symbols)
   var symbols = List<Size>(), node = start
   for at, layer in @layers {

@@ -185,6 +185,4 @@ pub proof fn start_costs_forbid_nothing(puzzle: Puzzle, start_costs: List<StartC
   spec other = Puzzle { ..puzzle, start_costs }
   claim is_completion(other, row) == is_completion(puzzle, row)
   claim count_from(other, [], puzzle.known.size) == count_from(puzzle, [], puzzle.known.size)
-
-  counts_agree(puzzle, other, [], puzzle.known.size)
 }

@@ -52,6 +52,8 @@ pub fn with_start_costs(take priced: Priced, puzzle: Puzzle, max_states: Size?) 
   var charged = take priced
   for done, cost in puzzle.start_costs {
     invariant has_size_of(puzzle, charged.graph), charged.sums_at_most(puzzle.costs.size + done)
+
+    // Each start cost multiplies the width by at most its factor, keeps the rows, and charges them.
     invariant widest(charged.graph.layers)
       <= widest(plain.graph.layers) * start_factor(done, puzzle.shape)
     invariant every row: List<Size> { charged.graph.has(row) == plain.graph.has(row) }
@@ -129,6 +131,8 @@ fn with_start_cost(
     invariant has_no_orphans(layers, 0), are_linked(layers, states.size), states.size <= node_count
     invariant 0 <= state_count <= at * node_count, state_count <= at * most_wide
     invariant state_count == layers.sum(done => done.width), has_at_most(layers, max_states)
+
+    // No two states are alike, which is what limits the width.
     invariant every done in layers { done.width <= most_wide }
     invariant states.all_distinct(state => state)
     invariant every state in states { tracker.can_hold(state.memory, at) }
@@ -139,13 +143,13 @@ fn with_start_cost(
       every node in 0..states.size { layers[at - 1].leads_to(node) }
     }
 
+    // The layers and their prices are right, one at a time. The lemmas below follow whole rows.
     invariant is_unrolling(graph, tracker, layers, history)
     invariant every i in 0..at {
       are_charged(prices[i], priced.prices, i, history[i], tracker, amount)
     }
 
     proof states_are_few(tracker, states, at, widest(graph.layers))
-    prove (at + 1) * most_wide <= graph.layers.size * most_wide
     state_count += states.size
     if max_states is some(most) and state_count > most { fail TooManyStates { max_states: most } }
     (unrolled, following) = unroll_layer(layer, at, states, tracker)

@@ -107,8 +107,6 @@ proof fn terms_fit(terms: Int, length: Int) {
   claim terms << 63 <= largest_price(length)
 
   spec most = largest_price(length)
-  prove (most + 1) * length >= 1 << 127
-  prove (terms << 63) * length < 1 << 127
   prove (most + 1 - (terms << 63)) * length > 0
 }
 
@@ -131,6 +129,4 @@ proof fn states_are_enough(puzzle: Puzzle, width: Int) {
   claim if puzzle.start_costs.size > 0 {
     puzzle.known.size * (width * more) <= enough_states(puzzle)
   }
-
-  prove most_wide <= most_wide * more and width * more <= most_wide * more
 }

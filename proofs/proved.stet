@@ -203,21 +203,14 @@ proof fn step_of_run(marks: [Bool], shape: Shape, start: Int, length: Int, step:
   spec at = (start + step) % marks.size
   claim is_start(marks, shape, at) == (step == 0)
 
-  prove is_marked(marks, shape, start + step)
-  prove at == if start + step < marks.size { start + step } else { start + step - marks.size }
-  prove is_marked(marks, shape, at)
-  if length == marks.size {
-    prove every i in 0..marks.size { is_marked(marks, shape, i) and marks[i] }
-  } else {
+  if length < marks.size {
     prove is_marked(marks, shape, at - 1) == is_marked(marks, shape, start + step - 1)
-    if at == 0 and step > 0 { prove not marks[start - 1] }
   }
 }
 
 proof fn marks_need_a_start(marks: [Bool], shape: Shape) {
   claim (start_count(marks, shape) > 0) == any mark in marks { mark }
 
-  prove every at in 0..marks.size { is_marked(marks, shape, at) == marks[at] }
   prove every at in 0..marks.size {
     if marks[at] { start_count(marks, shape) > 0 }
   } by {
@@ -268,23 +261,4 @@ proof fn turned_starts(marks: [Bool], turned: [Bool]) {
   turned_rises(marks, turned, marks.size)
   turned_mark(marks, turned, marks.size - 1)
   turned_mark(marks, turned, marks.size - 2)
-  prove every at in 1..marks.size { marks[at] == turned[at - 1] }
-  prove marks[0] == turned[marks.size - 1]
-  prove (every mark in marks { mark }) == every mark in turned { mark }
-}
-
-proof fn counts_agree(puzzle: Puzzle, other: Puzzle, prefix: [Text], more: Int) {
-  require puzzle.symbols == other.symbols, puzzle.known == other.known
-  require puzzle.rules == other.rules, puzzle.shape == other.shape
-  decreases more
-  claim count_from(other, prefix, more) == count_from(puzzle, prefix, more)
-
-  if more > 0 {
-    prove every symbol in puzzle.symbols {
-      count_from(other, prefix + [symbol], more - 1)
-        == count_from(puzzle, prefix + [symbol], more - 1)
-    } by {
-      counts_agree(puzzle, other, prefix + [symbol], more - 1)
-    }
-  }
 }

@@ -117,10 +117,6 @@ proof fn row_is_charged(
   if reached(layers, 0, row[..at]) is some(node) {
     state = history[at][node]
     change_is_exact(tracker, state.memory, row, at)
-    prove row[at] < graph.layers[at].next.size
-    prove Prices.by_node(prices).leaving(at, node)[row[at]]
-      == priced.prices.leaving(at, state.node)[row[at]]
-        + amount * tracker.change(state.memory, at, row[at])
   }
 }
 
@@ -137,10 +133,8 @@ proof fn node_has_exit(
   require layers.size == tracker.length, at < layers.size, node < layers[at].width
   claim layers[at].has_exit(node)
 
-  graph_is_linked(graph)
   node_is_reached(layers, 0, at, node)
   from = history[at][node].node
-  prove graph.layers[at].has_exit(from)
   prove every prefix: List<Size> {
     every symbol in 0..graph.layers[at].next.size {
       if prefix.size == at
@@ -153,8 +147,6 @@ proof fn node_has_exit(
     spec row = prefix + range_list(at, layers.size).map(_ => Size(symbol))
     prove row[..at] == prefix and row[at] == symbol
     row_is_followed(graph, tracker, layers, history, row, at)
-    row_is_followed(graph, tracker, layers, history, row, at + 1)
-    prove layers[at].step(node, symbol) is not none
   }
 }
 
@@ -189,7 +181,6 @@ proof fn start_cost_fits_width(puzzle: Puzzle, done: Int, first_width: Int, widt
   claim puzzle.known.size * wider <= puzzle.known.size * (first_width * all)
 
   start_factor_grows(done + 1, puzzle.start_costs.size, puzzle.shape)
-  prove wider <= first_width * all
 }
 
 proof fn start_factor_grows(count: Int, more: Int, shape: Shape) {

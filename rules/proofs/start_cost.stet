@@ -25,12 +25,7 @@ proof fn join_saves_a_start(marks: [Bool], shape: Shape, end: Int) {
   claim range_list(0, end).count(at => is_start(marks, shape, at))
     == starts_before(marks, end) - Int(end > 0 and is_joined(marks, shape))
 
-  if end > 0 {
-    join_saves_a_start(marks, shape, end - 1)
-    prove is_marked(marks, shape, end - 1) == marks[end - 1]
-    prove is_marked(marks, shape, end - 2)
-      == if end > 1 { marks[end - 2] } else { shape is :circular and marks[marks.size - 1] }
-  }
+  if end > 0 { join_saves_a_start(marks, shape, end - 1) }
 }
 
 // The runs that have been counted once this many symbols are read. In the end, that's all of them.
