@@ -19,7 +19,7 @@
 
 ## Other rules
 - Rotations of a circle are different completions.
-- A start cost is paid once for each run of its group, at known positions too. Start costs add to each other and to the other costs, and may be negative. Changing from one symbol to another has no other cost.
+- Changing from one symbol to another has no cost, apart from the start costs of the runs that it starts.
 - In a circle of one position, that position is its own neighbor.
 - The symbols that have to follow a run may include the run's own. In a circle, they may reach all the way round to that run, and then apply to it too.
 - A `from_length` of 0 means the same as 1.

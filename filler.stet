@@ -45,8 +45,9 @@ pub data Answer {
 
 // Solves a puzzle. One that has no completion isn't a mistake, and gets a count of zero.
 //
-// Time and memory go by the symbols times the states in the graph, which each total multiplies.
-// Give `max_states` to fail on a puzzle that needs more, as you should if it's someone else's.
+// Time and memory go by the symbols times the states in the graph, which each total multiplies,
+// as a start cost may. Give `max_states` to fail on a puzzle that needs more, as you should if it's
+// someone else's.
 pub fn fill(puzzle: Puzzle, max_states: Size? = none) -> Answer fails Mistake | TooManyStates {
   claim never panics
   claim terminates

@@ -1,5 +1,5 @@
 #!/bin/sh
-# Adds the package to a new project, as README.md says to, and proves three callers there.
+# Adds the package to a new project, as README.md says to, and proves four callers there.
 # An importer proves the package's claims again, and a proof that passes here can fail there.
 # Run it from the package's folder. It takes a few minutes.
 set -eu
@@ -24,8 +24,9 @@ try_example() {
 
 try_example 1 '3\nnight or rest\nnight rest rest rest day for 5\n'
 try_example 2 '4879\nWWRWWWRWWRWWWR\n'
+try_example 3 'off off on on on off for 8\n'
 
-# The third takes any puzzle and any limit, and can only be released on the strength of fill's
+# The fourth takes any puzzle and any limit, and can only be released on the strength of fill's
 # claims. It says `must not panic`, so every index and sum in the package is proved again too.
 cat > src/main.stet <<'END'
 must not panic
