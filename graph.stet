@@ -289,14 +289,7 @@ pub fn Graph.cheapest(self, prices: Prices) -> Route? {
     }
 
     proof one_more_price_fits(layer, prices, costs, @layers.size, at)
-    prove every node in 0..layer.width {
-      prices.has_node(at, node) and prices.leaving(at, node).size == layer.next.size
-    }
-
-    choices = List.filled_by(layer.width, node => {
-      layer.best_from(node, prices.list(at, prices.list_of(at, node)), costs)
-    })
-
+    choices = layer.best_choices(at, prices, costs)
     costs = choices.map(choice => choice.cost)
     best_symbols[at] = choices.map(choice => choice.symbol)
     spec history = history.with_item_at(at, costs)
@@ -340,6 +333,30 @@ fn Layer.follow(self, node: Node, symbol: Size) -> Node {
   claim @step(node, symbol) == result
 
   @next[symbol][node] else panic("a chosen symbol has an edge")
+}
+
+// Returns the best choice from each node of this layer, which reads the given position.
+fn Layer.best_choices(self, at: Size, prices: Prices, following: [i128]) -> List<Choice> {
+  proved require @leads_within(following.size)
+  proved require every node in 0..@width {
+    (any edges in @next { edges[node] is not none })
+      and prices.has_node(at, node)
+      and prices.leaving(at, node).size == @next.size
+      and sums_fit(prices.leaving(at, node), following)
+  }
+
+  claim result.size == @width
+  claim every node, choice in result {
+    is_best(self, node, prices.leaving(at, node), following, choice.symbol, choice.cost, @next.size)
+  }
+
+  // The match is outside the loops, so that prices by position cost no more than a plain table.
+  match prices {
+    :by_position(lists) => List.filled_by(@width, node => @best_from(node, lists[at], following))
+    :by_node(layers) => List.filled_by(@width, node => {
+      @best_from(node, layers[at].lists[layers[at].list_of[node]], following)
+    })
+  }
 }
 
 // Takes the least cost of reaching the end from each node of the following layer.
