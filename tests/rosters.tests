@@ -110,10 +110,10 @@ test "a total for each week of a year needs few states" {
   expect filler.fill(puzzle, max_states: 364 * 3) succeeds
 }
 
-const shifts: List<Text> = ["E", "L", "N"]
+pub const shifts: List<Text> = ["E", "L", "N"]
 const five_in_seven: Rule = :window_total(shifts, width: 7, min: 0, max: 5)
 
-fn ward(length: Size, shape: Shape, more_rules: [Rule]) -> Puzzle {
+pub fn ward(length: Size, shape: Shape, more_rules: [Rule]) -> Puzzle {
   rules: List<Rule> = [
     :run_length(["N"], min: 2, max: 3),
     :after_run(["N"], from_length: 1, then: ["R"], count: 2),
