@@ -1,5 +1,7 @@
 // Easy puzzles have to stay easy, however their rules are listed or worded.
 import filler { Puzzle, Rule }
+import random
+import ./model { random_puzzle_with_starts, random_rule }
 import ./rosters { shifts, ward }
 
 // The limit that README.md gives as an example.
@@ -22,4 +24,96 @@ test "a ward's year is answered wherever one nurse's total is listed, and howeve
   puzzle = Puzzle { ..ward(364, :straight, totals), costs: [] }
   expect filler.fill(puzzle, sample_limit).count.decimal()
     == "2390617355554942188263290201836226986292084176942314209459838246441341139065296805012249"
+}
+
+// Finds the least max_states at which the package answers. This knows nothing of how it works.
+fn least_limit(puzzle: Puzzle) -> Size {
+  var low: Size = 0, high: Size = 100_000
+  expect filler.fill(puzzle, high) succeeds
+  while low < high {
+    middle = (low + high) / 2
+    _ = filler.fill(puzzle, middle) catch filler.TooManyStates(_) {
+      low = middle + 1
+      continue
+    }
+
+    high = middle
+  }
+
+  low
+}
+
+// Lists a rule's symbols and positions backwards, and then again.
+fn relisted(rule: Rule) -> Rule {
+  match rule {
+    :run_length(group, min, max) => :run_length(group.reversed() + group, min, max)
+    :after_run(group, from_length, then, count) =>
+      :after_run(group.reversed() + group, from_length, then.reversed() + then, count)
+    :never_next(first, second) => :never_next(first.reversed() + first, second.reversed() + second)
+    :total(group, min, max) => :total(group.reversed() + group, min, max)
+    :window_total(group, width, min, max) =>
+      :window_total(group.reversed() + group, width, min, max)
+    :chosen_total(group, positions, min, max) =>
+      :chosen_total(group.reversed() + group, positions.reversed() + positions, min, max)
+  }
+}
+
+fn expect_order_changes_nothing(seed: u64) {
+  var puzzle = random_puzzle_with_starts(seed), rng = random.new(~seed)
+  if rng.below(2) == 0 { puzzle.start_costs.clear() }
+  for _ in 0..3 {
+    puzzle.rules.push(random_rule(edit rng, puzzle.symbols, puzzle.known.size))
+  }
+
+  var shuffled = Puzzle { ..puzzle, rules: puzzle.rules.map(rule => relisted(rule)) }
+  rng.shuffle(edit shuffled.rules)
+  rng.shuffle(edit shuffled.start_costs)
+  expect filler.fill(shuffled) == filler.fill(puzzle)
+  expect least_limit(shuffled) == least_limit(puzzle)
+}
+
+test "a random puzzle has the same answer and needs the same limit in any order" (seed: u64) {
+  expect_order_changes_nothing(seed)
+}
+
+test "a fixed batch of puzzles has the same answers and needs the same limits in any order" {
+  for seed in 0..500 { expect_order_changes_nothing(u64(seed)) }
+}
+
+// Two rules that differ in just one part are the likeliest to be left in the order that they came.
+test "no two rules need a different limit when they swap places" {
+  var rules = List<Rule>()
+  groups: List<List<Text>> = [["a"], ["b"]]
+  for group in groups {
+    for (low, high) in [(Size(1), Size(2)), (2, 2), (2, 3)] {
+      rules += [Rule.run_length(group, low, high), :total(group, low, high)]
+      for width in 3..=4 { rules.push(:window_total(group, width, low, high)) }
+      for middle in 1..=2 { rules.push(:chosen_total(group, [0, middle, 3], low, high)) }
+      for then in groups { rules.push(:after_run(group, low, then + ["c"], high)) }
+    }
+
+    for second in groups { rules.push(:never_next(group, second)) }
+  }
+
+  known: List<Text?> = [none, none, none, none, "a", none]
+  puzzle = Puzzle { symbols: ["a", "b", "c"], known, shape: each(filler.Shape.all) }
+  for at, first in rules {
+    for second in rules[..at] {
+      expect least_limit(Puzzle { ..puzzle, rules: [first, second] })
+        == least_limit(Puzzle { ..puzzle, rules: [second, first] })
+    }
+  }
+}
+
+// One fixed order isn't enough, since it could be a bad one.
+test "a tight total keeps the states few, wherever it's listed among looser ones" (seed: u64) {
+  var rng = random.new(seed)
+  jobs = List.filled_by(20, number => "{number}")
+  var rules = jobs.map(job => Rule.total([job], min: 0, max: 1 + rng.below(9)))
+  rules.push(if rng.below(2) == 0 { :total(jobs, 0, 2) } else { :total(["idle"], 28, none) })
+  rng.shuffle(edit rules)
+
+  // A position needs a state for each way to have done up to two jobs.
+  puzzle = Puzzle { symbols: jobs + ["idle"], known: List.filled(30, none), rules }
+  expect filler.fill(puzzle, max_states: 30 * (1 + 20 + 210)) succeeds
 }

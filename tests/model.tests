@@ -127,7 +127,7 @@ fn random_positions(edit rng: random.Rng, length: Size) -> List<Size> {
 }
 
 // Its numbers go a little past the length of the row.
-fn random_rule(edit rng: random.Rng, symbols: [Text], length: Size) -> Rule {
+pub fn random_rule(edit rng: random.Rng, symbols: [Text], length: Size) -> Rule {
   group = random_group(edit rng, symbols)
   min = rng.below(if rng.below(4) == 0 { length + 3 } else { 3 })
   max: Size? = if rng.below(3) == 0 { none } else { min + rng.below(length + 2) }
