@@ -1,8 +1,7 @@
 # Notes
 
 ## Open questions
-- **Does a circle begin cold?** The ticket for start costs says that a row which opens with one of the group pays there. In a circle such as `WRRW`, that would charge the run that crosses the join twice, against rule 6 below. So rule 6 wins, and that run pays once. The alternative is to make an exception to rule 6, and then turning a rota would change its cost.
-- **Does a run that fills a circle pay its start cost?** It pays once, since it's one run and the machine begins cold. The alternative is that it pays nothing, since each of its positions follows another of the group. That would suit a rota that repeats for ever, and would need fewer states.
+There are none.
 
 ## What must always hold
 1. A completion that I'm given obeys every one of my rules.
@@ -16,6 +15,7 @@
 9. My program can be proved and released with this package in it.
 10. In any completion, every stretch is within its window total's limits, across a circle's join too, and so is every chosen total.
 11. Start costs never change the count or the possible symbols.
+12. The order in which I list my rules never changes the answer, or whether a limit on states refuses the puzzle.
 
 ## Other rules
 - Rotations of a circle are different completions.
@@ -25,7 +25,8 @@
 - A `from_length` of 0 means the same as 1.
 - A run's `min` of 0 means the same as 1, unless its `max` is 0. Then `min: 0` is accepted, and bans the group's symbols, while `min: 1` is refused as above the `max`.
 - Of several mistakes, the first is reported. The symbols are checked first, then the known positions, the rules, the costs and the start costs, each in its own order. Within a rule or a cost, names come before numbers. A rule's `min` is checked against its `max`, and then come its width, where 0 is reported ahead of a `min` above it, or its positions in their order. The number of costs, which includes the start costs, is checked last.
-- `max_states` applies to each rule's unrolling separately. Runs and neighbors go first, then window and chosen totals from the shortest reach to the longest, and then totals. Each start cost is unrolled after those, like one more rule. The reach is a window's width, or the span from the lowest chosen position to the highest. A circle's window total is unrolled twice, the second time for the stretches that cross the join. The limit counts the states before each position, including those that are then trimmed, but not those after the last. A puzzle with no rules and no start costs needs none.
+- `max_states` applies to each rule's unrolling separately. A circle's window total is unrolled twice, the second time for the stretches that cross the join. The limit counts the states before each position, including those that are then trimmed, but not those after the last. A puzzle with no rules and no start costs needs none.
+- Rules that tie in README.md's order go by kind: `:run_length`, `:after_run`, `:never_next`, `:total`, `:chosen_total` and then `:window_total`. Next they go by their numbers, lowest first, with chosen positions sorted and a `max` of `none` lowest of all. Last they go by their groups, and the one that lacks the first symbol on which they differ goes first.
 - A group may be empty, or name a symbol twice.
 - A short straight row may be lengthened by positions in or out of a window total's group, even if the group has all of the puzzle's symbols or none.
 - A sequence of no positions has one completion, unless a total or a chosen total asks for at least one symbol. It obeys every window total.

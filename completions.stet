@@ -4,6 +4,7 @@ import ./meaning {
   are_marked_from, factor, is_completion, is_filled_in, is_marked, is_sound, is_well_formed, marks,
   most_width, obeys, runs_are_followed, is_within, stretches_fit, window_factor,
 }
+import ./order { in_order }
 import ./puzzle { Puzzle, Rule, Shape }
 import ./rules/after_run { AfterTracker }
 import ./rules/chosen_total { ChosenTracker }
@@ -30,10 +31,7 @@ pub fn completions(puzzle: Puzzle, max_states: Size?) -> Graph fails TooManyStat
 
   known = puzzle.known.map(cell => cell.map(symbol => puzzle.number_of(symbol)))
   var graph = Graph.of_known(known, puzzle.symbols.size)
-
-  // The further a total reaches, the more it widens the graph. So those go last, and the other
-  // rules work on a narrow one.
-  rules = puzzle.rules.sorted_by(rule => reach(rule))
+  rules = in_order(puzzle.rules, puzzle)
   proof order_keeps_width(rules, puzzle.rules, puzzle.shape)
   for done, rule in rules {
     invariant has_size_of(puzzle, graph)
@@ -57,16 +55,6 @@ pub fn completions(puzzle: Puzzle, max_states: Size?) -> Graph fails TooManyStat
   }
 
   graph
-}
-
-// The number of positions that a rule keeps a count over, from the first to the last.
-fn reach(rule: Rule) -> Int {
-  match rule {
-    :run_length(_, _, _) | :after_run(_, _, _, _) | :never_next(_, _) => 0
-    :window_total(_, width, _, _) => width
-    :chosen_total(_, positions, _, _) => (positions.max() else 0) - (positions.min() else 0) + 1
-    :total(_, _, _) => Int.max_value()
-  }
 }
 
 // Returns the graph of the rows that obey this rule too.

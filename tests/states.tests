@@ -100,16 +100,53 @@ fn memory(pass: Pass, begun: [Text], length: Size, shape: Shape) -> List<Int>? {
   }
 }
 
-// They come in the order that NOTES.md gives.
-fn passes_of(puzzle: Puzzle) -> List<Pass> {
-  rules = puzzle.rules.sorted_by(rule => match rule {
-    :run_length(_, _, _) | :after_run(_, _, _, _) | :never_next(_, _) => (0, 0)
-    :window_total(_, width, _, _) => (1, Int(width))
-    :chosen_total(_, positions, _, _) =>
-      (1, 1 + (positions.max() else 0) - (positions.min() else 0))
-    :total(_, _, _) => (2, 0)
+// A total's room, as README.md defines it, or 1000 if it limits nothing.
+fn room(symbols: [Text], group: [Text], counted: Size, least: Size, most: Size?) -> Int {
+  slack = min(most else counted, counted) - least
+  sides = [(true, Int(most else counted)), (false, counted - least)]
+  shares = sides.filter(((_, left)) => left < counted).map(((is_in, left)) => {
+    (left + slack) / max(symbols.count(symbol => group.has(symbol) == is_in), 1)
   })
 
+  shares.min() else 1000
+}
+
+// Rules are unrolled in the order of these lists, which README.md gives.
+fn rank(rule: Rule, puzzle: Puzzle) -> List<Int> {
+  match rule {
+    :run_length(_, least, most) => [1, most else least]
+    :after_run(_, from_length, _, count) => [1, from_length + count]
+    :never_next(_, _) => [1, 2]
+    :window_total(group, width, least, most) => [
+      2,
+      width,
+      room(puzzle.symbols, group, width, least, most),
+    ]
+    :chosen_total(group, positions, least, most) => {
+      span = 1 + (positions.max() else 0) - (positions.min() else 0)
+      [2, span, room(puzzle.symbols, group, Set.of(positions).size, least, most)]
+    }
+    :total(group, least, most) => [3, room(puzzle.symbols, group, puzzle.known.size, least, most)]
+  }
+}
+
+// Ties go by kind, then by numbers, and then by groups, as NOTES.md says.
+fn tie_break(rule: Rule, symbols: [Text]) -> (Int, List<Int>, List<List<Bool>>) {
+  (kind, numbers, groups): (Int, List<Int>, List<List<Text>>) = match rule {
+    :run_length(group, least, most) => (0, [least, most else -1], [group])
+    :after_run(group, from_length, then, count) => (1, [from_length, count], [group, then])
+    :never_next(first, second) => (2, [], [first, second])
+    :total(group, least, most) => (3, [least, most else -1], [group])
+    :chosen_total(group, positions, least, most) =>
+      (4, Set.of(positions).map(at => Int(at)).sorted() + [least, most else -1], [group])
+    :window_total(group, width, least, most) => (5, [width, least, most else -1], [group])
+  }
+
+  (kind, numbers, groups.map(group => symbols.map(symbol => group.has(symbol))))
+}
+
+fn passes_of(puzzle: Puzzle) -> List<Pass> {
+  rules = puzzle.rules.sorted_by(rule => (rank(rule, puzzle), tie_break(rule, puzzle.symbols)))
   var passes = List<Pass>()
   for rule in rules {
     passes.push(Pass { rule })
@@ -199,7 +236,7 @@ test "a random puzzle is solved with the states that it needs, and not with one 
 }
 
 test "a fixed batch of puzzles has the model's thresholds, and many are above a state a position" {
-  needs = List.filled_by(1300, seed => expect_threshold_as_the_model_says(random_puzzle(u64(seed))))
+  needs = List.filled_by(1700, seed => expect_threshold_as_the_model_says(random_puzzle(u64(seed))))
   expect needs.count(needed => needed > 10) > 150
 }
 
