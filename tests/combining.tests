@@ -1,5 +1,5 @@
 // Easy puzzles have to stay easy, however their rules are listed or worded.
-import filler { Puzzle, Rule }
+import filler { Puzzle, Rule, Shape }
 import random
 import ./model { random_puzzle_with_starts, random_rule }
 import ./rosters { shifts, ward }
@@ -96,7 +96,7 @@ test "no two rules need a different limit when they swap places" {
   }
 
   known: List<Text?> = [none, none, none, none, "a", none]
-  puzzle = Puzzle { symbols: ["a", "b", "c"], known, shape: each(filler.Shape.all) }
+  puzzle = Puzzle { symbols: ["a", "b", "c"], known, shape: each(Shape.all) }
   for at, first in rules {
     for second in rules[..at] {
       expect least_limit(Puzzle { ..puzzle, rules: [first, second] })
@@ -116,4 +116,35 @@ test "a tight total keeps the states few, wherever it's listed among looser ones
   // A position needs a state for each way to have done up to two jobs.
   puzzle = Puzzle { symbols: jobs + ["idle"], known: List.filled(30, none), rules }
   expect filler.fill(puzzle, max_states: 30 * (1 + 20 + 210)) succeeds
+}
+
+fn open_row(symbols: [Text], length: Size, shape: Shape, rules: [Rule]) -> Puzzle {
+  Puzzle { symbols, known: List.filled(length, none), rules, shape }
+}
+
+fn weekdays(length: Size) -> List<Size> {
+  List.filled_by(length, day => Size(day)).filter(day => day % 7 < 5)
+}
+
+test "one rule keeps a circle's calls off all of its weekdays" {
+  ban: Rule = each(
+    :chosen_total(["C"], weekdays(84), min: 0, max: 0),
+    :chosen_total(["R"], weekdays(84), min: 60, max: none),
+  )
+
+  puzzle = open_row(["C", "R"], 84, :circular, [:window_total(["C"], 28, min: 0, max: 4), ban])
+  answer = filler.fill(puzzle, sample_limit)
+  expect answer.count.decimal() == "1446484"
+  expect answer.possible.map(symbols => symbols.join("") + " ").join("")
+    == "R R R R R CR CR ".repeat(12)
+}
+
+test "one rule keeps a year's calls off all of its weekdays" {
+  set_time_limit(120s)
+  puzzle = open_row(["C", "R"], 364, :straight, [
+    :window_total(["C"], width: 56, min: 0, max: 4),
+    :chosen_total(["C"], weekdays(364), min: 0, max: 0),
+  ])
+
+  expect filler.fill(puzzle, sample_limit).count.decimal() == "44573118314999524509"
 }
