@@ -148,3 +148,34 @@ test "one rule keeps a year's calls off all of its weekdays" {
 
   expect filler.fill(puzzle, sample_limit).count.decimal() == "44573118314999524509"
 }
+
+// With two symbols, banning one from a position is the same as knowing that it holds the other.
+test "a ban needs no more states than known positions do, however it's worded" (seed: u64) {
+  var rng = random.new(seed)
+  symbols: List<Text> = ["C", "R"]
+  length = 6 + rng.below(9)
+  rules = List.filled_by(1 + rng.below(3), _ => random_rule(edit rng, symbols, length))
+  all_days = List.filled_by(length, day => Size(day))
+  some_days = all_days.filter(_ => rng.below(3) > 0)
+  width = 1 + rng.below(2 * length)
+  bans: List<(Rule, List<Size>)> = [
+    (:chosen_total(["C"], some_days, min: 0, max: 0), some_days),
+    (:chosen_total(["R"], some_days + some_days, min: some_days.size, max: none), some_days),
+    (:total(["C"], min: 0, max: 0), all_days),
+    (:total(["R"], min: length, max: none), all_days),
+    (:window_total(["C"], width, min: 0, max: 0), all_days),
+    (:window_total(["R"], width, min: width, max: none), all_days),
+    (:run_length(["C"], min: 0, max: 0), all_days),
+  ]
+
+  for shape in Shape.all {
+    for (ban, days) in bans {
+      banned = open_row(symbols, length, shape, rules + [ban])
+      var known = open_row(symbols, length, shape, rules)
+      for day in days { known.known[day] = "R" }
+
+      // The ban itself takes one state a position.
+      expect filler.fill(banned, max(least_limit(known), length)) == filler.fill(known)
+    }
+  }
+}
