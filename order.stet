@@ -16,33 +16,34 @@ pub fn in_order(rules: [Rule], puzzle: Puzzle) -> List<Rule> {
 // a narrow one. The less room it leaves, the more it narrows the graph for those that follow.
 data Turn { stage: Stage, reach: Int = 0, room: Int = 0 }
 
-type Stage = runs | stretches | totals
+// A ban has nothing to remember, so it adds no states, however far it reaches.
+type Stage = bans | runs | stretches | totals
 
 fn turn(rule: Rule, puzzle: Puzzle) -> Turn {
   match rule {
+    :run_length(_, _, max) if max == 0 => Turn { stage: :bans }
     :run_length(_, min, max) => Turn { stage: :runs, reach: max else min }
     :after_run(_, from_length, _, count) => Turn { stage: :runs, reach: from_length + count }
     :never_next(_, _) => Turn { stage: :runs, reach: 2 }
-    :window_total(symbols, width, min, max) => Turn {
-      stage: :stretches,
-      reach: width,
-      room: room_left(members(symbols, puzzle), width, min, max),
+    :window_total(symbols, width, min, max) => {
+      stretch = Turn { stage: :stretches, reach: width }
+      stretch.with_limits(members(symbols, puzzle), width, min, max)
     }
-    :chosen_total(symbols, positions, min, max) => Turn {
-      stage: :stretches,
-      reach: (positions.max() else 0) - (positions.min() else 0) + 1,
-      room: room_left(members(symbols, puzzle), distinct(positions).size, min, max),
+    :chosen_total(symbols, positions, min, max) => {
+      span = (positions.max() else 0) - (positions.min() else 0) + 1
+      stretch = Turn { stage: :stretches, reach: span }
+      stretch.with_limits(members(symbols, puzzle), distinct(positions).size, min, max)
     }
-    :total(symbols, min, max) => Turn {
-      stage: :totals,
-      room: room_left(members(symbols, puzzle), puzzle.known.size, min, max),
-    }
+    :total(symbols, min, max) =>
+      Turn { stage: :totals }.with_limits(members(symbols, puzzle), puzzle.known.size, min, max)
   }
 }
 
 // A total is tight if it leaves few of its positions to the symbols that it limits, and has little
 // slack between its limits. A `max` limits the symbols in its group, and a `min` limits the others.
-fn room_left(group: [Bool], positions: Size, least: Size, most: Size?) -> Int {
+fn Turn.with_limits(self, group: [Bool], positions: Size, least: Size, most: Size?) -> Turn {
+  if most == 0 or least >= positions { return Turn { stage: :bans } }
+
   highest = min(most else positions, positions)
   slack = highest - least
   inside = group.count(is_member => is_member)
@@ -52,7 +53,7 @@ fn room_left(group: [Bool], positions: Size, least: Size, most: Size?) -> Int {
     room = min(room, (positions - least + slack) / max(group.size - inside, 1))
   }
 
-  room
+  Turn { ..self, room }
 }
 
 // Settles ties by everything that a rule says, so that the caller's order never decides one.

@@ -111,8 +111,19 @@ fn room(symbols: [Text], group: [Text], counted: Size, least: Size, most: Size?)
   shares.min() else 1000
 }
 
+fn is_ban(rule: Rule, length: Size) -> Bool {
+  match rule {
+    :run_length(_, _, most) => most == 0
+    :after_run(_, _, _, _) | :never_next(_, _) => false
+    :window_total(_, width, least, most) => most == 0 or least == width
+    :chosen_total(_, positions, least, most) => most == 0 or least >= Set.of(positions).size
+    :total(_, least, most) => most == 0 or least >= length
+  }
+}
+
 // Rules are unrolled in the order of these lists, which README.md gives.
 fn rank(rule: Rule, puzzle: Puzzle) -> List<Int> {
+  if is_ban(rule, puzzle.known.size) { return [0] }
   match rule {
     :run_length(_, least, most) => [1, most else least]
     :after_run(_, from_length, _, count) => [1, from_length + count]
