@@ -179,3 +179,41 @@ test "a ban needs no more states than known positions do, however it's worded" (
     }
   }
 }
+
+const eight_in_28: Rule = :window_total(["N"], width: 28, min: 0, max: 8)
+
+fn nights(length: Size, shape: Shape, most: Size, window: Rule) -> Puzzle {
+  open_row(["N", "R"], length, shape, [window, :total(["N"], min: 0, max: most)])
+}
+
+fn count(puzzle: Puzzle) -> Text { filler.fill(puzzle, sample_limit).count.decimal() }
+
+test "a year with no nights is all rests, whatever its window allows" {
+  answer = filler.fill(nights(364, :straight, 0, eight_in_28), sample_limit)
+  expect answer.count.decimal() == "1"
+  expect answer.possible.all(symbols => symbols == ["R"])
+}
+
+test "a year with four nights is answered under a window that allows eight" {
+  expect count(nights(364, :straight, 4, eight_in_28)) == "727508146"
+}
+
+test "a window that goes round a circle several times can forbid more than its total" {
+  expect count(nights(7, :circular, 4, eight_in_28)) == "29"
+  expect count(open_row(["N", "R"], 7, :circular, [:total(["N"], min: 0, max: 4)])) == "99"
+}
+
+test "a window with a minimum, a lower maximum or a larger group forbids more than its total" {
+  expect count(nights(10, :straight, 4, :window_total(["N"], 5, min: 1, max: 4))) == "280"
+  expect count(nights(10, :straight, 4, :window_total(["N"], 5, min: 0, max: 3))) == "361"
+  rules: List<Rule> = [:total(["N"], min: 0, max: 2), :window_total(["L", "N"], 5, min: 0, max: 2)]
+  expect count(open_row(["L", "N", "R"], 8, :straight, rules)) == "391"
+}
+
+test "a window that could forbid nothing is still checked for mistakes, in the order listed" {
+  window: Rule = :window_total(["N"], width: 0, min: 0, max: 8)
+  misnamed: Rule = :total(["X"], min: 0, max: 0)
+  expect count(nights(5, :straight, 0, window)) fails :zero_width
+  expect count(open_row(["N", "R"], 5, :straight, [window, misnamed])) fails :zero_width
+  expect count(open_row(["N", "R"], 5, :straight, [misnamed, window])) fails :unknown_symbol("X")
+}
