@@ -1,7 +1,7 @@
 // Easy puzzles have to stay easy, however their rules are listed or worded.
 import filler { Puzzle, Rule, Shape }
 import random
-import ./model { random_puzzle_with_starts, random_rule }
+import ./model { all_rows, obeys, random_group, random_puzzle_with_starts, random_rule }
 import ./rosters { shifts, ward }
 
 // The limit that README.md gives as an example.
@@ -216,4 +216,49 @@ test "a window that could forbid nothing is still checked for mistakes, in the o
   expect count(nights(5, :straight, 0, window)) fails :zero_width
   expect count(open_row(["N", "R"], 5, :straight, [window, misnamed])) fails :zero_width
   expect count(open_row(["N", "R"], 5, :straight, [misnamed, window])) fails :unknown_symbol("X")
+}
+
+// Draws a total and a window, and tries every row to see whether the window forbids anything more.
+// Returns true if it doesn't, though it would without the total.
+fn expect_needless_window_is_free(seed: u64) -> Bool {
+  var rng = random.new(seed)
+  all_symbols: List<Text> = ["a", "b", "c"]
+  symbols = all_symbols.first_items(2 + rng.below(2))
+  shape: Shape = if rng.below(2) == 0 { :straight } else { :circular }
+  length = 1 + rng.below(6)
+  width = 1 + rng.below(2 * length + 2)
+  (min, max) = random_limits(edit rng, length)
+  total: Rule = :total(random_group(edit rng, symbols), min, max)
+  (least, most) = random_limits(edit rng, width)
+  window: Rule = :window_total(random_group(edit rng, symbols), width, least, most)
+
+  rows = all_rows(symbols, length)
+  allowed = rows.filter(row => obeys(row, total, shape))
+  valid = allowed.count(row => obeys(row, window, shape))
+  puzzle = open_row(symbols, length, shape, [window, total])
+  expect count(puzzle) == "{valid}"
+  if valid == 0 or valid < allowed.size { return false }
+
+  expect least_limit(puzzle) == least_limit(Puzzle { ..puzzle, rules: [total] })
+  rows.any(row => not obeys(row, window, shape))
+}
+
+test "a random window costs no states if its total leaves it nothing to forbid" (seed: u64) {
+  _ = expect_needless_window_is_free(seed)
+}
+
+test "a fixed batch of windows has many that their totals make needless, and they cost no states" {
+  seeds = List.filled_by(3000, seed => u64(seed))
+  expect seeds.count(seed => expect_needless_window_is_free(seed)) > 100
+}
+
+// Half of them have only one limit.
+fn random_limits(edit rng: random.Rng, counted: Size) -> (Size, Size?) {
+  min = rng.below(counted + 1)
+  max = min + rng.below(counted - min + 1)
+  match rng.below(4) {
+    0 => (0, max)
+    1 => (min, none)
+    else => (min, max)
+  }
 }

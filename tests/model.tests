@@ -114,7 +114,7 @@ fn expect_as_the_model_says(puzzle: Puzzle) -> Size {
 }
 
 // It's in any order, and may name a symbol twice.
-fn random_group(edit rng: random.Rng, symbols: [Text]) -> List<Text> {
+pub fn random_group(edit rng: random.Rng, symbols: [Text]) -> List<Text> {
   var group = symbols.filter(_ => rng.below(2) == 0)
   if rng.below(4) == 0 and rng.choice(group) is some(again) { group.push(again) }
   rng.shuffle(edit group)
