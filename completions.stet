@@ -4,6 +4,7 @@ import ./meaning {
   are_marked_from, factor, is_completion, is_filled_in, is_marked, is_sound, is_well_formed, marks,
   most_width, obeys, runs_are_followed, is_within, stretches_fit, window_factor,
 }
+import ./needless { is_needless }
 import ./order { in_order }
 import ./puzzle { Puzzle, Rule, Shape }
 import ./rules/after_run { AfterTracker }
@@ -31,8 +32,9 @@ pub fn completions(puzzle: Puzzle, max_states: Size?) -> Graph fails TooManyStat
 
   known = puzzle.known.map(cell => cell.map(symbol => puzzle.number_of(symbol)))
   var graph = Graph.of_known(known, puzzle.symbols.size)
-  rules = in_order(puzzle.rules, puzzle)
-  proof order_keeps_width(rules, puzzle.rules, puzzle.shape)
+  needed = puzzle.rules.filter(rule => not is_needless(rule, puzzle))
+  rules = in_order(needed, puzzle)
+  proof order_keeps_width(rules, needed, puzzle.shape)
   for done, rule in rules {
     invariant has_size_of(puzzle, graph)
 

@@ -156,8 +156,32 @@ fn tie_break(rule: Rule, symbols: [Text]) -> (Int, List<Int>, List<List<Bool>>) 
   (kind, numbers, groups.map(group => symbols.map(symbol => group.has(symbol))))
 }
 
+// The most of these symbols that any one total allows in a stretch. They're packed at its start,
+// where a circle's stretch passes most often.
+fn fullest_stretch(symbols: [Text], width: Size, puzzle: Puzzle) -> Int {
+  length = puzzle.known.size
+  if symbols.is_empty() or length == 0 { return 0 }
+  limits = puzzle.rules.map(rule => match rule {
+    :total(group, _, some(most)) if symbols.all(symbol => group.has(symbol)) => Int(most)
+    :total(group, least, _) if not symbols.any(symbol => group.has(symbol)) => length - least
+    else => length
+  })
+
+  passed = List.filled_by(width, at => if puzzle.shape is :circular { at % length } else { at })
+  passed.count(at => at < length and limits.all(limit => at < limit))
+}
+
+fn is_skipped(rule: Rule, puzzle: Puzzle) -> Bool {
+  :window_total(group, width, least, most) = rule else return false
+  others = puzzle.symbols.filter(symbol => not group.has(symbol))
+  fullest_stretch(group, width, puzzle) <= (most else width)
+    and width - fullest_stretch(others, width, puzzle) >= least
+}
+
 fn passes_of(puzzle: Puzzle) -> List<Pass> {
-  rules = puzzle.rules.sorted_by(rule => (rank(rule, puzzle), tie_break(rule, puzzle.symbols)))
+  rules = puzzle.rules
+    .filter(rule => not is_skipped(rule, puzzle))
+    .sorted_by(rule => (rank(rule, puzzle), tie_break(rule, puzzle.symbols)))
   var passes = List<Pass>()
   for rule in rules {
     passes.push(Pass { rule })
