@@ -4,7 +4,7 @@ import ./meaning {
   are_marked_from, factor, is_completion, is_filled_in, is_marked, is_sound, is_well_formed, marks,
   most_width, obeys, runs_are_followed, is_within, stretches_fit, window_factor,
 }
-import ./needless { is_needless }
+import ./needless { follows_from_totals, is_needless }
 import ./order { in_order }
 import ./puzzle { Puzzle, Rule, Shape }
 import ./rules/after_run { AfterTracker }
@@ -32,9 +32,7 @@ pub fn completions(puzzle: Puzzle, max_states: Size?) -> Graph fails TooManyStat
 
   known = puzzle.known.map(cell => cell.map(symbol => puzzle.number_of(symbol)))
   var graph = Graph.of_known(known, puzzle.symbols.size)
-  needed = puzzle.rules.filter(rule => not is_needless(rule, puzzle))
-  rules = in_order(needed, puzzle)
-  proof order_keeps_width(rules, needed, puzzle.shape)
+  rules = rules_to_unroll(puzzle)
   for done, rule in rules {
     invariant has_size_of(puzzle, graph)
 
@@ -57,6 +55,31 @@ pub fn completions(puzzle: Puzzle, max_states: Size?) -> Graph fails TooManyStat
   }
 
   graph
+}
+
+// Returns rules that allow the same rows as the puzzle's, in the order to unroll them.
+fn rules_to_unroll(puzzle: Puzzle) -> List<Rule> {
+  proved require is_well_formed(puzzle)
+  claim every rule in result { puzzle.rules.has(rule) }
+  claim most_width(result, puzzle.shape) <= most_width(puzzle.rules, puzzle.shape)
+  claim every row: List<Size> {
+    if is_allowed(puzzle, result, row) { is_allowed(puzzle, puzzle.rules, row) }
+  }
+
+  var needed = List<Rule>()
+  for done, rule in puzzle.rules {
+    invariant every kept in needed { puzzle.rules.has(kept) }
+    invariant most_width(needed, puzzle.shape) <= most_width(puzzle.rules[..done], puzzle.shape)
+    invariant every i in 0..done {
+      needed.has(puzzle.rules[i]) or follows_from_totals(puzzle.rules[i], puzzle)
+    }
+
+    if not is_needless(rule, puzzle) { needed.push(rule) }
+  }
+
+  rules = in_order(needed, puzzle)
+  proof order_keeps_width(rules, needed, puzzle.shape)
+  rules
 }
 
 // Returns the graph of the rows that obey this rule too.
@@ -212,6 +235,12 @@ pub spec fn spelled(puzzle: Puzzle, row: [Size]) -> [Text] {
 
 pub spec fn is_numbered(puzzle: Puzzle, row: [Size]) -> Bool {
   every number in row { number < puzzle.symbols.size }
+}
+
+spec fn is_allowed(puzzle: Puzzle, rules: [Rule], row: [Size]) -> Bool {
+  row.size == puzzle.known.size
+    and is_numbered(puzzle, row)
+    and every rule in rules { obeys(spelled(puzzle, row), rule, puzzle.shape) }
 }
 
 pub spec fn has_size_of(puzzle: Puzzle, graph: Graph) -> Bool {

@@ -3,11 +3,12 @@
 import ./meaning {
   are_marked_from, is_completion, is_marked, is_never_next, is_run, is_within, marks, obeys,
   runs_are_followed, runs_fit, marks_in, chosen_total_fits, is_chosen, stretches_fit, count_from,
-  is_start, start_count,
+  is_start, start_count, full_cost,
 }
 import ./puzzle { Puzzle, Rule, Shape, StartCost }
 import ./rules/proofs/marks as scanning {
-  end_has_run, first_turn_is_counted, run_from, run_before, stretch_repeats,
+  are_opposite, end_has_run, first_turn_is_counted, opposites_add_up, run_from, run_before,
+  stretch_repeats,
 }
 
 part proofs/proved
@@ -185,4 +186,17 @@ pub proof fn start_costs_forbid_nothing(puzzle: Puzzle, start_costs: List<StartC
   spec other = Puzzle { ..puzzle, start_costs }
   claim is_completion(other, row) == is_completion(puzzle, row)
   claim count_from(other, [], puzzle.known.size) == count_from(puzzle, [], puzzle.known.size)
+}
+
+// Listing the rules in another order never changes which rows are completions, how many there are,
+// or what each costs.
+pub proof fn order_changes_no_answer(puzzle: Puzzle, rules: List<Rule>, row: [Text]) {
+  require is_permutation(rules, puzzle.rules)
+
+  spec other = Puzzle { ..puzzle, rules }
+  claim is_completion(other, row) == is_completion(puzzle, row)
+  claim count_from(other, [], puzzle.known.size) == count_from(puzzle, [], puzzle.known.size)
+  claim full_cost(other, row) == full_cost(puzzle, row)
+
+  same_rows_count_alike(other, puzzle, [], puzzle.known.size)
 }

@@ -166,19 +166,6 @@ proof fn part_of_stretch_fits(
   }
 }
 
-spec fn are_opposite(a: [Bool], b: [Bool]) -> Bool {
-  a.size == b.size and every at in 0..a.size { a[at] != b[at] }
-}
-
-proof fn opposites_add_up(a: [Bool], b: [Bool], shape: Shape, start: Int, width: Int) {
-  require are_opposite(a, b), start >= 0, width >= 0
-  require if shape is :circular { a.size > 0 } else { start + width <= a.size }
-  decreases width
-  claim marks_in(a, shape, start, width) + marks_in(b, shape, start, width) == width
-
-  if width > 0 { opposites_add_up(a, b, shape, start, width - 1) }
-}
-
 proof fn opposites_fit_alike(
   a: [Bool],
   b: [Bool],
@@ -261,4 +248,19 @@ proof fn turned_starts(marks: [Bool], turned: [Bool]) {
   turned_rises(marks, turned, marks.size)
   turned_mark(marks, turned, marks.size - 1)
   turned_mark(marks, turned, marks.size - 2)
+}
+
+proof fn same_rows_count_alike(a: Puzzle, b: Puzzle, prefix: [Text], more: Int) {
+  require a.symbols == b.symbols
+  require every row: List<Text> { is_completion(a, row) == is_completion(b, row) }
+  decreases more
+  claim count_from(a, prefix, more) == count_from(b, prefix, more)
+
+  if more > 0 {
+    prove every symbol in a.symbols {
+      count_from(a, prefix + [symbol], more - 1) == count_from(b, prefix + [symbol], more - 1)
+    } by {
+      same_rows_count_alike(a, b, prefix + [symbol], more - 1)
+    }
+  }
 }
