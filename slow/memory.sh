@@ -1,7 +1,6 @@
 #!/bin/sh
-# Checks that each puzzle in slow/memory.stet is answered within its states, and takes no more
-# memory than README.md's figures allow for those. Run it from the package's folder, with GNU time
-# installed. It takes a few minutes.
+# Checks that no puzzle in slow/memory.stet takes more memory than README.md's figures allow for its
+# max_states. Run it from the package's folder, with GNU time installed. It takes a minute or two.
 set -eu
 
 scratch=$(mktemp -d)

@@ -1,8 +1,12 @@
 // Solves one large puzzle, and prints the bytes that README.md's figures allow for it. With no
 // name, it lists the puzzles. slow/memory.sh measures what each really takes.
-import filler { Puzzle, StartCost }
+import filler { Puzzle, Rule, Shape, StartCost, TooManyStates }
 
-data Sample { name: Text, puzzle: Puzzle, states: Size }
+data Sample { name: Text, puzzle: Puzzle, states: Size, is_refused: Bool = false }
+
+fn Sample.new(take name: Text, take puzzle: Puzzle, states: Size) -> Sample {
+  Sample { name, puzzle, states }
+}
 
 // These are README.md's figures.
 fn allowance(puzzle: Puzzle, states: Size) -> Int {
@@ -11,19 +15,44 @@ fn allowance(puzzle: Puzzle, states: Size) -> Int {
 }
 
 fn samples() -> List<Sample> {
+  total: Rule = :total(shifts, min: 200, max: 220)
+  short_runs = List.filled_by(20, n => Rule.run_length(["{n}"], min: 2, max: 5))
+  wide_window: Rule = :window_total(["0"], width: 28, min: 0, max: 14)
   [
+    Sample("200-starts", each_starts(numbered(200, 365, :straight)), 72_801),
+    Sample("65-starts", each_starts(numbered(65, 365, :straight)), 23_661),
+    Sample("circle-of-starts", each_starts(numbered(20, 365, :circular)), 152_461),
+    Sample("long-row-of-starts", each_starts(numbered(9, 20_000, :straight)), 179_992),
+    Sample("long-row", numbered(200, 10_000, :straight), 0),
+    Sample("short-runs", numbered(20, 365, :circular, short_runs), 3_569_643),
+    Sample("ward", ward(365, :circular, [total]), 10_457_282),
     Sample {
-      name: "200-starts",
-      puzzle: each_starts(numbered(200, 365, :straight)),
-      states: 72_801,
+      ..Sample("wide-window", numbered(2, 365, :straight, [wide_window]), 1_050_000),
+      is_refused: true,
     },
   ]
 }
 
-fn numbered(symbol_count: Size, length: Size, shape: filler.Shape) -> Puzzle {
+fn numbered(symbol_count: Size, length: Size, shape: Shape, rules: [Rule] = []) -> Puzzle {
+  symbols = List.filled_by(symbol_count, n => "{n}")
+  Puzzle { symbols, known: List.filled(length, none), rules, shape }
+}
+
+const shifts: List<Text> = ["E", "L", "N"]
+
+fn ward(length: Size, shape: Shape, more_rules: [Rule]) -> Puzzle {
+  rules: List<Rule> = [
+    :run_length(["N"], min: 2, max: 3),
+    :after_run(["N"], from_length: 1, then: ["R"], count: 2),
+    :run_length(shifts, min: 2, max: 5),
+    :run_length(["R"], min: 1, max: 4),
+    :never_next(["L"], ["E"]),
+  ]
+
   Puzzle {
-    symbols: List.filled_by(symbol_count, n => "{n}"),
+    symbols: shifts + ["R"],
     known: List.filled(length, none),
+    rules: rules + more_rules,
     shape,
   }
 }
@@ -31,6 +60,11 @@ fn numbered(symbol_count: Size, length: Size, shape: filler.Shape) -> Puzzle {
 fn each_starts(puzzle: Puzzle) -> Puzzle {
   start_costs = puzzle.symbols.map(symbol => StartCost { symbols: [symbol], amount: 1 })
   Puzzle { ..puzzle, start_costs }
+}
+
+fn is_refused(puzzle: Puzzle, max_states: Size) -> Bool {
+  _ = filler.fill(puzzle, max_states) catch TooManyStates(_) { return true }
+  false
 }
 
 fn main() {
@@ -41,6 +75,9 @@ fn main() {
 
   all = samples()
   sample = all.first_where(each => each.name == "{name}") else panic("no such puzzle")
-  _ = filler.fill(sample.puzzle, max_states: sample.states)
+  if is_refused(sample.puzzle, sample.states) != sample.is_refused {
+    panic("this puzzle's states have changed")
+  }
+
   Console.print("{allowance(sample.puzzle, sample.states)}")
 }
