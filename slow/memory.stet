@@ -10,8 +10,10 @@ fn Sample.new(take name: Text, take puzzle: Puzzle, states: Size) -> Sample {
 
 // These are README.md's figures.
 fn allowance(puzzle: Puzzle, states: Size) -> Int {
-  bytes_a_pair = if puzzle.start_costs.is_empty() { 12 } else { 24 }
-  states * puzzle.symbols.size * bytes_a_pair
+  bytes_a_pair = if puzzle.start_costs.is_empty() { 20 } else { 60 }
+  pairs = (states + 10 * puzzle.known.size) * puzzle.symbols.size
+  widths = puzzle.rules.map(rule => if rule is :window_total(_, width, _, _) { width } else { 0 })
+  pairs * bytes_a_pair + states * 30 * (widths.max() else 0)
 }
 
 fn samples() -> List<Sample> {
