@@ -20,6 +20,11 @@ fn samples() -> List<Sample> {
   total: Rule = :total(shifts, min: 200, max: 220)
   short_runs = List.filled_by(20, n => Rule.run_length(["{n}"], min: 2, max: 5))
   wide_window: Rule = :window_total(["0"], width: 28, min: 0, max: 14)
+  fortnights: List<Rule> = [
+    :window_total(shifts, width: 14, min: 0, max: 10),
+    :window_total(["L"], width: 14, min: 0, max: 4),
+  ]
+
   [
     Sample("200-starts", each_starts(numbered(200, 365, :straight)), 72_801),
     Sample("65-starts", each_starts(numbered(65, 365, :straight)), 23_661),
@@ -28,6 +33,7 @@ fn samples() -> List<Sample> {
     Sample("long-row", numbered(200, 10_000, :straight), 0),
     Sample("short-runs", numbered(20, 365, :circular, short_runs), 3_569_643),
     Sample("ward", ward(365, :circular, [total]), 10_457_282),
+    Sample("two-windows", ward(28, :circular, fortnights), 10_000_000),
     Sample {
       ..Sample("wide-window", numbered(2, 365, :straight, [wide_window]), 1_050_000),
       is_refused: true,
