@@ -1,6 +1,6 @@
 #!/bin/sh
 # Checks that no puzzle in slow/memory.stet takes more memory than README.md's figures allow for its
-# max_states. Run it from the package's folder, with GNU time installed. It takes a minute or two.
+# max_states. Run it from the package's folder, with GNU time installed. It takes minutes, and 7 GB.
 set -eu
 
 scratch=$(mktemp -d)

@@ -23,6 +23,12 @@ fn samples() -> List<Sample> {
   fortnights: List<Rule> = [
     :window_total(shifts, width: 14, min: 0, max: 10),
     :window_total(["L"], width: 14, min: 0, max: 4),
+    :window_total(["N"], width: 14, min: 0, max: 4),
+  ]
+
+  weeks: List<Rule> = [
+    :window_total(shifts, width: 7, min: 0, max: 5),
+    :window_total(["L"], width: 7, min: 0, max: 2),
   ]
 
   [
@@ -33,7 +39,11 @@ fn samples() -> List<Sample> {
     Sample("long-row", numbered(200, 10_000, :straight), 0),
     Sample("short-runs", numbered(20, 365, :circular, short_runs), 3_569_643),
     Sample("ward", ward(365, :circular, [total]), 10_457_282),
-    Sample("two-windows", ward(28, :circular, fortnights), 10_000_000),
+    Sample("two-windows-in-a-circle", ward(28, :circular, fortnights[..2]), 26_000_000),
+    Sample("three-windows-in-a-circle", ward(28, :circular, fortnights), 66_000_000),
+    Sample("two-windows-in-a-month", ward(28, :straight, fortnights[..2]), 300_000),
+    Sample("two-windows-in-a-year", ward(364, :straight, fortnights[..2]), 11_000_000),
+    Sample("two-weekly-windows", ward(364, :circular, weeks), 7_000_000),
     Sample {
       ..Sample("wide-window", numbered(2, 365, :straight, [wide_window]), 1_050_000),
       is_refused: true,
