@@ -3,7 +3,7 @@
 import ./completions { is_numbered, members, spelled }
 import ./meaning { is_marked, is_sound, is_within, marks_in, obeys, stretches_fit }
 import ./puzzle { Puzzle, Rule, Shape }
-import ./rules/proofs/marks { are_opposite, first_turn_is_counted, marks_of, opposites_add_up }
+import ./rules/proofs/marks { are_opposite, first_turn_is_counted, marks_of }
 
 part proofs/needless
 

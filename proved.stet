@@ -7,8 +7,7 @@ import ./meaning {
 }
 import ./puzzle { Puzzle, Rule, Shape, StartCost }
 import ./rules/proofs/marks as scanning {
-  are_opposite, end_has_run, first_turn_is_counted, opposites_add_up, run_from, run_before,
-  stretch_repeats,
+  are_opposite, end_has_run, first_turn_is_counted, run_from, run_before, stretch_repeats,
 }
 
 part proofs/proved

@@ -166,6 +166,15 @@ proof fn part_of_stretch_fits(
   }
 }
 
+proof fn opposites_add_up(a: [Bool], b: [Bool], shape: Shape, start: Int, width: Int) {
+  require are_opposite(a, b), start >= 0, width >= 0
+  require if shape is :circular { a.size > 0 } else { start + width <= a.size }
+  decreases width
+  claim marks_in(a, shape, start, width) + marks_in(b, shape, start, width) == width
+
+  if width > 0 { opposites_add_up(a, b, shape, start, width - 1) }
+}
+
 proof fn opposites_fit_alike(
   a: [Bool],
   b: [Bool],

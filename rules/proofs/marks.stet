@@ -108,12 +108,3 @@ pub proof fn first_turn_is_counted(marks: [Bool], shape: Shape, end: Int) {
 pub spec fn are_opposite(a: [Bool], b: [Bool]) -> Bool {
   a.size == b.size and every at in 0..a.size { a[at] != b[at] }
 }
-
-pub proof fn opposites_add_up(a: [Bool], b: [Bool], shape: Shape, start: Int, width: Int) {
-  require are_opposite(a, b), start >= 0, width >= 0
-  require if shape is :circular { a.size > 0 } else { start + width <= a.size }
-  decreases width
-  claim marks_in(a, shape, start, width) + marks_in(b, shape, start, width) == width
-
-  if width > 0 { opposites_add_up(a, b, shape, start, width - 1) }
-}
