@@ -1,5 +1,7 @@
 # Reviews
 
+The five bugs in the two reviews below have been fixed, by the ticket "Answer easy puzzles however their rules are written". The owner decided that the other slow puzzles may stay slow.
+
 ## 2027-01-07, at 33dd09e
 I found no wrong answer and no panic. I found two bugs, which are both about time and memory.
 
