@@ -1,21 +1,4 @@
-// Reads a row such as "N..R", where each letter is a symbol and a dot is still to be filled.
-fn cells(row: Str) -> List<Text?> {
-  row.char_list().map(letter => if letter == '.' { none } else { some("{letter}") })
-}
-
-// A row of days, nights and rests.
-fn shifts(row: Str, rules: [Rule] = []) -> Puzzle {
-  Puzzle { symbols: ["D", "N", "R"], known: cells(row), rules }
-}
-
-fn circle(row: Str, rules: [Rule]) -> Puzzle { Puzzle { ..shifts(row, rules), shape: :circular } }
-
-fn count(puzzle: Puzzle) -> Text { fill(puzzle).count.decimal() }
-
-// Writes the possible symbols as a word for each position.
-fn possible(puzzle: Puzzle) -> Text {
-  fill(puzzle).possible.map(symbols => symbols.join("")).join(" ")
-}
+import ./tests/support/helpers { cells, circle, count, possible, refusal, straight }
 
 // Writes the cheapest completion and its cost.
 fn cheapest_with(puzzle: Puzzle, costs: [Cost]) -> Text {
@@ -24,16 +7,16 @@ fn cheapest_with(puzzle: Puzzle, costs: [Cost]) -> Text {
 }
 
 test "with no rules, only the known positions are fixed" {
-  expect possible(shifts("N..R")) == "N DNR DNR R"
-  expect count(shifts("N..R")) == "9"
+  expect possible(straight("N..R")) == "N DNR DNR R"
+  expect count(straight("N..R")) == "9"
 }
 
 test "a count can be larger than an Int" {
-  expect count(shifts(".".repeat(50))) == "717897987691852588770249"
+  expect count(straight(".".repeat(50))) == "717897987691852588770249"
 }
 
 test "an empty sequence has one completion" {
-  expect count(shifts("")) == "1"
+  expect count(straight("")) == "1"
   expect count(Puzzle { symbols: [], known: [] }) == "1"
 }
 
@@ -45,62 +28,56 @@ test "with no symbols, nothing can fill a position" {
 
 test "repeated and misspelled symbols are refused" {
   expect fill(Puzzle { symbols: ["D", "N", "D"], known: [] }) fails :repeated_symbol("D")
-  expect fill(shifts("D.X")) fails :unknown_symbol("X")
-}
-
-// Writes what a caller would print if the puzzle were refused.
-fn refusal(puzzle: Puzzle, max_states: Size? = none) -> Text {
-  _ = fill(puzzle, max_states) catch e { return "{e}" }
-  "accepted"
+  expect fill(straight("D.X")) fails :unknown_symbol("X")
 }
 
 test "each failure says what's wrong" {
   expect refusal(Puzzle { symbols: ["D", "N", "D"], known: [] }) == `the symbol "D" is listed twice`
-  expect refusal(shifts("D.X")) == `"X" isn't one of the puzzle's symbols`
-  expect refusal(shifts("..", [:run_length(["N"], min: 5, max: 3)]))
+  expect refusal(straight("D.X")) == `"X" isn't one of the puzzle's symbols`
+  expect refusal(straight("..", [:run_length(["N"], min: 5, max: 3)]))
     == "a rule's minimum of 5 is above its maximum of 3"
-  expect refusal(Puzzle { ..shifts(".."), costs: [Cost { symbol: "D", amount: 1, position: 7 }] })
+  expect refusal(Puzzle { ..straight(".."), costs: [Cost { symbol: "D", amount: 1, position: 7 }] })
     == "a cost is for position 7, which is past the sequence's end"
-  expect refusal(shifts("....", [:total(["N"], min: 1, max: 1)]), max_states: 6)
+  expect refusal(straight("....", [:total(["N"], min: 1, max: 1)]), max_states: 6)
     == "the rules need more states than max_states, which is 6"
 }
 
 test "a total counts the known positions too" {
-  expect possible(shifts("N.N.", [:total(["N"], min: 0, max: 2)])) == "N DR N DR"
-  expect possible(shifts("D..R", [:total(["N"], min: 2, max: none)])) == "D N N R"
+  expect possible(straight("N.N.", [:total(["N"], min: 0, max: 2)])) == "N DR N DR"
+  expect possible(straight("D..R", [:total(["N"], min: 2, max: none)])) == "D N N R"
 }
 
 test "a total can be of several symbols" {
-  expect count(shifts("....", [:total(["D", "N"], min: 3, max: 3)])) == "32"
+  expect count(straight("....", [:total(["D", "N"], min: 3, max: 3)])) == "32"
 }
 
 test "rules that can't all be met leave nothing possible, even where a symbol is known" {
-  puzzle = shifts("D..", [:total(["N"], min: 2, max: none), :total(["R"], min: 1, max: none)])
+  puzzle = straight("D..", [:total(["N"], min: 2, max: none), :total(["R"], min: 1, max: none)])
   expect count(puzzle) == "0"
   expect fill(puzzle).cheapest is none
   expect fill(puzzle).possible.all(symbols => symbols.is_empty())
 }
 
 test "a rule with a mistake is refused" {
-  expect fill(shifts("..", [:total(["n"], min: 0, max: 1)])) fails :unknown_symbol("n")
-  expect fill(shifts("..", [:never_next(["N"], ["d"])])) fails :unknown_symbol("d")
-  expect fill(shifts("..", [:after_run(["N"], 1, ["r"], 2)])) fails :unknown_symbol("r")
-  expect fill(shifts("..", [:total(["N"], min: 2, max: 1)])) fails :min_above_max(2, 1)
+  expect fill(straight("..", [:total(["n"], min: 0, max: 1)])) fails :unknown_symbol("n")
+  expect fill(straight("..", [:never_next(["N"], ["d"])])) fails :unknown_symbol("d")
+  expect fill(straight("..", [:after_run(["N"], 1, ["r"], 2)])) fails :unknown_symbol("r")
+  expect fill(straight("..", [:total(["N"], min: 2, max: 1)])) fails :min_above_max(2, 1)
 }
 
 test "a run can't be too long or too short" {
   rules: List<Rule> = [:run_length(["N"], min: 2, max: 3)]
-  expect possible(shifts(".NNN.", rules)) == "DR N N N DR"
-  expect possible(shifts("DN...", rules)) == "D N N DNR DR"
+  expect possible(straight(".NNN.", rules)) == "DR N N N DR"
+  expect possible(straight("DN...", rules)) == "D N N DNR DR"
 }
 
 test "a run at either end of a straight row has to reach its minimum" {
   rules: List<Rule> = [:run_length(["N"], min: 2, max: none)]
-  expect possible(shifts(".R.", rules)) == "DR R DR"
+  expect possible(straight(".R.", rules)) == "DR R DR"
 }
 
 test "a run's max of 0 bans its symbols, and is refused unless the min is 0 too" {
-  puzzle = Puzzle { ..shifts("..", [:run_length(["N"], min: 0, max: 0)]), shape: each(Shape.all) }
+  puzzle = Puzzle { ..straight("..", [:run_length(["N"], min: 0, max: 0)]), shape: each(Shape.all) }
   expect possible(puzzle) == "DR DR"
   expect count(Puzzle { ..puzzle, known: cells("NN") }) == "0"
   expect fill(Puzzle {
@@ -111,19 +88,19 @@ test "a run's max of 0 bans its symbols, and is refused unless the min is 0 too"
 
 test "with any other max, a run's min of 0 means the same as 1" {
   max: Size? = each(1, 2, 5, none)
-  puzzle = Puzzle { ..shifts("....."), shape: each(Shape.all) }
+  puzzle = Puzzle { ..straight("....."), shape: each(Shape.all) }
   expect fill(Puzzle { ..puzzle, rules: [:run_length(["N"], min: 0, max)] })
     == fill(Puzzle { ..puzzle, rules: [:run_length(["N"], min: 1, max)] })
 }
 
 test "a run can mix the symbols of its group" {
-  expect possible(shifts("DN.", [:run_length(["D", "N"], min: 1, max: 2)])) == "D N R"
+  expect possible(straight("DN.", [:run_length(["D", "N"], min: 1, max: 2)])) == "D N R"
 }
 
 test "a run that crosses the join is one run" {
   rules: List<Rule> = [:run_length(["N"], min: 3, max: 3)]
-  expect count(circle("NNRRN", rules)) == "1" and count(shifts("NNRRN", rules)) == "0"
-  expect count(circle("NNNRNNN", rules)) == "0" and count(shifts("NNNRNNN", rules)) == "1"
+  expect count(circle("NNRRN", rules)) == "1" and count(straight("NNRRN", rules)) == "0"
+  expect count(circle("NNNRNNN", rules)) == "0" and count(straight("NNNRNNN", rules)) == "1"
   expect possible(circle("NR....", rules)) == "N R DR DR N N"
 }
 
@@ -141,12 +118,12 @@ test "rows with no two nights running are counted by the Fibonacci and Lucas num
 }
 
 test "a pair of neighbors is only forbidden in its own order" {
-  expect possible(shifts(".N.", [:never_next(["N"], ["D"])])) == "DNR N NR"
+  expect possible(straight(".N.", [:never_next(["N"], ["D"])])) == "DNR N NR"
 }
 
 test "the ends of a circle are neighbors" {
   rules: List<Rule> = [:never_next(["N"], ["D"])]
-  expect possible(shifts("D..", rules)) == "D DNR DNR"
+  expect possible(straight("D..", rules)) == "D DNR DNR"
   expect possible(circle("D..", rules)) == "D DNR DR"
 }
 
@@ -158,18 +135,18 @@ const two_rests: Rule = :after_run(["N"], from_length: 1, then: ["R"], count: 2)
 
 test "no more than three nights running, and two rests afterward" {
   rules: List<Rule> = [:run_length(["N"], min: 1, max: 3), two_rests]
-  expect possible(shifts(".NNN...", rules)) == "DR N N N R R DNR"
-  expect possible(shifts("N...D", rules)) == "N NR R DR D"
+  expect possible(straight(".NNN...", rules)) == "DR N N N R R DNR"
+  expect possible(straight("N...D", rules)) == "N NR R DR D"
 }
 
 test "rests can be owed only after a long run" {
   rules: List<Rule> = [:after_run(["N"], from_length: 3, then: ["R"], count: 2)]
-  expect count(shifts("NND", rules)) == "1"
-  expect count(shifts("NNND", rules)) == "0" and count(shifts("NNNNRD", rules)) == "0"
+  expect count(straight("NND", rules)) == "1"
+  expect count(straight("NNND", rules)) == "0" and count(straight("NNNNRD", rules)) == "0"
 }
 
 test "rests are cut off by the end of a straight row, but go on across a join" {
-  expect possible(shifts("...NR", [two_rests])) == "DNR DNR DNR N R"
+  expect possible(straight("...NR", [two_rests])) == "DNR DNR DNR N R"
   expect possible(circle("...NR", [two_rests])) == "R DNR DNR N R"
 }
 
@@ -184,8 +161,8 @@ test "a circle of nights never ends, so it owes no rests" {
 }
 
 test "with no costs, the earliest symbols that fit are used" {
-  expect cheapest_with(shifts("..NR..", [two_rests]), []) == "DDNRRD 0"
-  expect cheapest_with(shifts(""), []) == " 0"
+  expect cheapest_with(straight("..NR..", [two_rests]), []) == "DDNRRD 0"
+  expect cheapest_with(straight(""), []) == " 0"
 }
 
 test "costs add up, and a known position is paid for and kept" {
@@ -196,14 +173,14 @@ test "costs add up, and a known position is paid for and kept" {
     Cost { symbol: "D", amount: 3, position: 1 },
   ]
 
-  expect cheapest_with(shifts("..N"), costs) == "DRN 21"
+  expect cheapest_with(straight("..N"), costs) == "DRN 21"
 }
 
 test "a bargain is passed up if what has to follow it is dear" {
   costs = [Cost { symbol: "N", amount: -3, position: 0 }, Cost { symbol: "R", amount: 2 }]
   rules: List<Rule> = [:run_length(["N"], min: 1, max: 1), two_rests]
-  expect cheapest_with(shifts("...", rules), costs) == "DDD 0"
-  expect cheapest_with(shifts("..", rules), costs) == "NR -1"
+  expect cheapest_with(straight("...", rules), costs) == "DDD 0"
+  expect cheapest_with(straight("..", rules), costs) == "NR -1"
 }
 
 test "the largest and smallest costs add up exactly" {
@@ -211,19 +188,19 @@ test "the largest and smallest costs add up exactly" {
     Cost { symbol: "D", amount: Int.max_value() },
     Cost { symbol: "N", amount: Int.min_value() },
   ]
-  expect cheapest_with(shifts("DDD"), costs) == "DDD 27670116110564327421"
-  expect cheapest_with(shifts("..."), costs) == "NNN -27670116110564327424"
+  expect cheapest_with(straight("DDD"), costs) == "DDD 27670116110564327421"
+  expect cheapest_with(straight("..."), costs) == "NNN -27670116110564327424"
 }
 
 test "a cost with a mistake is refused" {
-  expect cheapest_with(shifts(".."), [Cost { symbol: "d", amount: 1 }]) fails :unknown_symbol("d")
+  expect cheapest_with(straight(".."), [Cost { symbol: "d", amount: 1 }]) fails :unknown_symbol("d")
   past_the_end = Cost { symbol: "D", amount: 1, position: 2 }
-  expect cheapest_with(shifts(".."), [past_the_end]) fails :no_such_position(2)
+  expect cheapest_with(straight(".."), [past_the_end]) fails :no_such_position(2)
 }
 
 test "a puzzle may use all of max_states, and no more" {
   // Before each position, there have been no nights or one, except before the first.
-  puzzle = shifts("....", [:total(["N"], min: 1, max: 1)])
+  puzzle = straight("....", [:total(["N"], min: 1, max: 1)])
   expect fill(puzzle, max_states: 7) == fill(puzzle)
   expect fill(puzzle, max_states: 6) fails TooManyStates { max_states: 6 }
 }
@@ -284,7 +261,7 @@ test "a circle where some shifts rule out others needs few states" {
 
 test "limits as large as a Size are fine" {
   huge: Size = 1 << 56
-  (rule, straight, circular): (Rule, Str, Str) = each(
+  (rule, if_straight, if_circular): (Rule, Str, Str) = each(
     (:run_length(["N"], min: huge, max: huge), "8", "8"),
     (:total(["N"], min: huge, max: none), "0", "0"),
     (:total(["N"], min: 0, max: huge), "27", "27"),
@@ -297,6 +274,6 @@ test "limits as large as a Size are fine" {
     (:chosen_total(["N"], [0, 2], min: huge, max: huge), "0", "0"),
   )
 
-  expect count(shifts("...", [rule])) == straight
-  expect count(circle("...", [rule])) == circular
+  expect count(straight("...", [rule])) == if_straight
+  expect count(circle("...", [rule])) == if_circular
 }

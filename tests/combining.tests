@@ -3,9 +3,7 @@ import filler { Puzzle, Rule, Shape }
 import random
 import ./model { all_rows, obeys, random_group, random_puzzle_with_starts, random_rule }
 import ./rosters { shifts, ward }
-
-// The limit that README.md gives as an example.
-const sample_limit = 10_000_000
+import ./support/helpers { count, least_limit, open_row, sample_limit }
 
 test "a ward's year is answered wherever one nurse's total is listed, and however it's worded" {
   set_time_limit(120s)
@@ -24,23 +22,6 @@ test "a ward's year is answered wherever one nurse's total is listed, and howeve
   puzzle = Puzzle { ..ward(364, :straight, totals), costs: [] }
   expect filler.fill(puzzle, sample_limit).count.decimal()
     == "2390617355554942188263290201836226986292084176942314209459838246441341139065296805012249"
-}
-
-// Finds the least max_states at which the package answers. This knows nothing of how it works.
-fn least_limit(puzzle: Puzzle) -> Size {
-  var low: Size = 0, high: Size = 100_000
-  expect filler.fill(puzzle, high) succeeds
-  while low < high {
-    middle = (low + high) / 2
-    _ = filler.fill(puzzle, middle) catch filler.TooManyStates(_) {
-      low = middle + 1
-      continue
-    }
-
-    high = middle
-  }
-
-  low
 }
 
 // Lists a rule's symbols and positions backwards, and then again.
@@ -118,10 +99,6 @@ test "a tight total keeps the states few, wherever it's listed among looser ones
   expect filler.fill(puzzle, max_states: 30 * (1 + 20 + 210)) succeeds
 }
 
-fn open_row(symbols: [Text], length: Size, shape: Shape, rules: [Rule]) -> Puzzle {
-  Puzzle { symbols, known: List.filled(length, none), rules, shape }
-}
-
 fn weekdays(length: Size) -> List<Size> {
   List.filled_by(length, day => Size(day)).filter(day => day % 7 < 5)
 }
@@ -132,7 +109,7 @@ test "one rule keeps a circle's calls off all of its weekdays" {
     :chosen_total(["R"], weekdays(84), min: 60, max: none),
   )
 
-  puzzle = open_row(["C", "R"], 84, :circular, [:window_total(["C"], 28, min: 0, max: 4), ban])
+  puzzle = open_row("CR", 84, :circular, [:window_total(["C"], 28, min: 0, max: 4), ban])
   answer = filler.fill(puzzle, sample_limit)
   expect answer.count.decimal() == "1446484"
   expect answer.possible.map(symbols => symbols.join("") + " ").join("")
@@ -141,7 +118,7 @@ test "one rule keeps a circle's calls off all of its weekdays" {
 
 test "one rule keeps a year's calls off all of its weekdays" {
   set_time_limit(120s)
-  puzzle = open_row(["C", "R"], 364, :straight, [
+  puzzle = open_row("CR", 364, :straight, [
     :window_total(["C"], width: 56, min: 0, max: 4),
     :chosen_total(["C"], weekdays(364), min: 0, max: 0),
   ])
@@ -170,8 +147,8 @@ test "a ban needs no more states than known positions do, however it's worded" (
 
   for shape in Shape.all {
     for (ban, days) in bans {
-      banned = open_row(symbols, length, shape, rules + [ban])
-      var known = open_row(symbols, length, shape, rules)
+      banned = open_row("CR", length, shape, rules + [ban])
+      var known = open_row("CR", length, shape, rules)
       for day in days { known.known[day] = "R" }
 
       // The ban itself takes one state a position.
@@ -183,10 +160,8 @@ test "a ban needs no more states than known positions do, however it's worded" (
 const eight_in_28: Rule = :window_total(["N"], width: 28, min: 0, max: 8)
 
 fn nights(length: Size, shape: Shape, most: Size, window: Rule) -> Puzzle {
-  open_row(["N", "R"], length, shape, [window, :total(["N"], min: 0, max: most)])
+  open_row("NR", length, shape, [window, :total(["N"], min: 0, max: most)])
 }
-
-fn count(puzzle: Puzzle) -> Text { filler.fill(puzzle, sample_limit).count.decimal() }
 
 test "a year with no nights is all rests, whatever its window allows" {
   answer = filler.fill(nights(364, :straight, 0, eight_in_28), sample_limit)
@@ -195,27 +170,32 @@ test "a year with no nights is all rests, whatever its window allows" {
 }
 
 test "a year with four nights is answered under a window that allows eight" {
-  expect count(nights(364, :straight, 4, eight_in_28)) == "727508146"
+  expect count(nights(364, :straight, 4, eight_in_28), sample_limit) == "727508146"
 }
 
 test "a window that goes round a circle several times can forbid more than its total" {
-  expect count(nights(7, :circular, 4, eight_in_28)) == "29"
-  expect count(open_row(["N", "R"], 7, :circular, [:total(["N"], min: 0, max: 4)])) == "99"
+  expect count(nights(7, :circular, 4, eight_in_28), sample_limit) == "29"
+  expect count(open_row("NR", 7, :circular, [:total(["N"], min: 0, max: 4)]), sample_limit) == "99"
 }
 
 test "a window with a minimum, a lower maximum or a larger group forbids more than its total" {
-  expect count(nights(10, :straight, 4, :window_total(["N"], 5, min: 1, max: 4))) == "280"
-  expect count(nights(10, :straight, 4, :window_total(["N"], 5, min: 0, max: 3))) == "361"
+  expect count(nights(10, :straight, 4, :window_total(["N"], 5, min: 1, max: 4)), sample_limit)
+    == "280"
+  expect count(nights(10, :straight, 4, :window_total(["N"], 5, min: 0, max: 3)), sample_limit)
+    == "361"
   rules: List<Rule> = [:total(["N"], min: 0, max: 2), :window_total(["L", "N"], 5, min: 0, max: 2)]
-  expect count(open_row(["L", "N", "R"], 8, :straight, rules)) == "391"
+  expect count(open_row("LNR", 8, :straight, rules), sample_limit) == "391"
 }
 
 test "a window that could forbid nothing is still checked for mistakes, in the order listed" {
   window: Rule = :window_total(["N"], width: 0, min: 0, max: 8)
   misnamed: Rule = :total(["X"], min: 0, max: 0)
-  expect count(nights(5, :straight, 0, window)) fails :zero_width
-  expect count(open_row(["N", "R"], 5, :straight, [window, misnamed])) fails :zero_width
-  expect count(open_row(["N", "R"], 5, :straight, [misnamed, window])) fails :unknown_symbol("X")
+  expect count(nights(5, :straight, 0, window), sample_limit) fails :zero_width
+  expect count(open_row("NR", 5, :straight, [window, misnamed]), sample_limit) fails :zero_width
+  expect count(
+    open_row("NR", 5, :straight, [misnamed, window]),
+    sample_limit,
+  ) fails :unknown_symbol("X")
 }
 
 // Draws a total and a window, and tries every row to see whether the window forbids anything more.
@@ -235,8 +215,8 @@ fn expect_needless_window_is_free(seed: u64) -> Bool {
   rows = all_rows(symbols, length)
   allowed = rows.filter(row => obeys(row, total, shape))
   valid = allowed.count(row => obeys(row, window, shape))
-  puzzle = open_row(symbols, length, shape, [window, total])
-  expect count(puzzle) == "{valid}"
+  puzzle = open_row(symbols.join(""), length, shape, [window, total])
+  expect count(puzzle, sample_limit) == "{valid}"
   if valid == 0 or valid < allowed.size { return false }
 
   expect least_limit(puzzle) == least_limit(Puzzle { ..puzzle, rules: [total] })

@@ -1,33 +1,7 @@
 // Rosters that are limited week by week, with answers that the package's owner worked out.
 import big { Nat }
 import filler { Cost, Puzzle, Rule, Shape, StartCost }
-
-// A row such as "W..R" of work, which is preferred, and rests. A dot is still to be filled.
-fn work(row: Str, rules: [Rule], shape: Shape = :straight) -> Puzzle {
-  Puzzle {
-    symbols: ["W", "R"],
-    known: row.char_list().map(letter => if letter == '.' { none } else { some("{letter}") }),
-    rules,
-    shape,
-    costs: [Cost { symbol: "W", amount: -1 }],
-  }
-}
-
-// Writes the count, the cheapest completion and its cost.
-fn summary(puzzle: Puzzle) -> Text {
-  answer = filler.fill(puzzle)
-  best = answer.cheapest else return "{answer.count}"
-  "{answer.count} {best.symbols.join("")} {best.cost}"
-}
-
-fn possible(puzzle: Puzzle) -> Text {
-  filler.fill(puzzle).possible.map(symbols => symbols.join("")).join(" ")
-}
-
-fn refusal(rule: Rule) -> Text {
-  _ = filler.fill(work(".....", [rule])) catch e { return "{e}" }
-  "accepted"
-}
+import ./support/helpers { possible, refusal, summary, work }
 
 test "a window counts known positions, and crosses the join" {
   rules: List<Rule> = [:window_total(["W"], width: 3, min: 0, max: 2)]
@@ -62,13 +36,14 @@ test "a short row may be lengthened with what no symbol of the puzzle could give
 }
 
 test "a window's width is checked after its names and its limits" {
-  expect refusal(:window_total(["W"], 0, min: each(0, 1), max: none))
+  expect refusal(work(".....", [:window_total(["W"], 0, min: each(0, 1), max: none)]))
     == "a window total has a width of 0"
-  expect refusal(:window_total(["W"], 3, min: 4, max: none))
+  expect refusal(work(".....", [:window_total(["W"], 3, min: 4, max: none)]))
     == "a window total's minimum of 4 is above its width of 3"
-  expect refusal(:window_total(["W"], 0, min: 2, max: 1))
+  expect refusal(work(".....", [:window_total(["W"], 0, min: 2, max: 1)]))
     == "a rule's minimum of 2 is above its maximum of 1"
-  expect refusal(:window_total(["w"], 0, min: 2, max: 1)) == `"w" isn't one of the puzzle's symbols`
+  expect refusal(work(".....", [:window_total(["w"], 0, min: 2, max: 1)]))
+    == `"w" isn't one of the puzzle's symbols`
 }
 
 test "chosen positions may be in any order, repeat and be known" {
@@ -83,11 +58,11 @@ test "chosen positions may be in any order, repeat and be known" {
 }
 
 test "the first chosen position that's past the end is refused, after the names and the limits" {
-  expect refusal(:chosen_total(["W"], [1, 7, 5], min: 0, max: none))
+  expect refusal(work(".....", [:chosen_total(["W"], [1, 7, 5], min: 0, max: none)]))
     == "a chosen total lists position 7, which is past the sequence's end"
-  expect refusal(:chosen_total(["W"], [7], min: 2, max: 1))
+  expect refusal(work(".....", [:chosen_total(["W"], [7], min: 2, max: 1)]))
     == "a rule's minimum of 2 is above its maximum of 1"
-  expect refusal(:chosen_total(["w"], [7], min: 2, max: 1))
+  expect refusal(work(".....", [:chosen_total(["w"], [7], min: 2, max: 1)]))
     == `"w" isn't one of the puzzle's symbols`
 }
 

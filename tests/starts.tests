@@ -1,16 +1,13 @@
 // Start costs, with answers that the package's owner worked out, and then at a circle's join.
 import filler { Cost, Puzzle, Shape, StartCost, TooManyStates }
+import ./support/helpers { letters, possible, puzzle_of, summary }
 
-// A row such as "W..R" of work and rests. A dot is still to be filled.
-fn work(row: Str, start_costs: [StartCost], shape: Shape = :straight) -> Puzzle {
-  known = row.char_list().map(letter => if letter == '.' { none } else { some("{letter}") })
-  Puzzle { symbols: ["W", "R"], known, shape, start_costs }
+// A row of W and R that has these start costs, and nothing else.
+fn paying(row: Str, start_costs: [StartCost], shape: Shape = :straight) -> Puzzle {
+  Puzzle { ..puzzle_of("WR", row, [], shape), start_costs }
 }
 
-// Each letter is a symbol of the group.
-fn start(group: Str, amount: Int) -> StartCost {
-  StartCost { symbols: group.char_list().map(letter => "{letter}"), amount }
-}
+fn start(group: Str, amount: Int) -> StartCost { StartCost { symbols: letters(group), amount } }
 
 // Asks for exactly this much work, which has its own cost at each position.
 fn with_quota(puzzle: Puzzle, quota: Size, amounts: [Int]) -> Puzzle {
@@ -19,47 +16,40 @@ fn with_quota(puzzle: Puzzle, quota: Size, amounts: [Int]) -> Puzzle {
   Puzzle { ..puzzle, rules: [:total(["W"], min: quota, max: quota)], costs }
 }
 
-// Writes the count, the cheapest completion and its cost.
-fn summary(puzzle: Puzzle) -> Text {
-  answer = filler.fill(puzzle)
-  best = answer.cheapest else return "{answer.count}"
-  "{answer.count} {best.symbols.join("")} {best.cost}"
-}
-
 test "a dearer start joins up the runs, and leaves the count and the possible symbols" {
   (amount, expected): (Int, Str) = each((1, "20 WRWRWR 6"), (2, "20 RRWWWR 8"))
-  puzzle = with_quota(work("......", [start("W", amount)]), 3, [1, 5, 1, 4, 1, 6])
+  puzzle = with_quota(paying("......", [start("W", amount)]), 3, [1, 5, 1, 4, 1, 6])
   expect summary(puzzle) == expected
-  expect filler.fill(puzzle).possible.map(symbols => symbols.join("")) == List.filled(6, "WR")
+  expect possible(puzzle) == "WR WR WR WR WR WR"
 }
 
 test "known positions pay, start costs add up, and a group may be empty or repeat a symbol" {
-  expect summary(work("WWRWR", [start("W", 10)])) == "1 WWRWR 20"
-  expect summary(work("WWRWR", [start("W", 10), start("WW", 1), start("", 7), start("R", 100)]))
+  expect summary(paying("WWRWR", [start("W", 10)])) == "1 WWRWR 20"
+  expect summary(paying("WWRWR", [start("W", 10), start("WW", 1), start("", 7), start("R", 100)]))
     == "1 WWRWR 222"
 }
 
 test "changing symbols within a group is free" {
   costs = [start("EL", 10), start("L", 3)]
-  expect summary(Puzzle { ..work("ELRLE", costs), symbols: ["E", "L", "R"] }) == "1 ELRLE 26"
-  expect summary(Puzzle { ..work("E..L.", costs), symbols: ["E", "L", "R"] }) == "27 EEELE 13"
+  expect summary(Puzzle { ..paying("ELRLE", costs), symbols: ["E", "L", "R"] }) == "1 ELRLE 26"
+  expect summary(Puzzle { ..paying("E..L.", costs), symbols: ["E", "L", "R"] }) == "27 EEELE 13"
 }
 
 test "a start cost may be negative, or as large as an Int" {
-  expect summary(work("....", [start("W", -2)])) == "16 WWRW -4"
-  expect summary(work("", [start("W", -2)], each(Shape.all))) == "1  0"
-  expect summary(work("WRWRW", [start("W", Int.max_value())])) == "1 WRWRW 27670116110564327421"
+  expect summary(paying("....", [start("W", -2)])) == "16 WWRW -4"
+  expect summary(paying("", [start("W", -2)], each(Shape.all))) == "1  0"
+  expect summary(paying("WRWRW", [start("W", Int.max_value())])) == "1 WRWRW 27670116110564327421"
 }
 
 test "a start cost joins up a circle's runs" {
   amounts = [0, 4, 0, 3, 2, 1]
-  expect summary(with_quota(work("R.W...", [], :circular), 3, amounts)) == "6 RRWRWW 3"
-  expect summary(with_quota(work("R.W...", [start("W", 5)], :circular), 3, amounts))
+  expect summary(with_quota(paying("R.W...", [], :circular), 3, amounts)) == "6 RRWRWW 3"
+  expect summary(with_quota(paying("R.W...", [start("W", 5)], :circular), 3, amounts))
     == "6 RRWWWR 10"
 }
 
 test "a start cost's unknown symbol is refused, after the other costs' mistakes" {
-  puzzle = work("...", [start("X", 1)])
+  puzzle = paying("...", [start("X", 1)])
   expect filler.fill(puzzle) fails :unknown_symbol("X")
   costs = [Cost { symbol: "W", amount: 1, position: 9 }]
   expect filler.fill(Puzzle { ..puzzle, costs }) fails :no_such_position(9)
@@ -67,7 +57,7 @@ test "a start cost's unknown symbol is refused, after the other costs' mistakes"
 
 test "a pump starts twice a day, and not 38 times" {
   amounts = List.filled_by(96, at => 37 * at % 23)
-  free = with_quota(work(".".repeat(96), []), 48, amounts)
+  free = with_quota(paying(".".repeat(96), []), 48, amounts)
   restless = filler.fill(free).cheapest else panic("48 of 96 can be chosen")
   expect restless.cost == 247
   expect ("R" + restless.symbols.join("")).count("RW") == 38
@@ -79,29 +69,29 @@ test "a pump starts twice a day, and not 38 times" {
 }
 
 test "a run that crosses the join pays once" {
-  expect summary(work("WRRW", [start("W", 10)])) == "1 WRRW 20"
-  expect summary(work(each("WRRW", "WWRW", "WRWW"), [start("W", 10)], :circular)).ends_with(" 10")
-  expect summary(work("WRWW", [start("W", Int.min_value())], :circular))
+  expect summary(paying("WRRW", [start("W", 10)])) == "1 WRRW 20"
+  expect summary(paying(each("WRRW", "WWRW", "WRWW"), [start("W", 10)], :circular)).ends_with(" 10")
+  expect summary(paying("WRWW", [start("W", Int.min_value())], :circular))
     == "1 WRWW -9223372036854775808"
 }
 
 test "the cheapest circle may put its one run across the join" {
   amounts = [1, 3, 9, 9, 2, 1]
-  expect summary(with_quota(work("......", [start("W", 10)]), 3, amounts)) == "20 RRRWWW 22"
-  expect summary(with_quota(work("......", [start("W", 10)], :circular), 3, amounts))
+  expect summary(with_quota(paying("......", [start("W", 10)]), 3, amounts)) == "20 RRRWWW 22"
+  expect summary(with_quota(paying("......", [start("W", 10)], :circular), 3, amounts))
     == "20 WRRRWW 14"
 }
 
 test "a run that fills a circle pays once" {
   row: Str = each("W", "WW", "WWWW")
-  expect summary(work(row, [start("W", 10)], :circular)) == "1 {row} 10"
-  expect summary(work("...", [start("W", 10)], :circular)) == "8 RRR 0"
+  expect summary(paying(row, [start("W", 10)], :circular)) == "1 {row} 10"
+  expect summary(paying("...", [start("W", 10)], :circular)) == "8 RRR 0"
 }
 
 test "start costs' states count towards the limit, even with no rules" {
   // The positions of a straight row have 1, 2, 2, 2 and 2, and a circle's have 1, 2, 4, 5 and 5.
   (shape, needed): (Shape, Size) = each((:straight, 9), (:circular, 17))
-  puzzle = work(".....", [start("W", 1)], shape)
+  puzzle = paying(".....", [start("W", 1)], shape)
   expect filler.fill(puzzle, max_states: needed) == filler.fill(puzzle)
   expect filler.fill(puzzle, max_states: needed - 1) fails TooManyStates { .. }
 }
