@@ -1,6 +1,7 @@
 // Solves one large puzzle, and prints the bytes that README.md's figures allow for it. With no
 // name, it lists the puzzles. slow/memory.sh measures what each really takes.
 import filler { Puzzle, Rule, Shape, StartCost, TooManyStates }
+import ../tests/ward { shifts, ward }
 
 data Sample { name: Text, puzzle: Puzzle, states: Size, is_refused: Bool = false }
 
@@ -54,25 +55,6 @@ fn samples() -> List<Sample> {
 fn numbered(symbol_count: Size, length: Size, shape: Shape, rules: [Rule] = []) -> Puzzle {
   symbols = List.filled_by(symbol_count, n => "{n}")
   Puzzle { symbols, known: List.filled(length, none), rules, shape }
-}
-
-const shifts: List<Text> = ["E", "L", "N"]
-
-fn ward(length: Size, shape: Shape, more_rules: [Rule]) -> Puzzle {
-  rules: List<Rule> = [
-    :run_length(["N"], min: 2, max: 3),
-    :after_run(["N"], from_length: 1, then: ["R"], count: 2),
-    :run_length(shifts, min: 2, max: 5),
-    :run_length(["R"], min: 1, max: 4),
-    :never_next(["L"], ["E"]),
-  ]
-
-  Puzzle {
-    symbols: shifts + ["R"],
-    known: List.filled(length, none),
-    rules: rules + more_rules,
-    shape,
-  }
 }
 
 fn each_starts(puzzle: Puzzle) -> Puzzle {

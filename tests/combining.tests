@@ -2,8 +2,8 @@
 import filler { Puzzle, Rule, Shape }
 import random
 import ./model { all_rows, obeys, random_group, random_puzzle_with_starts, random_rule }
-import ./rosters { shifts, ward }
 import ./support/helpers { count, least_limit, open_row, sample_limit }
+import ./ward { shifts, ward }
 
 test "a ward's year is answered wherever one nurse's total is listed, and however it's worded" {
   set_time_limit(120s)
@@ -19,7 +19,7 @@ test "a ward's year is answered wherever one nurse's total is listed, and howeve
     totals.insert(each(0, 3), :total(["E", "R"], min: 360, max: none))
   }
 
-  puzzle = Puzzle { ..ward(364, :straight, totals), costs: [] }
+  puzzle = ward(364, :straight, totals)
   expect filler.fill(puzzle, sample_limit).count.decimal()
     == "2390617355554942188263290201836226986292084176942314209459838246441341139065296805012249"
 }

@@ -1,6 +1,6 @@
 // Rosters that are limited week by week, with answers that the package's owner worked out.
 import big { Nat }
-import filler { Cost, Puzzle, Rule, Shape, StartCost }
+import filler { Cost, Puzzle, Rule, Shape }
 import ./support/helpers { possible, refusal, summary, work }
 
 test "a window counts known positions, and crosses the join" {
@@ -83,63 +83,6 @@ test "a total for each week of a year needs few states" {
   puzzle = work(".".repeat(364), rules, each(Shape.all))
   expect summary(puzzle) == "{Nat.from_u64(21).pow(52)} {"WWWWWRR".repeat(52)} -260"
   expect filler.fill(puzzle, max_states: 364 * 3) succeeds
-}
-
-pub const shifts: List<Text> = ["E", "L", "N"]
-const five_in_seven: Rule = :window_total(shifts, width: 7, min: 0, max: 5)
-
-pub fn ward(length: Size, shape: Shape, more_rules: [Rule]) -> Puzzle {
-  rules: List<Rule> = [
-    :run_length(["N"], min: 2, max: 3),
-    :after_run(["N"], from_length: 1, then: ["R"], count: 2),
-    :run_length(shifts, min: 2, max: 5),
-    :run_length(["R"], min: 1, max: 4),
-    :never_next(["L"], ["E"]),
-  ]
-
-  Puzzle {
-    symbols: shifts + ["R"],
-    known: List.filled(length, none),
-    rules: rules + more_rules,
-    shape,
-    costs: [
-      Cost { symbol: "E", amount: 100 },
-      Cost { symbol: "L", amount: 110 },
-      Cost { symbol: "N", amount: 130 },
-    ],
-  }
-}
-
-test "a ward's month is limited week by week, at weekends and on one night" {
-  var rules: List<Rule> = [:total(["N"], min: 4, max: 7), :total(shifts, min: 18, max: 20)]
-  expect filler.fill(ward(28, :straight, rules)).count.decimal() == "4614923720"
-
-  rules.push(five_in_seven)
-  expect summary(ward(28, :straight, rules)) == "647575678 EEEEERREEEEERREEEERRNNRRNNRR 1920"
-
-  rules.push(:chosen_total(shifts, [5, 6, 12, 13, 19, 20, 26, 27], min: 0, max: 4))
-  rules.push(:chosen_total(["N"], [11], min: 0, max: 0))
-  expect summary(ward(28, :straight, rules)) == "115705318 EEEEERREEEEERREEEERRNNRRNNRR 1920"
-}
-
-test "a ward's month pays to call a nurse in, and more for a block of nights" {
-  rules: List<Rule> = [
-    :total(["N"], min: 4, max: 7),
-    :total(shifts, min: 18, max: 20),
-    five_in_seven,
-  ]
-  start_costs = [
-    StartCost { symbols: ["N"], amount: 200 },
-    StartCost { symbols: shifts, amount: 50 },
-  ]
-  expect summary(Puzzle { ..ward(28, :straight, rules), start_costs })
-    == "647575678 EEEEERREEEEERREEENNRRENNRRRR 2520"
-}
-
-test "a ward's month that repeats is limited week by week" {
-  expect filler.fill(ward(28, :circular, [])).count.decimal() == "22217770852"
-  expect summary(ward(28, :circular, [five_in_seven]))
-    == "4987109542 EERREERRRREERRRREERRRREERRRR 1000"
 }
 
 test "the second example in README.md gives what it says" {
