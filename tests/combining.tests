@@ -1,8 +1,9 @@
 // Easy puzzles have to stay easy, however their rules are listed or worded.
 import filler { Puzzle, Rule, Shape }
 import random
-import ./model { all_rows, obeys, random_group, random_puzzle_with_starts, random_rule }
+import ./support/drawing { random_group, random_limits, random_puzzle_with_starts, random_rule }
 import ./support/helpers { count, least_limit, open_row, sample_limit }
+import ./support/model { all_rows, obeys }
 import ./ward { shifts, ward }
 
 test "a ward's year is answered wherever one nurse's total is listed, and however it's worded" {
@@ -230,15 +231,4 @@ test "a random window costs no states if its total leaves it nothing to forbid" 
 test "a fixed batch of windows has many that their totals make needless, and they cost no states" {
   seeds = List.filled_by(3000, seed => u64(seed))
   expect seeds.count(seed => expect_needless_window_is_free(seed)) > 100
-}
-
-// Half of them have only one limit.
-fn random_limits(edit rng: random.Rng, counted: Size) -> (Size, Size?) {
-  min = rng.below(counted + 1)
-  max = min + rng.below(counted - min + 1)
-  match rng.below(4) {
-    0 => (0, max)
-    1 => (min, none)
-    else => (min, max)
-  }
 }

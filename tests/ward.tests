@@ -1,5 +1,5 @@
 // A ward's month, with answers that the package's owner worked out.
-import filler { Cost, StartCost }
+import filler { Cost, Puzzle, Rule, Shape, StartCost }
 import ./support/helpers { count, summary }
 
 const five_in_seven: Rule = :window_total(shifts, width: 7, min: 0, max: 5)
