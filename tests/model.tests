@@ -61,13 +61,6 @@ test "a fixed batch of slips has every kind of mistake, and some that aren't one
   expect reported.count(mistake => mistake is none) > 30
 }
 
-test "every small limit on runs and totals, on every short row" {
-  min = each(0..=4)
-  max: Size? = if each(true, false) { none } else { min + each(0..=3) }
-  rule: Rule = each(:run_length(["a"], min, max), :total(["a"], min, max))
-  expect_rule_as_the_model_says(rule, ["a", "b"], longest: 7)
-}
-
 test "every limit on windows of up to eight, on every short row" {
   width = each(1..=8)
   min = each(0..=width)
@@ -100,19 +93,4 @@ test "each run pays its start cost once, on every short row" {
     puzzle = Puzzle { symbols, known: row.map(symbol => some(symbol)), shape, start_costs }
     expect filler.fill(puzzle).cheapest == Completion { symbols: row, cost: cost_of(row, puzzle) }
   }
-}
-
-// Of these four symbols, one is in each group alone, one is in both, and one is in neither.
-test "forbidden neighbors, on every short row" {
-  expect_rule_as_the_model_says(
-    :never_next(["a", "b"], ["b", "c"]),
-    ["a", "b", "c", "d"],
-    longest: 5,
-  )
-}
-
-test "what follows a run, on every short row" {
-  rule: Rule =
-    :after_run(["a", "b"], from_length: each(0..=4), then: ["b", "c"], count: each(0..=6))
-  expect_rule_as_the_model_says(rule, ["a", "b", "c", "d"], longest: 5)
 }

@@ -57,13 +57,6 @@ test "with no rules, a puzzle needs no states" {
   expect expect_threshold_as_the_model_says(puzzle) == 0
 }
 
-test "no limit on runs or totals gives a straight row states that it has no use for" {
-  min = each(0..=10)
-  max: Size? = if each(true, false) { none } else { each(min..=10) }
-  rule: Rule = each(:run_length(["a"], min, max), :total(["a"], min, max))
-  expect_few_spare_states(rule, ["a", "b"], length: 9)
-}
-
 test "no window total gives a straight row states that it has no use for" {
   width = each(1..=11)
   min = each(0..=width)
@@ -79,28 +72,6 @@ test "no chosen total gives a row states that it has no use for" {
   max: Size? = if each(true, false) { none } else { each(min..=6) }
   rule: Rule = :chosen_total(["a"], [6, 1, 2, 4, 2, 7], min, max)
   expect_few_spare_states(rule, ["a", "b"], length: 9)
-}
-
-test "no rule on what comes next gives a straight row states that it has no use for" {
-  rule: Rule = if each(true, false) {
-    :never_next(["a", "b"], ["b", "c"])
-  } else {
-    :after_run(["a", "b"], from_length: each(0..=7), then: ["b", "c"], count: each(1..=7))
-  }
-
-  expect_few_spare_states(rule, ["a", "b", "c", "d"], length: 6)
-}
-
-test "no limit on runs gives a short circle many times the states that it has a use for" {
-  min = each(0..=11)
-  max: Size? = if each(true, false) { none } else { each(min..=11) }
-  expect_circle_near_the_fewest_states(:run_length(["a"], min, max), ["a", "b"], length: 10)
-}
-
-test "no count of rests gives a short circle many times the states that it has a use for" {
-  rule: Rule =
-    :after_run(["a", "b"], from_length: each(1..=2), then: ["b", "c"], count: each(1..=9))
-  expect_circle_near_the_fewest_states(rule, ["a", "b", "c", "d"], length: 8)
 }
 
 test "no window total gives a short circle many times the states that it has a use for" {

@@ -1,8 +1,11 @@
 // Short ways to write a puzzle, and to write out what the package says about it.
+import big { Nat }
 import filler { Cost, Puzzle, Rule, Shape }
 
 // The limit that README.md gives as an example.
 pub const sample_limit = 10_000_000
+
+pub const two_rests: Rule = :after_run(["N"], from_length: 1, then: ["R"], count: 2)
 
 // Each letter is a symbol.
 pub fn letters(word: Str) -> List<Text> { word.char_list().map(letter => "{letter}") }
@@ -68,4 +71,16 @@ pub fn least_limit(puzzle: Puzzle) -> Size {
   }
 
   low
+}
+
+// The number of ways to choose k things out of n.
+pub fn choose(n: u64, k: u64) -> Nat {
+  var ways = Nat.from_u64(1)
+  for i in 0..k {
+    division =
+      ways.mul(Nat.from_u64(n - i)).div_rem(Nat.from_u64(i + 1)) else panic("i + 1 isn't 0")
+    ways = division.quotient
+  }
+
+  ways
 }
