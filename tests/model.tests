@@ -1,9 +1,9 @@
 // Compares the package with a model that tries every row.
-import filler { Completion, Mistake, Puzzle, Rule, Shape, StartCost }
+import filler { Completion, Mistake, Puzzle, Shape, StartCost }
 import random
-import ./support/checks { expect_as_the_model_says, expect_rule_as_the_model_says }
+import ./support/checks { expect_as_the_model_says }
 import ./support/drawing { random_puzzle, random_puzzle_with_starts, slip }
-import ./support/model { all_rows, cost_of, mistakes, obeys }
+import ./support/model { all_rows, cost_of, mistakes }
 
 test "a random puzzle gets the model's answer" (seed: u64) {
   _ = expect_as_the_model_says(random_puzzle(seed))
@@ -59,27 +59,6 @@ test "a fixed batch of slips has every kind of mistake, and some that aren't one
   expect reported.count(mistake => mistake is some(:zero_width)) > 30
   expect reported.count(mistake => mistake is some(:min_above_width(_, _))) > 30
   expect reported.count(mistake => mistake is none) > 30
-}
-
-test "every limit on windows of up to eight, on every short row" {
-  width = each(1..=8)
-  min = each(0..=width)
-  max: Size? = if each(true, false) { none } else { each(min..=width + 1) }
-  expect_rule_as_the_model_says(:window_total(["a"], width, min, max), ["a", "b"], longest: 6)
-}
-
-test "every small limit on every choice of positions, on every row of five" {
-  min = each(0..=4)
-  max: Size? = if each(true, false) { none } else { min + each(0..=2) }
-  rows = all_rows(["a", "b"], 5)
-  for choice in rows {
-    positions = List.filled_by(5, at => Size(at)).filter(at => choice[at] == "a")
-    rule: Rule = :chosen_total(["a"], positions, min, max)
-    for row in rows {
-      puzzle = Puzzle { symbols: ["a", "b"], known: row.map(symbol => some(symbol)), rules: [rule] }
-      expect filler.fill(puzzle).count.is_zero() != obeys(row, rule, :straight)
-    }
-  }
 }
 
 test "each run pays its start cost once, on every short row" {

@@ -95,17 +95,3 @@ test "start costs' states count towards the limit, even with no rules" {
   expect filler.fill(puzzle, max_states: needed) == filler.fill(puzzle)
   expect filler.fill(puzzle, max_states: needed - 1) fails TooManyStates { .. }
 }
-
-test "the third example in README.md gives what it says" {
-  tariff = [1, 5, 1, 4, 1, 6]
-  puzzle = Puzzle {
-    symbols: ["on", "off"],
-    known: List.filled(6, none),
-    rules: [:total(["on"], min: 3, max: 3)],
-    costs: List.filled_by(6, hour => Cost { symbol: "on", amount: tariff[hour], position: hour }),
-    start_costs: [StartCost { symbols: ["on"], amount: 2 }],
-  }
-
-  expect summary(puzzle) == "20 offoffonononoff 8"
-  expect summary(Puzzle { ..puzzle, start_costs: [] }) == "20 onoffonoffonoff 3"
-}

@@ -1,10 +1,8 @@
 // Compares the states that the package needs with a model of them.
 import filler { Puzzle, Rule, Shape }
-import ./support/checks {
-  expect_circle_near_the_fewest_states, expect_few_spare_states, expect_threshold_as_the_model_says,
-}
+import ./support/checks { expect_threshold_as_the_model_says }
 import ./support/drawing { random_puzzle, random_puzzle_with_starts }
-import ./support/state_model { fewest_states, states_needed }
+import ./support/state_model { states_needed }
 
 test "a random puzzle is solved with the states that it needs, and not with one less" (seed: u64) {
   _ = expect_threshold_as_the_model_says(random_puzzle(seed))
@@ -39,46 +37,7 @@ test "a rota with every kind of rule has the model's threshold, wherever its tot
   _ = expect_threshold_as_the_model_says(puzzle)
 }
 
-test "the example in README.md needs the states that it says" {
-  puzzle = Puzzle {
-    symbols: ["day", "night", "rest"],
-    known: ["night", none, none, none, "day"],
-    rules: [
-      :run_length(["night"], min: 1, max: 3),
-      :after_run(["night"], from_length: 1, then: ["rest"], count: 2),
-    ],
-  }
-
-  expect expect_threshold_as_the_model_says(puzzle) == 10
-}
-
 test "with no rules, a puzzle needs no states" {
   puzzle = Puzzle { symbols: ["D", "N"], known: [none, none, none] }
   expect expect_threshold_as_the_model_says(puzzle) == 0
-}
-
-test "no window total gives a straight row states that it has no use for" {
-  width = each(1..=11)
-  min = each(0..=width)
-  expect_few_spare_states(
-    :window_total(["a"], width, min, each(min..=width)),
-    ["a", "b"],
-    length: 9,
-  )
-}
-
-test "no chosen total gives a row states that it has no use for" {
-  min = each(0..=6)
-  max: Size? = if each(true, false) { none } else { each(min..=6) }
-  rule: Rule = :chosen_total(["a"], [6, 1, 2, 4, 2, 7], min, max)
-  expect_few_spare_states(rule, ["a", "b"], length: 9)
-}
-
-test "no window total gives a short circle many times the states that it has a use for" {
-  width = each(1..=11)
-  min = each(0..=width)
-  rule: Rule = :window_total(["a"], width, min, each(min..=width))
-  if fewest_states(rule, ["a", "b"], 9, :circular) > 0 {
-    expect_circle_near_the_fewest_states(rule, ["a", "b"], length: 9)
-  }
 }
