@@ -1,6 +1,8 @@
-// Start costs, with answers that the package's owner worked out, and then at a circle's join.
-import filler { Cost, Puzzle, Shape, StartCost, TooManyStates }
-import ./support/helpers { letters, possible, puzzle_of, summary }
+// Costs for starting a run.
+import big { Nat }
+import filler { Completion, Cost, Puzzle, Shape, StartCost, TooManyStates }
+import ./support/helpers { letters, open_row, possible, puzzle_of, summary }
+import ./support/model { all_rows, cost_of }
 
 // A row of W and R that has these start costs, and nothing else.
 fn paying(row: Str, start_costs: [StartCost], shape: Shape = :straight) -> Puzzle {
@@ -94,4 +96,45 @@ test "start costs' states count towards the limit, even with no rules" {
   puzzle = paying(".....", [start("W", 1)], shape)
   expect filler.fill(puzzle, max_states: needed) == filler.fill(puzzle)
   expect filler.fill(puzzle, max_states: needed - 1) fails TooManyStates { .. }
+}
+
+test "each run pays its start cost once, on every short row" {
+  symbols: List<Text> = ["a", "b", "c"]
+  start_costs = [
+    StartCost { symbols: ["a", "b"], amount: 1 },
+    StartCost { symbols: ["a"], amount: 10 },
+  ]
+  shape = each(Shape.all)
+  for row in all_rows(symbols, each(0..=6)) {
+    puzzle = Puzzle { symbols, known: row.map(symbol => some(symbol)), shape, start_costs }
+    expect filler.fill(puzzle).cheapest == Completion { symbols: row, cost: cost_of(row, puzzle) }
+  }
+}
+
+test "a thousand start costs on a straight row only need a state for each symbol" {
+  symbols = List.filled_by(10, number => "{number}")
+  start_costs = List.filled_by(1000, n => StartCost { symbols: [symbols[n % 10]], amount: -1 })
+  puzzle = Puzzle { symbols, known: List.filled(20, none), start_costs }
+  answer = filler.fill(puzzle, max_states: 20 * 10)
+  expect answer.cheapest?.symbols.join("") == "01".repeat(10)
+  expect answer.cheapest?.cost == -20 * 100
+}
+
+test "a long circle that's paid for each start has as many as will fit" {
+  start_costs = [StartCost { symbols: ["N"], amount: -1 }]
+  (shape, starts): (Shape, Int) = each((:straight, 5001), (:circular, 5000))
+  answer = filler.fill(Puzzle { ..open_row("NR", 10_001, shape, []), start_costs })
+  expect answer.cheapest?.cost == -starts
+  expect answer.count == Nat.from_u64(2).pow(10_001)
+}
+
+// Any of the symbols may be the one that the circle does without.
+test "start costs that would need a trillion states in a circle are refused early" {
+  symbols = List.filled_by(40, number => "{number}")
+  start_costs = symbols.map(left_out => {
+    StartCost { symbols: symbols.filter(symbol => symbol != left_out), amount: 1 }
+  })
+
+  puzzle = Puzzle { symbols, known: List.filled(40, none), shape: :circular, start_costs }
+  expect filler.fill(puzzle, max_states: 10_000) fails filler.TooManyStates { .. }
 }
