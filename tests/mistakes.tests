@@ -1,15 +1,29 @@
 // Which puzzles are refused for a mistake, and what the failure says. A mistake that only one kind
 // of rule or cost can have is also in that kind's file.
-import filler { Cost, Mistake, Puzzle }
+import filler { Cost, Mistake, Puzzle, StartCost }
 import random
 import ./support/checks { expect_as_the_model_says }
 import ./support/drawing { random_puzzle, slip }
-import ./support/helpers { refusal, straight }
+import ./support/helpers { cells, puzzle_of, refusal, straight }
 import ./support/model { mistakes }
 
 test "repeated and misspelled symbols are refused" {
   expect filler.fill(Puzzle { symbols: ["D", "N", "D"], known: [] }) fails :repeated_symbol("D")
   expect filler.fill(straight("D.X")) fails :unknown_symbol("X")
+}
+
+test "a caller can check a puzzle without filling it, and find a symbol's number" {
+  hopeless = Puzzle {
+    ..puzzle_of("WR", "WW.W.", [:total(["W"], min: 2, max: 2)]),
+    start_costs: [StartCost { symbols: ["W"], amount: 3 }],
+  }
+
+  expect hopeless.check() succeeds
+  expect hopeless.number_of("R") == 1
+
+  misspelled = Puzzle { ..hopeless, known: cells("X") }
+  expect misspelled.check() fails :unknown_symbol("X")
+  expect filler.fill(misspelled) fails :unknown_symbol("X")
 }
 
 test "each failure says what's wrong" {

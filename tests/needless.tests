@@ -1,8 +1,8 @@
 // A window costs no states if the totals leave it nothing to forbid.
-import filler { Puzzle, Rule, Shape }
+import filler { Puzzle, Rule, Shape, StartCost }
 import random
 import ./support/drawing { random_group, random_limits }
-import ./support/helpers { count, least_limit, open_row, sample_limit }
+import ./support/helpers { count, least_limit, open_row, puzzle_of, sample_limit, summary }
 import ./support/model { all_rows, obeys }
 
 const eight_in_28: Rule = :window_total(["N"], width: 28, min: 0, max: 8)
@@ -19,6 +19,23 @@ test "a year with no nights is all rests, whatever its window allows" {
 
 test "a year with four nights is answered under a window that allows eight" {
   expect count(nights(364, :straight, 4, eight_in_28), sample_limit) == "727508146"
+}
+
+test "a total on other symbols, or on a larger group, can make a window needless" {
+  total: Rule = each(:total(["R"], min: 360, max: none), :total(["L", "N"], min: 0, max: 4))
+  puzzle = open_row("LNR", 364, :straight, [eight_in_28, total])
+  expect count(puzzle, sample_limit) == "11575556721"
+  expect least_limit(puzzle) == 1804
+  expect least_limit(Puzzle { ..puzzle, rules: [total] }) == 1804
+}
+
+test "a window that no row could break needs no states, though a start cost still does" {
+  puzzle = puzzle_of("WR", ".....", [:window_total(["W"], width: 3, min: 0, max: 3)])
+  expect count(puzzle, max_states: 0) == "32"
+
+  charged = Puzzle { ..puzzle, start_costs: [StartCost { symbols: ["R"], amount: -1 }] }
+  expect least_limit(charged) == 9
+  expect summary(charged) == "32 RWRWR -3"
 }
 
 test "a window that goes round a circle several times can forbid more than its total" {

@@ -87,6 +87,17 @@ test "no two rules need a different limit when they swap places" {
   }
 }
 
+// A ban that nothing can obey needs one state if it goes first, and any other needs one a position.
+test "tied chosen totals go by one list of their positions and then their limits" {
+  harmless: Rule = :chosen_total(["a"], [0, 2], min: 0, max: 0)
+
+  // The hopeless rule's min is compared with the harmless one's position 2.
+  (min, needed): (Size, Size) = each((2, 1), (3, 5))
+  hopeless: Rule = :chosen_total(["a"], [0], min, max: none)
+  expect least_limit(open_row("ab", 5, :straight, [harmless, hopeless])) == needed
+  expect least_limit(open_row("ab", 5, :straight, [hopeless, harmless])) == needed
+}
+
 // One fixed order isn't enough, since it could be a bad one.
 test "a tight total keeps the states few, wherever it's listed among looser ones" (seed: u64) {
   var rng = random.new(seed)

@@ -1,7 +1,7 @@
 // Costs for starting a run.
 import big { Nat }
 import filler { Completion, Cost, Puzzle, Shape, StartCost, TooManyStates }
-import ./support/helpers { letters, open_row, possible, puzzle_of, summary }
+import ./support/helpers { least_limit, letters, open_row, possible, puzzle_of, summary }
 import ./support/model { all_rows, cost_of }
 
 // A row of W and R that has these start costs, and nothing else.
@@ -41,6 +41,13 @@ test "a start cost may be negative, or as large as an Int" {
   expect summary(paying("....", [start("W", -2)])) == "16 WWRW -4"
   expect summary(paying("", [start("W", -2)], each(Shape.all))) == "1  0"
   expect summary(paying("WRWRW", [start("W", Int.max_value())])) == "1 WRWRW 27670116110564327421"
+}
+
+test "the largest start costs and the smallest costs add up exactly" {
+  start_costs = [start("W", Int.max_value()), start("W", Int.max_value()), start("WR", 1)]
+  costs = [Cost { symbol: "W", amount: Int.min_value() }]
+  expect summary(Puzzle { ..paying("WWWW", start_costs, each(Shape.all)), costs })
+    == "1 WWWW -18446744073709551617"
 }
 
 test "a start cost joins up a circle's runs" {
@@ -96,6 +103,22 @@ test "start costs' states count towards the limit, even with no rules" {
   puzzle = paying(".....", [start("W", 1)], shape)
   expect filler.fill(puzzle, max_states: needed) == filler.fill(puzzle)
   expect filler.fill(puzzle, max_states: needed - 1) fails TooManyStates { .. }
+}
+
+test "a limit that passes the rules can still refuse a start cost" {
+  puzzle = with_quota(paying(".....", [start("W", 3)]), 2, [])
+  expect least_limit(Puzzle { ..puzzle, start_costs: [] }) == 11
+  expect least_limit(puzzle) == 16
+  expect summary(puzzle) == "10 WWRRR 3"
+}
+
+test "a start cost adds no states once there's no completion" {
+  puzzle = with_quota(paying("WW.W.", [start("W", 3)]), 2, [])
+  answer = filler.fill(puzzle)
+  expect answer.count.is_zero() and answer.cheapest is none
+  expect answer.possible.map(symbols => symbols.size) == [0, 0, 0, 0, 0]
+  expect least_limit(puzzle) == 4
+  expect least_limit(Puzzle { ..puzzle, start_costs: [] }) == 4
 }
 
 test "each run pays its start cost once, on every short row" {
