@@ -1,10 +1,11 @@
 // Builds the graph of a puzzle's completions, where symbols go by their numbers.
 import ./graph { Graph, keeps_known, widest }
 import ./meaning {
-  are_marked_from, factor, is_completion, is_filled_in, is_marked, is_sound, is_well_formed, marks,
-  most_width, obeys, runs_are_followed, is_within, stretches_fit, window_factor,
+  are_marked_from, factor, is_completion, is_filled_in, is_marked, is_sound, is_well_formed,
+  is_within, most_width, obeys, runs_are_followed, stretches_fit, window_factor,
 }
 import ./needless { follows_from_totals, is_needless }
+import ./numbering { is_numbered, members, spelled }
 import ./order { in_order }
 import ./puzzle { Puzzle, Rule, Shape }
 import ./rules/after_run { AfterTracker }
@@ -16,7 +17,7 @@ import ./rules/total { TotalTracker }
 import ./rules/window_total {
   WindowTracker, circle_is_judged, memories_are_few, straight_row_is_judged,
 }
-import ./unroll { TooManyStates, Tracker, is_short_of, unroll }
+import ./unroll { TooManyStates, is_short_of, unroll }
 
 part proofs/completions
 
@@ -217,25 +218,7 @@ fn with_windows(
   unroll(unjoined, max_states, across)
 }
 
-// Says, for each of the puzzle's symbols, whether it's in the group.
-pub fn members(group: [Text], puzzle: Puzzle) -> List<Bool> {
-  claim result.size == puzzle.symbols.size
-  claim every row: List<Size> {
-    if is_numbered(puzzle, row) { marks_of(row, result) == marks(spelled(puzzle, row), group) }
-  }
-
-  puzzle.symbols.map(symbol => group.has(symbol))
-}
-
 // The claims are written in these terms.
-
-pub spec fn spelled(puzzle: Puzzle, row: [Size]) -> [Text] {
-  row.map(number => if number < puzzle.symbols.size { puzzle.symbols[number] } else { "" })
-}
-
-pub spec fn is_numbered(puzzle: Puzzle, row: [Size]) -> Bool {
-  every number in row { number < puzzle.symbols.size }
-}
 
 spec fn is_allowed(puzzle: Puzzle, rules: [Rule], row: [Size]) -> Bool {
   row.size == puzzle.known.size

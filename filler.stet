@@ -7,15 +7,16 @@ pub module
 must not panic
 
 import big { Nat }
-import ./completions { completions, is_graph_of, is_numbered, spelled }
+import ./completions { completions, is_graph_of }
 import ./graph {
-  Graph, Prices, are_priced, are_within, has_at_most, is_no_later, largest_price, paths, price_of,
-  reached, widest,
+  Graph, Prices, are_priced, has_at_most, is_no_later, largest_price, paths, price_of, reached,
+  widest,
 }
 import ./meaning {
   charge, cost_count, cost_of, most_width, start_factor, count_from, enough_states, full_cost,
   has_mistake, is_completion, is_well_formed,
 }
+import ./numbering { is_numbered, numbered, spelled }
 import ./puzzle as puzzles
 import ./starts { Priced, with_start_costs }
 import ./unroll { is_short_of }

@@ -1,7 +1,7 @@
 // Finds the windows that a puzzle's totals leave nothing to forbid. Those needn't be unrolled,
 // which could take far more states than the totals do.
-import ./completions { is_numbered, members, spelled }
 import ./meaning { is_marked, is_sound, is_within, marks_in, obeys, stretches_fit }
+import ./numbering { is_numbered, members, spelled }
 import ./puzzle { Puzzle, Rule, Shape }
 import ./rules/proofs/marks { are_opposite, first_turn_is_counted, marks_of }
 

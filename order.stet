@@ -1,6 +1,6 @@
 // Chooses the order in which a puzzle's rules are unrolled. Any order gives the same rows, but the
 // graphs along the way can be far larger in one than in another.
-import ./completions { members }
+import ./numbering { members }
 import ./puzzle { Puzzle, Rule }
 
 pub fn in_order(rules: [Rule], puzzle: Puzzle) -> List<Rule> {

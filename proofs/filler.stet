@@ -1,10 +1,6 @@
 // The lemmas behind the claims in filler.stet.
 part of filler
 
-spec fn numbered(puzzle: Puzzle, row: [Text]) -> [Size] {
-  row.map(symbol => Size(puzzle.symbols.find(symbol) else 0))
-}
-
 proof fn completion_is_path(puzzle: Puzzle, graph: Graph, row: List<Text>) {
   require is_graph_of(puzzle, graph), is_completion(puzzle, row)
   claim spelled(puzzle, numbered(puzzle, row)) == row
