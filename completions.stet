@@ -2,7 +2,7 @@
 import ./graph { Graph, keeps_known, widest }
 import ./meaning {
   are_marked_from, factor, is_completion, is_filled_in, is_marked, is_sound, is_well_formed,
-  is_within, most_width, obeys, runs_are_followed, stretches_fit, window_factor,
+  most_width, obeys, runs_are_followed,
 }
 import ./needless { follows_from_totals, is_needless }
 import ./numbering { is_numbered, members, spelled }
@@ -14,9 +14,7 @@ import ./rules/never_next { NeighborTracker }
 import ./rules/proofs/marks as scanning { marks_of }
 import ./rules/run_length { RunTracker }
 import ./rules/total { TotalTracker }
-import ./rules/window_total {
-  WindowTracker, circle_is_judged, memories_are_few, straight_row_is_judged,
-}
+import ./rules/window_total { with_windows }
 import ./unroll { TooManyStates, is_short_of, unroll }
 
 part proofs/completions
@@ -156,66 +154,6 @@ fn with_rule(graph: Graph, rule: Rule, puzzle: Puzzle, max_states: Size?) -> Gra
       unroll(graph, max_states, tracker)
     }
   }
-}
-
-// Returns the graph of the rows whose stretches are all within these limits too.
-fn with_windows(
-  graph: Graph,
-  group: [Bool],
-  width: Size,
-  min: Size,
-  max: Size?,
-  shape: Shape,
-  max_states: Size?,
-) -> Graph fails TooManyStates {
-  proved require width >= 1, min <= width, is_within(min, 0, max)
-  proved require every layer in graph.layers { layer.next.size == group.size }
-
-  spec most_wide = widest(graph.layers) * window_factor(width, shape)
-  claim if fails refusal {
-    is_short_of(refusal, max_states, graph.layers.size * most_wide)
-  }
-
-  claim if succeeds { widest(result.layers) <= most_wide }
-  claim if succeeds {
-    result.layers.size == graph.layers.size
-      and every layer in result.layers { layer.next.size == group.size }
-  }
-
-  claim if succeeds {
-    every row: List<Size> {
-      result.has(row)
-        == (graph.has(row) and stretches_fit(marks_of(row, group), shape, width, min, max))
-    }
-  }
-
-  tracker = WindowTracker.new(group, width, min, max, graph.layers.size, shape)
-  across = tracker.across_join()
-  proof memories_are_few(tracker, across, width, min, max, shape)
-  prove every row: List<Size> {
-    if row.size == graph.layers.size {
-      stretches_fit(marks_of(row, group), shape, width, min, max)
-        == (tracker.allows(row) and (shape is :straight or across.allows(row)))
-    }
-  } by {
-    if shape is :straight {
-      straight_row_is_judged(tracker, marks_of(row, group), width, min, max)
-    } else {
-      circle_is_judged(tracker, across, marks_of(row, group), width, min, max)
-    }
-  }
-
-  unjoined = unroll(graph, max_states, tracker)
-  if shape is :straight { return unjoined }
-  proof factors_fit(
-    graph.layers.size,
-    widest(graph.layers),
-    tracker.memory_count(),
-    across.memory_count(),
-    widest(unjoined.layers),
-    window_factor(width, shape),
-  )
-  unroll(unjoined, max_states, across)
 }
 
 // The claims are written in these terms.

@@ -99,10 +99,3 @@ proof fn fewer_rests_are_no_wider(
   product_grows(earned * pairs, pairs, (count + 1) * all_pairs, all_pairs)
   prove tracker.memory_count() <= most
 }
-
-// A graph that has been widened by one factor, and is about to be by another, stays within `most`.
-proof fn factors_fit(length: Size, width: Int, first: Int, second: Int, wider: Int, most: Int) {
-  require width >= 0, second >= 0, wider <= width * first, first * second <= most
-  claim wider * second <= width * most
-  claim length * (wider * second) <= length * (width * most)
-}

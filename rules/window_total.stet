@@ -5,18 +5,19 @@
 // On a straight row those are 1 and 0. A stretch that crosses the join is the other way round: it
 // holds all of the row but a window. So a circle takes two trackers, and each full turn that a
 // stretch makes adds 1 to all of their weights.
-import ../meaning { is_marked, is_within, marks_in, stretches_fit }
+import ../graph { Graph, widest }
+import ../meaning { is_within, marks_in, stretches_fit, window_factor }
 import ./proofs/marks { first_turn_is_counted, marks_before, marks_of, stretch_repeats }
 import ../puzzle { Shape }
-import ../unroll { Tracker }
+import ../unroll { TooManyStates, Tracker, is_short_of, unroll }
 
 part proofs/window_total, proofs/stretches
 
 // How many more of a stretch's positions have to be in the group, and how many have to be outside
 // it. Unlike a plain count, this is the same for all the rows that can no longer miss a limit.
-pub data Need { marked: Size, unmarked: Size }
+data Need { marked: Size, unmarked: Size }
 
-pub data WindowTracker {
+data WindowTracker {
   group: List<Bool>,
   // What each stretch needs before anything has been read.
   wanted: Need,
@@ -27,8 +28,69 @@ pub data WindowTracker {
   length: Size,
 } where span <= length
 
+// Returns the graph of the rows whose stretches are all within these limits too. A straight row
+// takes one pass, and a circle takes a second for the stretches that cross the join.
+pub fn with_windows(
+  graph: Graph,
+  group: [Bool],
+  width: Size,
+  min: Size,
+  max: Size?,
+  shape: Shape,
+  max_states: Size?,
+) -> Graph fails TooManyStates {
+  proved require width >= 1, min <= width, is_within(min, 0, max)
+  proved require every layer in graph.layers { layer.next.size == group.size }
+
+  spec most_wide = widest(graph.layers) * window_factor(width, shape)
+  claim if fails refusal {
+    is_short_of(refusal, max_states, graph.layers.size * most_wide)
+  }
+
+  claim if succeeds { widest(result.layers) <= most_wide }
+  claim if succeeds {
+    result.layers.size == graph.layers.size
+      and every layer in result.layers { layer.next.size == group.size }
+  }
+
+  claim if succeeds {
+    every row: List<Size> {
+      result.has(row)
+        == (graph.has(row) and stretches_fit(marks_of(row, group), shape, width, min, max))
+    }
+  }
+
+  tracker = WindowTracker.new(group, width, min, max, graph.layers.size, shape)
+  across = tracker.across_join()
+  proof memories_are_few(tracker, across, width, min, max, shape)
+  prove every row: List<Size> {
+    if row.size == graph.layers.size {
+      stretches_fit(marks_of(row, group), shape, width, min, max)
+        == (tracker.allows(row) and (shape is :straight or across.allows(row)))
+    }
+  } by {
+    if shape is :straight {
+      straight_row_is_judged(tracker, marks_of(row, group), width, min, max)
+    } else {
+      circle_is_judged(tracker, across, marks_of(row, group), width, min, max)
+    }
+  }
+
+  unjoined = unroll(graph, max_states, tracker)
+  if shape is :straight { return unjoined }
+  proof factors_fit(
+    graph.layers.size,
+    widest(graph.layers),
+    tracker.memory_count(),
+    across.memory_count(),
+    widest(unjoined.layers),
+    window_factor(width, shape),
+  )
+  unroll(unjoined, max_states, across)
+}
+
 // Tracks the stretches that don't cross a join, other than by whole turns.
-pub fn WindowTracker.new(
+fn WindowTracker.new(
   group: [Bool],
   width: Size,
   min: Size,
@@ -52,7 +114,7 @@ pub fn WindowTracker.new(
 }
 
 // Tracks the rest of a circle's stretches.
-pub fn WindowTracker.across_join(self) -> WindowTracker {
+fn WindowTracker.across_join(self) -> WindowTracker {
   claim result.is_reverse_of(self)
 
   WindowTracker {
@@ -66,7 +128,7 @@ pub fn WindowTracker.across_join(self) -> WindowTracker {
 // A memory has a Need for each window from `oldest_start` to `newest_start`. The rest of the row
 // counts alike for all the windows that have ended, so the first Need is the greatest of theirs.
 // The last one is shared by all the windows that have yet to start.
-pub WindowTracker is Tracker {
+WindowTracker is Tracker {
   spec fn is_for(self, length: Int) -> Bool { length == @length }
 
   spec fn can_read(self, at: Int, symbol: Int) -> Bool { at < @length and symbol < @group.size }

@@ -1,7 +1,7 @@
 // Why a rule's WindowTrackers judge the stretches that meaning.stet describes.
 part of window_total
 
-pub spec fn WindowTracker.is_set_for(
+spec fn WindowTracker.is_set_for(
   self,
   width: Size,
   least: Size,
@@ -23,7 +23,7 @@ pub spec fn WindowTracker.is_set_for(
     }
 }
 
-pub spec fn WindowTracker.is_reverse_of(self, other: WindowTracker) -> Bool {
+spec fn WindowTracker.is_reverse_of(self, other: WindowTracker) -> Bool {
   @group == other.group
     and @wanted == other.wanted
     and @length == other.length
@@ -114,7 +114,7 @@ proof fn gap_is_stretch(
   prove across.tally(marks, true, gap) + across.tally(marks, false, gap) == width
 }
 
-pub proof fn straight_row_is_judged(
+proof fn straight_row_is_judged(
   tracker: WindowTracker,
   marks: [Bool],
   width: Size,
@@ -140,7 +140,7 @@ pub proof fn straight_row_is_judged(
   }
 }
 
-pub proof fn circle_is_judged(
+proof fn circle_is_judged(
   tracker: WindowTracker,
   across: WindowTracker,
   marks: [Bool],
@@ -177,7 +177,7 @@ pub proof fn circle_is_judged(
 }
 
 // The first tracker's memory depends on at most `width` marks, and the second's on twice as many.
-pub proof fn memories_are_few(
+proof fn memories_are_few(
   tracker: WindowTracker,
   across: WindowTracker,
   width: Size,
@@ -190,4 +190,11 @@ pub proof fn memories_are_few(
   claim if shape is :circular {
     tracker.memory_count() * across.memory_count() <= 1 << (3 * width)
   }
+}
+
+// A graph that has been widened by one factor, and is about to be by another, stays within `most`.
+proof fn factors_fit(length: Size, width: Int, first: Int, second: Int, wider: Int, most: Int) {
+  require width >= 0, second >= 0, wider <= width * first, first * second <= most
+  claim wider * second <= width * most
+  claim length * (wider * second) <= length * (width * most)
 }

@@ -37,7 +37,7 @@ spec fn WindowTracker.worst_lack(self, marks: [Bool], side: Bool, start: Int) ->
   }
 }
 
-pub spec fn WindowTracker.all_are_met(self, marks: [Bool]) -> Bool {
+spec fn WindowTracker.all_are_met(self, marks: [Bool]) -> Bool {
   every start in 0..=@length - @span {
     @lack(marks, true, start) == 0 and @lack(marks, false, start) == 0
   }
