@@ -1,8 +1,7 @@
 // Builds the graph of a puzzle's completions, where symbols go by their numbers.
 import ./graph { Graph, keeps_known, widest }
 import ./meaning {
-  are_marked_from, factor, is_completion, is_filled_in, is_marked, is_sound, is_well_formed,
-  most_width, obeys, runs_are_followed,
+  factor, is_completion, is_filled_in, is_sound, is_well_formed, most_width, obeys,
 }
 import ./needless { follows_from_totals, is_needless }
 import ./numbering { is_numbered, members, spelled }
@@ -106,47 +105,28 @@ fn with_rule(graph: Graph, rule: Rule, puzzle: Puzzle, max_states: Size?) -> Gra
   length = graph.layers.size
   shape = puzzle.shape
   match rule {
-    :run_length(symbols, min, max) => unroll(graph, max_states, RunTracker {
-      group: members(symbols, puzzle),
-      min,
-      max,
-      length,
-      shape,
-    })
+    :run_length(symbols, min, max) => {
+      tracker = RunTracker { group: members(symbols, puzzle), min, max, length, shape }
+      unroll(graph, max_states, tracker)
+    }
     :after_run(symbols, from_length, then, count) => {
-      tracker = AfterTracker {
-        nights: members(symbols, puzzle),
-        long_run: max(from_length, 1),
-        rests: members(then, puzzle),
-        earned: min(count, length),
-        length,
+      (nights, rests) = (members(symbols, puzzle), members(then, puzzle))
+      tracker = AfterTracker.new(nights, from_length, rests, count, length, shape)
+      unroll(graph, max_states, tracker)
+    }
+    :never_next(first, second) => {
+      tracker = NeighborTracker {
+        first: members(first, puzzle),
+        second: members(second, puzzle),
         shape,
       }
 
-      prove every row: List<Size> {
-        if is_numbered(puzzle, row) and row.size == length {
-          tracker.allows(row) == obeys(spelled(puzzle, row), rule, shape)
-        }
-      } by {
-        one_turn_is_enough(
-          marks_of(row, tracker.nights),
-          from_length,
-          marks_of(row, tracker.rests),
-          count,
-          shape,
-        )
-      }
-
-      proof fewer_rests_are_no_wider(tracker, rule, from_length, count, widest(graph.layers))
       unroll(graph, max_states, tracker)
     }
-    :never_next(first, second) => unroll(graph, max_states, NeighborTracker {
-      first: members(first, puzzle),
-      second: members(second, puzzle),
-      shape,
-    })
-    :total(symbols, min, max) =>
-      unroll(graph, max_states, TotalTracker { group: members(symbols, puzzle), min, max, length })
+    :total(symbols, min, max) => {
+      tracker = TotalTracker { group: members(symbols, puzzle), min, max, length }
+      unroll(graph, max_states, tracker)
+    }
     :window_total(symbols, width, min, max) =>
       with_windows(graph, members(symbols, puzzle), width, min, max, shape, max_states)
     :chosen_total(symbols, positions, min, max) => {

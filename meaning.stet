@@ -273,14 +273,16 @@ pub spec fn factor(rule: Rule, shape: Shape) -> Int {
       lengths = (max else min) + 1
       if shape is :circular { (lengths + 1) * lengths } else { lengths }
     }
-    :after_run(_, from_length, _, count) => {
-      pairs = (count + 1) * (max(from_length, 1) + 1)
-      if shape is :circular { (count + 1) * pairs * pairs } else { pairs }
-    }
+    :after_run(_, from_length, _, count) => after_run_factor(from_length, count, shape)
     :never_next(_, _) => if shape is :circular { 4 } else { 2 }
     :total(_, min, max) | :chosen_total(_, _, min, max) => (max else min) + 1
     :window_total(_, width, _, _) => window_factor(width, shape)
   }
+}
+
+pub spec fn after_run_factor(from_length: Size, count: Size, shape: Shape) -> Int {
+  pairs = (count + 1) * (max(from_length, 1) + 1)
+  if shape is :circular { (count + 1) * pairs * pairs } else { pairs }
 }
 
 pub spec fn window_factor(width: Size, shape: Shape) -> Int {

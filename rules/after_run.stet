@@ -1,6 +1,6 @@
 // Tracks that each long enough run of one group is followed by some symbols of another. The
 // comments call them nights and rests, though the two groups may overlap.
-import ../meaning { are_marked_from, is_marked, is_run, runs_are_followed }
+import ../meaning { after_run_factor, are_marked_from, is_marked, is_run, runs_are_followed }
 import ./proofs/marks {
   end_has_run, marks_of, run_before, run_ended_by, run_from, run_has_end, turn_changes_nothing,
 }
@@ -38,6 +38,38 @@ pub data Opening {
   nights: Size = 0,
   // Whether those nights lack a rest, should the nights at the end make them into a long run.
   is_unrested: Bool = false,
+}
+
+pub fn AfterTracker.new(
+  take nights: List<Bool>,
+  from_length: Size,
+  take rests: List<Bool>,
+  count: Size,
+  length: Size,
+  shape: Shape,
+) -> AfterTracker {
+  claim result.nights == nights, result.rests == rests, result.length == length
+  claim result.memory_count() <= after_run_factor(from_length, count, shape)
+  claim every row: List<Size> {
+    if row.size == length {
+      result.allows(row)
+        == runs_are_followed(marks_of(row, nights), from_length, marks_of(row, rests), count, shape)
+    }
+  } by {
+    one_turn_is_enough(marks_of(row, nights), from_length, marks_of(row, rests), count, shape)
+  }
+
+  tracker = AfterTracker {
+    nights,
+    long_run: max(from_length, 1),
+    rests,
+    earned: min(count, length),
+    length,
+    shape,
+  }
+
+  proof fewer_rests_are_no_wider(tracker, from_length, count)
+  tracker
 }
 
 pub AfterTracker is Tracker {

@@ -207,3 +207,49 @@ proof fn two_digits(high: Int, low: Int, other_high: Int, other_low: Int, count:
     high == other_high and low == other_low
   }
 }
+
+proof fn one_turn_covers_all(then: [Bool], shape: Shape, from: Int, count: Int) {
+  require from >= 0, count >= then.size > 0
+  claim are_marked_from(then, shape, from, count) == are_marked_from(then, shape, from, then.size)
+
+  if shape is :circular and are_marked_from(then, shape, from, then.size) {
+    prove every at in from..from + count { is_marked(then, shape, at) } by {
+      prove is_marked(then, shape, from + (at - from).floor_mod(then.size))
+    }
+  }
+}
+
+proof fn one_turn_is_enough(
+  marks: [Bool],
+  from_length: Size,
+  then: [Bool],
+  count: Size,
+  shape: Shape,
+) {
+  require marks.size == then.size
+  claim runs_are_followed(marks, from_length, then, count, shape)
+    == runs_are_followed(marks, max(from_length, 1), then, min(count, then.size), shape)
+
+  if count > then.size > 0 {
+    prove every from in 0..2 * then.size {
+      are_marked_from(then, shape, from, count) == are_marked_from(then, shape, from, then.size)
+    } by {
+      one_turn_covers_all(then, shape, from, count)
+    }
+  }
+}
+
+proof fn product_grows(a: Int, b: Int, more_a: Int, more_b: Int) {
+  require 0 <= a <= more_a, 0 <= b <= more_b
+  claim 0 <= a * b <= more_a * more_b
+}
+
+// The tracker's count of rests stops at the row's length, and the rule's doesn't.
+proof fn fewer_rests_are_no_wider(tracker: AfterTracker, from_length: Size, count: Size) {
+  require tracker.long_run == max(from_length, 1), tracker.earned <= count
+  claim tracker.memory_count() <= after_run_factor(from_length, count, tracker.shape)
+
+  (runs, earned) = (tracker.long_run + 1, tracker.earned + 1)
+  (pairs, all_pairs) = (earned * runs, (count + 1) * runs)
+  product_grows(earned * pairs, pairs, (count + 1) * all_pairs, all_pairs)
+}
