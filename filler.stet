@@ -8,17 +8,16 @@ must not panic
 
 import big { Nat }
 import ./completions { completions, is_graph_of }
-import ./graph {
-  Graph, Prices, are_priced, has_at_most, is_no_later, largest_price, paths, price_of, reached,
-  widest,
-}
+import ./graph { Graph, has_at_most, paths, reached, widest }
 import ./meaning {
   charge, cost_count, cost_of, most_width, start_factor, count_from, enough_states, full_cost,
   has_mistake, is_completion, is_well_formed,
 }
 import ./numbering { is_numbered, numbered, spelled }
+import ./pricing/cheapest as search { cheapest_route, is_no_later }
+import ./pricing/prices as pricing { Priced, Prices, are_priced, largest_price, price_of }
 import ./puzzle as puzzles
-import ./starts { Priced, with_start_costs }
+import ./starts { with_start_costs }
 import ./unroll { is_short_of }
 
 part proofs/filler
@@ -164,7 +163,7 @@ fn cheapest(graph: Graph, take table: Prices, puzzle: Puzzle) -> Completion? {
     }
   }
 
-  route = try graph.cheapest(table)
+  route = try cheapest_route(graph, table)
   symbols = route.symbols.map(number => puzzle.symbols[number])
   best = Completion { symbols, cost: route.cost }
   proof ties_are_spelled(puzzle, route.symbols, best)

@@ -212,176 +212,6 @@ fn Layer.ways_from(self, node: Size, following: [Nat]) -> Nat {
   total
 }
 
-// What each symbol costs at each position. That may also depend on the node that its edge leaves.
-pub type Prices = by_position(List<List<i128>>) | by_node(List<NodePrices>)
-
-// A node's prices are `lists[list_of[node]]`. Most nodes share theirs, which saves a lot of memory.
-pub data NodePrices { lists: List<List<i128>>, list_of: List<u32> }
-
-// Says which of the position's lists of prices is this node's.
-pub fn Prices.list_of(self, at: Size, node: Size) -> u32 {
-  proved require @has_node(at, node)
-  claim @has_list(at, result), @listed(at, result) == @leaving(at, node)
-
-  match self {
-    :by_position(_) => 0
-    :by_node(layers) => layers[at].list_of[node]
-  }
-}
-
-// Returns one of the position's lists, which has a price for each symbol.
-pub fn Prices.list(self, at: Size, number: u32) -> [i128] {
-  proved require @has_list(at, number)
-  claim result == @listed(at, number)
-
-  match self {
-    :by_position(lists) => lists[at]
-    :by_node(layers) => layers[at].lists[number]
-  }
-}
-
-pub data Route { symbols: List<Size>, cost: i128 }
-
-// The first edge of the cheapest way from a node to the end, and what all of that way costs.
-data Choice { symbol: Size, cost: i128 }
-
-// Returns the cheapest row, given the prices of the edges. Of several that cost the same,
-// it's the one with the lower symbol where they first differ.
-pub fn Graph.cheapest(self, prices: Prices) -> Route? {
-  proved require are_priced(@layers, prices, largest_price(@layers.size))
-
-  claim if result is some(route) {
-    @has(route.symbols) and route.cost == price_of(@layers, @start, prices, route.symbols)
-  }
-
-  claim every row: List<Size> {
-    if @has(row) {
-      result is some(route) and route.cost <= price_of(@layers, @start, prices, row)
-    }
-  }
-
-  claim every row: List<Size> {
-    if @has(row)
-        and result is some(route)
-        and route.cost == price_of(@layers, @start, prices, row) {
-      is_no_later(route.symbols, row)
-    }
-  }
-
-  prove every row: List<Size> {
-    if @has(row) { @start is not none }
-  } by {
-    stays_on_path(@layers, @start, row, 0)
-  }
-
-  start = try @start
-  proof graph_is_linked(self)
-  spec most = largest_price(@layers.size)
-  var costs: List<i128> = [0], best_symbols = List.filled(@layers.size, List<Size>())
-  spec var history = range_list(0, @layers.size + 1).map(_ => costs)
-  for at, layer in reverse @layers {
-    invariant history.size == @layers.size + 1, best_symbols.size == @layers.size
-    invariant history[at] == costs, history[@layers.size] == [0]
-    invariant costs.size == width_at(@layers, at, 1)
-    invariant are_within(costs, (@layers.size - at) * most)
-    invariant every i in at..@layers.size {
-      are_best(@layers[i], i, prices, history[i + 1], history[i], best_symbols[i])
-    }
-
-    proof one_more_price_fits(layer, prices, costs, @layers.size, at)
-    choices = layer.best_choices(at, prices, costs)
-    costs = choices.map(choice => choice.cost)
-    best_symbols[at] = choices.map(choice => choice.symbol)
-    spec history = history.with_item_at(at, costs)
-  }
-
-  // Every node now has its best symbol, so following those from the start is cheapest.
-  prove are_all_best(@layers, prices, history, best_symbols)
-  var symbols = List<Size>(), node = start
-  for at, layer in @layers {
-    invariant symbols.size == at, reached(@layers, start, symbols) == node
-    invariant node < history[at].size
-    invariant price_of(@layers, start, prices, symbols) + history[at][node] == costs[start]
-    invariant follows_choices(@layers, start, best_symbols, symbols)
-
-    prove are_best(layer, at, prices, history[at + 1], history[at], best_symbols[at])
-    prove node < best_symbols[at].size and node < layer.width
-    symbol = best_symbols[at][node]
-    symbols.push(symbol)
-    node = layer.follow(node, symbol)
-  }
-
-  prove every row: List<Size> {
-    if @has(row) { costs[start] <= price_of(@layers, start, prices, row) }
-  } by {
-    none_is_cheaper(@layers, start, prices, history, best_symbols, row)
-  }
-
-  prove every row: List<Size> {
-    if @has(row) and costs[start] == price_of(@layers, start, prices, row) {
-      is_no_later(symbols, row)
-    }
-  } by {
-    tie_is_won(@layers, start, prices, history, best_symbols, symbols, row)
-  }
-
-  Route { symbols, cost: costs[start] }
-}
-
-fn Layer.follow(self, node: Node, symbol: Size) -> Node {
-  proved require @step(node, symbol) is not none
-  claim @step(node, symbol) == result
-
-  @next[symbol][node] else panic("a chosen symbol has an edge")
-}
-
-// Returns the best choice from each node of this layer, which reads the given position.
-fn Layer.best_choices(self, at: Size, prices: Prices, following: [i128]) -> List<Choice> {
-  proved require @leads_within(following.size)
-  proved require every node in 0..@width {
-    (any edges in @next { edges[node] is not none })
-      and prices.has_node(at, node)
-      and prices.leaving(at, node).size == @next.size
-      and sums_fit(prices.leaving(at, node), following)
-  }
-
-  claim result.size == @width
-  claim every node, choice in result {
-    is_best(self, node, prices.leaving(at, node), following, choice.symbol, choice.cost, @next.size)
-  }
-
-  // The match is outside the loops, so that prices by position cost no more than a plain table.
-  match prices {
-    :by_position(lists) => List.filled_by(@width, node => @best_from(node, lists[at], following))
-    :by_node(layers) => List.filled_by(@width, node => {
-      @best_from(node, layers[at].lists[layers[at].list_of[node]], following)
-    })
-  }
-}
-
-// Takes the least cost of reaching the end from each node of the following layer.
-fn Layer.best_from(self, node: Size, prices: [i128], following: [i128]) -> Choice {
-  proved require node < @width, any edges in @next { edges[node] is not none }
-  proved require @leads_within(following.size)
-  proved require prices.size == @next.size, sums_fit(prices, following)
-  claim is_best(self, node, prices, following, result.symbol, result.cost, @next.size)
-
-  var best: Choice? = none
-  for symbol, edges in @next {
-    invariant if best is some(choice) {
-      is_best(self, node, prices, following, choice.symbol, choice.cost, symbol)
-    } else {
-      every earlier in 0..symbol { @next[earlier][node] is none }
-    }
-
-    target = edges[node] else continue
-    cost = prices[symbol] + following[target]
-    if best is not some(earlier) or cost < earlier.cost { best = Choice { symbol, cost } }
-  }
-
-  best else panic("a trimmed graph has no dead ends")
-}
-
 // The claims are written in these terms.
 
 // Whether this row is one of the graph's.
@@ -406,68 +236,6 @@ pub spec fn paths(layers: [Layer], at: Int, node: Node?) -> Int {
   if at >= layers.size { return 1 }
   range_list(0, layers[at].next.size)
     .sum(symbol => paths(layers, at + 1, layers[at].step(node, symbol)))
-}
-
-// What it costs to take the edges that the first symbols of a row lead along.
-pub spec fn price_of(layers: [Layer], start: Node?, prices: Prices, prefix: [Size]) -> Int {
-  if prefix.size == 0 { return 0 }
-  last = prefix.size - 1
-  node = reached(layers, start, prefix[..last]) else return 0
-  price_of(layers, start, prices, prefix[..last])
-    + (prices.leaving(last, node).get(prefix[last]) else 0)
-}
-
-pub spec fn Prices.has_list(self, at: Size, number: u32) -> Bool {
-  match self {
-    :by_position(lists) => at < lists.size
-    :by_node(layers) => at < layers.size and number < layers[at].lists.size
-  }
-}
-
-pub spec fn Prices.listed(self, at: Size, number: u32) -> [i128] {
-  if not @has_list(at, number) { return [] }
-  match self {
-    :by_position(lists) => lists[at]
-    :by_node(layers) => layers[at].lists[number]
-  }
-}
-
-pub spec fn Prices.has_node(self, at: Int, node: Int) -> Bool {
-  match self {
-    :by_position(lists) => 0 <= at < lists.size
-    :by_node(layers) => 0 <= at < layers.size
-      and 0 <= node < layers[at].list_of.size
-      and layers[at].list_of[node] < layers[at].lists.size
-  }
-}
-
-// The prices of the edges that leave a node.
-pub spec fn Prices.leaving(self, at: Int, node: Int) -> [i128] {
-  if not @has_node(at, node) { return [] }
-  match self {
-    :by_position(lists) => lists[at]
-    :by_node(layers) => layers[at].lists[layers[at].list_of[node]]
-  }
-}
-
-// Each of this layer's nodes has a price for each symbol, of this size or less.
-pub spec fn Prices.cover(self, at: Int, layer: Layer, most: Int) -> Bool {
-  every node in 0..layer.width {
-    @has_node(at, node)
-      and @leaving(at, node).size == layer.next.size
-      and are_within(@leaving(at, node), most)
-  }
-}
-
-pub spec fn are_priced(layers: [Layer], prices: Prices, most: Int) -> Bool {
-  every at, layer in layers { prices.cover(at, layer, most) }
-}
-
-// If the rows differ, the first has the lower symbol where they first do.
-pub spec fn is_no_later(first: [Size], second: [Size]) -> Bool {
-  every at in 0..min(first.size, second.size) {
-    if first[..at] == second[..at] { first[at] <= second[at] }
-  }
 }
 
 pub spec fn Layer.step(self, from: Node?, symbol: Int) -> Node? {
@@ -525,13 +293,6 @@ pub spec fn are_linked(layers: [Layer], ends: Int) -> Bool {
 pub spec fn has_ends(layers: [Layer], start: Node?) -> Bool {
   if layers.size == 0 { return start is not some(node) or node == 0 }
   (start is not some(node) or layers[0].has_exit(node)) and layers[layers.size - 1].leads_within(1)
-}
-
-// This many prices of this size, or less, add up to an i128.
-pub spec fn largest_price(count: Int) -> Int { ((1 << 127) - 1) / max(count, 1) }
-
-pub spec fn are_within(amounts: [i128], most: Int) -> Bool {
-  every amount in amounts { -most <= amount <= most }
 }
 
 // Every node is the start, or has an edge that leads to it.

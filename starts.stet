@@ -4,12 +4,12 @@
 // until every node knows which of its edges start a run. No row is lost, so nothing is trimmed.
 import ./completions { has_size_of, is_graph_of }
 import ./graph {
-  Graph, Layer, Node, NodePrices, Prices, are_linked, are_priced, are_within, graph_is_linked,
-  has_at_most, has_ends, has_no_dead_ends, has_no_orphans, node_count, node_is_reached, price_of,
-  reached, stays_on_path, widest, width_at,
+  Graph, Layer, Node, are_linked, graph_is_linked, has_at_most, has_ends, has_no_dead_ends,
+  has_no_orphans, node_count, node_is_reached, reached, stays_on_path, widest, width_at,
 }
 import ./meaning { cost_count, cost_of_starts, start_count, start_factor }
 import ./numbering { members, spelled }
+import ./pricing/prices { NodePrices, Priced, Prices, are_priced, are_within, price_of }
 import ./puzzle { Puzzle, Shape }
 import ./rules/proofs/marks { marks_of }
 import ./rules/start_cost { Progress, StartTracker, change_is_exact, cold }
@@ -18,8 +18,6 @@ import ./unroll {
 }
 
 part proofs/starts
-
-pub data Priced { graph: Graph, prices: Prices }
 
 // Returns a graph of the same rows, each of which also pays the puzzle's start costs.
 pub fn with_start_costs(take priced: Priced, puzzle: Puzzle, max_states: Size?) -> Priced
@@ -232,15 +230,4 @@ fn charged_list(
   List.filled_by(earlier.size, symbol => {
     earlier[symbol] + i128(amount) * tracker.runs_added(memory, at, symbol)
   })
-}
-
-// The claims are written in these terms.
-
-pub spec fn Priced.price(self, row: [Size]) -> Int {
-  price_of(@graph.layers, @graph.start, @prices, row)
-}
-
-// Every edge has a price, which is no larger than the sum of this many Ints could be.
-pub spec fn Priced.sums_at_most(self, terms: Int) -> Bool {
-  are_priced(@graph.layers, @prices, terms << 63)
 }

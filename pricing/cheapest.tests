@@ -1,3 +1,5 @@
+import ./prices { NodePrices }
+
 test "an edge's price can depend on the node that it leaves" {
   // Two positions, where the node between them is the first one's symbol.
   first = Layer { width: 1, next: [[0], [1]] }
@@ -11,5 +13,5 @@ test "an edge's price can depend on the node that it leaves" {
     NodePrices { lists: [[9, 2], [5, 7]], list_of: [1, 0] },
   ])
 
-  expect graph.cheapest(prices) == Route { symbols, cost }
+  expect cheapest_route(graph, prices) == Route { symbols, cost }
 }
