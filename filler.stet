@@ -7,18 +7,17 @@ pub module
 must not panic
 
 import big { Nat }
-import ./completions { completions, is_graph_of }
-import ./graph { Graph, has_at_most, paths, reached, widest }
+import ./completions { is_graph_of }
+import ./graph { Graph, has_at_most, paths, reached }
 import ./meaning {
-  charge, cost_count, cost_of, most_width, start_factor, count_from, enough_states, full_cost,
-  has_mistake, is_completion, is_well_formed,
+  count_from, enough_states, full_cost, has_mistake, is_completion, is_well_formed,
 }
 import ./numbering { is_numbered, numbered, spelled }
-import ./pricing/cheapest as search { cheapest_route, is_no_later }
-import ./pricing/prices as pricing { Priced, Prices, are_priced, largest_price, price_of }
+import ./pricing/cheapest { cheapest_route, is_no_later }
+import ./pricing/costs { are_costs, priced_completions }
+import ./pricing/prices { Priced, Prices }
 import ./puzzle as puzzles
-import ./starts { with_start_costs }
-import ./unroll { is_short_of }
+import ./unroll
 
 part proofs/filler
 
@@ -91,41 +90,13 @@ pub fn fill(puzzle: Puzzle, max_states: Size? = none) -> Answer fails Mistake | 
   }
 
   puzzle.check()
-  Priced { graph, prices: table } = priced_completions(puzzle, max_states)
+  Priced { graph, prices } = priced_completions(puzzle, max_states)
   proof paths_are_counted(puzzle, graph, [])
   Answer {
-    cheapest: cheapest(graph, table, puzzle),
+    cheapest: cheapest_completion(graph, prices, puzzle),
     count: graph.count(),
     possible: List.filled_by(puzzle.known.size, at => possible_at(graph, puzzle, at)),
   }
-}
-
-// Returns the graph of the completions, with prices that add up to the cost of each.
-fn priced_completions(puzzle: Puzzle, max_states: Size?) -> Priced fails TooManyStates {
-  proved require is_well_formed(puzzle)
-  claim if succeeds {
-    is_graph_of(puzzle, result.graph) and are_costs(puzzle, result.graph, result.prices)
-  }
-
-  claim if fails refusal { is_short_of(refusal, max_states, enough_states(puzzle)) }
-
-  proof states_are_enough(puzzle, 1)
-  graph = completions(puzzle, max_states)
-  table = prices(puzzle)
-  proof states_are_enough(puzzle, widest(graph.layers))
-  proof prices_fit(puzzle, graph, table)
-  prove every row: List<Size> {
-    if graph.has(row) {
-      price_of(graph.layers, graph.start, :by_position(table), row)
-        == cost_of(spelled(puzzle, row), puzzle.costs)
-    }
-  } by {
-    price_is_cost(puzzle, graph, table, row)
-  }
-
-  priced = with_start_costs(Priced { graph, prices: :by_position(table) }, puzzle, max_states)
-  proof sums_are_safe(puzzle, priced)
-  priced
 }
 
 fn possible_at(graph: Graph, puzzle: Puzzle, at: Size) -> List<Text> {
@@ -152,8 +123,10 @@ fn possible_at(graph: Graph, puzzle: Puzzle, at: Size) -> List<Text> {
   possible
 }
 
-fn cheapest(graph: Graph, take table: Prices, puzzle: Puzzle) -> Completion? {
-  proved require is_well_formed(puzzle), is_graph_of(puzzle, graph), are_costs(puzzle, graph, table)
+fn cheapest_completion(graph: Graph, take prices: Prices, puzzle: Puzzle) -> Completion? {
+  proved require is_well_formed(puzzle),
+    is_graph_of(puzzle, graph),
+    are_costs(puzzle, graph, prices)
   claim is_cheapest(puzzle, result)
   claim if result is some(best) { wins_ties(puzzle, best) }
 
@@ -163,35 +136,11 @@ fn cheapest(graph: Graph, take table: Prices, puzzle: Puzzle) -> Completion? {
     }
   }
 
-  route = try cheapest_route(graph, table)
+  route = try cheapest_route(graph, prices)
   symbols = route.symbols.map(number => puzzle.symbols[number])
   best = Completion { symbols, cost: route.cost }
   proof ties_are_spelled(puzzle, route.symbols, best)
   best
-}
-
-// Returns what each symbol costs at each position, as `result[position][symbol]`.
-fn prices(puzzle: Puzzle) -> List<List<i128>> {
-  proved require is_well_formed(puzzle)
-  claim are_prices(puzzle, puzzle.costs, result)
-
-  var table = List.filled(puzzle.known.size, List.filled(puzzle.symbols.size, i128(0)))
-  for done, cost in puzzle.costs {
-    invariant are_prices(puzzle, puzzle.costs[..done], table)
-
-    symbol = puzzle.number_of(cost.symbol)
-    prove every at in 0..table.size { -(done << 63) <= table[at][symbol] <= done << 63 } by {
-      charge_is_limited(puzzle.costs[..done], at, puzzle.symbols[symbol])
-    }
-
-    if cost.position is some(at) {
-      table[at][symbol] += cost.amount
-    } else {
-      for edit row in table { row[symbol] += cost.amount }
-    }
-  }
-
-  table
 }
 
 // The claims are written in these terms, and in those of meaning.stet.

@@ -2,18 +2,18 @@
 //
 // What a symbol costs then depends on those before it. So each start cost is unrolled like a rule,
 // until every node knows which of its edges start a run. No row is lost, so nothing is trimmed.
-import ./completions { has_size_of, is_graph_of }
-import ./graph {
+import ../completions { has_size_of, is_graph_of }
+import ../graph {
   Graph, Layer, Node, are_linked, graph_is_linked, has_at_most, has_ends, has_no_dead_ends,
   has_no_orphans, node_count, node_is_reached, reached, stays_on_path, widest, width_at,
 }
-import ./meaning { cost_count, cost_of_starts, start_count, start_factor }
-import ./numbering { members, spelled }
-import ./pricing/prices { NodePrices, Priced, Prices, are_priced, are_within, price_of }
-import ./puzzle { Puzzle, Shape }
-import ./rules/proofs/marks { marks_of }
-import ./rules/start_cost { Progress, StartTracker, change_is_exact, cold }
-import ./unroll {
+import ../meaning { cost_count, cost_of_starts, start_count, start_factor }
+import ../numbering { members, spelled }
+import ./prices { NodePrices, Priced, Prices, are_priced, are_within, price_of }
+import ../puzzle { Puzzle, Shape }
+import ../rules/proofs/marks { marks_of }
+import ../rules/start_cost { Progress, StartTracker, change_is_exact, cold }
+import ../unroll {
   State, TooManyStates, is_short_of, is_unrolled, node_for, states_are_few, unroll_layer,
 }
 
