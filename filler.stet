@@ -8,7 +8,8 @@ must not panic
 
 import big { Nat }
 import ./completions { is_graph_of }
-import ./graph { Graph, has_at_most, paths, reached }
+import ./counting { count_rows, paths }
+import ./graph { Graph, has_at_most, reached }
 import ./meaning {
   count_from, enough_states, full_cost, has_mistake, is_completion, is_well_formed,
 }
@@ -94,7 +95,7 @@ pub fn fill(puzzle: Puzzle, max_states: Size? = none) -> Answer fails Mistake | 
   proof paths_are_counted(puzzle, graph, [])
   Answer {
     cheapest: cheapest_completion(graph, prices, puzzle),
-    count: graph.count(),
+    count: count_rows(graph),
     possible: List.filled_by(puzzle.known.size, at => possible_at(graph, puzzle, at)),
   }
 }
