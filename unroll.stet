@@ -6,6 +6,7 @@ import ./graph {
   Graph, Layer, Node, are_linked, graph_is_linked, has_at_most, has_no_orphans, node_count, reached,
   stays_on_path, widest, width_at,
 }
+import ./interning { intern }
 
 part proofs/unroll
 
@@ -205,7 +206,7 @@ internal fn unroll_layer<T: Tracker>(
 
       if old_edges[state.node] is some(node)
           and tracker.next(state.memory, at, symbol) is some(memory) {
-        edges.push(node_for(State { node, memory }, edit following))
+        edges.push(intern(State { node, memory }, edit following))
       } else {
         edges.push(none)
       }
@@ -215,16 +216,4 @@ internal fn unroll_layer<T: Tracker>(
   }
 
   (Layer { width: states.size, next }, following.into_list())
-}
-
-// Numbers the states in the order that they're first reached.
-internal fn node_for<S: Key + Copy + Owned>(take state: S, edit states: Set<S>) -> Node {
-  claim (old states).keys().is_prefix_of(states.keys())
-  claim result < states.size and states.keys()[result] == state
-  claim states.size == old states.size
-    or (states.size == old states.size + 1 and result == old states.size)
-
-  if states.position(state) is some(node) { return Node(node) }
-  states.put(state)
-  Node(states.size - 1)
 }

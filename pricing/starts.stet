@@ -7,15 +7,14 @@ import ../graph {
   Graph, Layer, Node, are_linked, graph_is_linked, has_at_most, has_ends, has_no_dead_ends,
   has_no_orphans, node_count, node_is_reached, reached, stays_on_path, widest, width_at,
 }
+import ../interning { intern }
 import ../meaning { cost_count, cost_of_starts, start_count, start_factor }
 import ../numbering { members, spelled }
 import ./prices { NodePrices, Priced, Prices, are_priced, are_within, price_of }
 import ../puzzle { Puzzle, Shape }
 import ../rules/proofs/marks { marks_of }
 import ../rules/start_cost { Progress, StartTracker, change_is_exact, cold }
-import ../unroll {
-  State, TooManyStates, is_short_of, is_unrolled, node_for, states_are_few, unroll_layer,
-}
+import ../unroll { State, TooManyStates, is_short_of, is_unrolled, states_are_few, unroll_layer }
 
 part proofs/starts
 
@@ -207,7 +206,7 @@ fn layer_prices(
         and earlier.listed(at, kinds.keys()[number].0) == earlier.leaving(at, states[node].node)
     }
 
-    list_of.push(node_for((earlier.list_of(at, state.node), state.memory), edit kinds))
+    list_of.push(intern((earlier.list_of(at, state.node), state.memory), edit kinds))
   }
 
   lists = kinds.into_list().map(((number, memory)) => {
