@@ -95,7 +95,7 @@ internal fn unroll<T: Tracker>(graph: Graph, max_states: Size?, tracker: T) -> G
   proved require tracker.is_for(graph.layers.size)
   proved require every at, layer in graph.layers { can_read_layer(tracker, layer, at) }
 
-  spec most_wide = widest(graph.layers) * tracker.memory_count()
+  spec most_wide = widest_unrolled(graph, tracker)
   claim if fails refusal {
     is_short_of(refusal, max_states, graph.layers.size * most_wide)
   }
@@ -117,52 +117,98 @@ internal fn unroll<T: Tracker>(graph: Graph, max_states: Size?, tracker: T) -> G
     stays_on_path(graph.layers, graph.start, row, 0)
   }
 
-  start = graph.start else return graph
-  proof graph_is_linked(graph)
-  var states: List<State<T.Memory>> = [State { node: start, memory: tracker.start() }]
-  var layers = List<Layer>(), state_count: i128 = 0
-  for at, layer in graph.layers {
-    invariant layers.size == at, has_no_orphans(layers, 0)
-    invariant are_linked(layers, states.size), states.size <= node_count
-    invariant 0 <= state_count <= at * node_count, state_count <= at * most_wide
-    invariant state_count == layers.sum(done => done.width), has_at_most(layers, max_states)
-    invariant every done in layers { done.width <= most_wide }
-    invariant states.all_distinct(state => state)
-    invariant every state in states { tracker.can_hold(state.memory, at) }
-    invariant every state in states { state.node < width_at(graph.layers, at, 1) }
-    invariant if at == 0 {
-      states.size == 1
-    } else {
-      every node in 0..states.size { layers[at - 1].leads_to(node) }
-    }
+  if graph.start is none { return graph }
+  var unrolling = Unrolling.new(graph, tracker, max_states)
+  for at in 0..graph.layers.size {
+    invariant unrolling.layers.size == at
 
-    invariant every i in 0..at { layers[i].next.size == graph.layers[i].next.size }
-    invariant every row: List<Size> {
-      if row.size == graph.layers.size { is_tracked(graph, tracker, layers, states, row) }
-    }
-
-    proof states_are_few(tracker, states, at, widest(graph.layers))
-    prove (at + 1) * most_wide <= graph.layers.size * most_wide
-    state_count += states.size
-    if max_states is some(most) and state_count > most { fail TooManyStates { max_states: most } }
-    (unrolled, following) = unroll_layer(layer, at, states, tracker)
-    prove every row: List<Size> {
-      if row.size == graph.layers.size {
-        is_tracked(graph, tracker, layers + [unrolled], following, row)
-      }
-    } by {
-      one_more_layer(graph, tracker, layers, states, unrolled, following, row)
-    }
-
-    layers.push(unrolled)
-    states = following
+    _ = unrolling.add_layer()
   }
 
-  Graph.trimmed(layers, states.map(state => tracker.can_end(state.memory)))
+  can_end = unrolling.states.map(state => tracker.can_end(state.memory))
+  Graph.trimmed(unrolling.into_layers(), can_end)
 }
 
+// A tracker that's part of the way along a graph. Rules and start costs are both unrolled by this.
+// Only the latest states are kept, so a caller that needs the others takes them as it goes.
+internal type Unrolling<T: Tracker> {
+  pub readonly graph: read Graph,
+  pub readonly tracker: read T,
+  pub readonly max_states: Size?,
+  // The new graph's layers so far, which haven't been trimmed.
+  pub readonly layers: List<Layer> = [],
+  // What each node that follows those layers stands for.
+  pub readonly states: List<State<T.Memory>>,
+  state_count: i128 = 0,
+}
+  // The layers so far are joined up, and lead each row to the state that stands for it.
+  claim @graph.start is not none, @layers.size <= @graph.layers.size, has_no_orphans(@layers, 0)
+  claim every at, layer in @layers { layer.next.size == @graph.layers[at].next.size }
+  claim are_linked(@layers, @states.size), are_all_reached(@layers, @states.size)
+  claim are_tracked(@graph, @tracker, @layers, @states)
+
+  // They're within the caller's limit.
+  claim @state_count == @layers.sum(layer => layer.width), has_at_most(@layers, @max_states)
+  claim 0 <= @state_count <= @layers.size * node_count, @states.size <= node_count
+
+  // No two states are alike, which is what limits the width.
+  claim @states.all_distinct(state => state)
+  claim every state in @states { @tracker.can_hold(state.memory, @layers.size) }
+  claim every state in @states { state.node < width_at(@graph.layers, @layers.size, 1) }
+  claim every layer in @layers { layer.width <= widest_unrolled(@graph, @tracker) }
+  claim @state_count <= @layers.size * widest_unrolled(@graph, @tracker)
+
+internal fn Unrolling.new(graph: Graph, tracker: T, max_states: Size?) -> Unrolling<T> {
+  proved require graph.start is not none, tracker.is_for(graph.layers.size)
+  claim identical(result.graph, graph), identical(result.tracker, tracker)
+  claim result.max_states == max_states, result.layers.size == 0
+
+  proof graph_is_linked(graph)
+  node = graph.start else panic("a graph with no rows isn't unrolled")
+  Unrolling { graph, tracker, max_states, states: [State { node, memory: tracker.start() }] }
+}
+
+// Unrolls the next position, unless its states would pass the limit. Returns those states, which
+// are what the new layer's nodes stand for.
+internal fn Unrolling.add_layer(edit self) -> List<State<T.Memory>> fails TooManyStates {
+  proved require @layers.size < @graph.layers.size
+  proved require can_read_layer(@tracker, @graph.layers[@layers.size], @layers.size)
+
+  spec done = old @layers.size
+  claim if fails refusal {
+    is_short_of(refusal, @max_states, @graph.layers.size * widest_unrolled(@graph, @tracker))
+  }
+
+  claim if succeeds {
+    result == old @states and @layers.size == done + 1 and @layers[..done] == old @layers
+  }
+
+  at = @layers.size
+  spec most_wide = widest_unrolled(@graph, @tracker)
+  proof graph_is_linked(@graph)
+  proof states_are_few(@tracker, @states, at, widest(@graph.layers))
+  prove (at + 1) * most_wide <= @graph.layers.size * most_wide
+  state_count = @state_count + @states.size
+  if @max_states is some(most) and state_count > most { fail TooManyStates { max_states: most } }
+
+  (unrolled, following) = unroll_layer(@graph.layers[at], at, @states, @tracker)
+  prove every row: List<Size> {
+    if row.size == @graph.layers.size {
+      is_tracked(@graph, @tracker, @layers + [unrolled], following, row)
+    }
+  } by {
+    one_more_layer(@graph, @tracker, @layers, @states, unrolled, following, row)
+  }
+
+  @state_count = state_count
+  @layers.push(unrolled)
+  replace(edit @states, following)
+}
+
+internal fn Unrolling.into_layers(take self) -> List<Layer> { take @layers }
+
 // Returns the layer whose nodes are these states, and the states that its edges lead to.
-internal fn unroll_layer<T: Tracker>(
+fn unroll_layer<T: Tracker>(
   layer: Layer,
   at: Size,
   states: [State<T.Memory>],

@@ -4,8 +4,8 @@
 // until every node knows which of its edges start a run. No row is lost, so nothing is trimmed.
 import ../completions { has_size_of, is_graph_of }
 import ../graph {
-  Graph, Layer, Node, are_linked, graph_is_linked, has_at_most, has_ends, has_no_dead_ends,
-  has_no_orphans, node_count, node_is_reached, reached, stays_on_path, widest, width_at,
+  Graph, Layer, Node, has_at_most, has_no_orphans, node_is_reached, path_goes_on, reached,
+  stays_on_path, widest,
 }
 import ../interning { intern }
 import ../meaning { cost_count, cost_of_starts, start_count, start_factor }
@@ -13,8 +13,8 @@ import ../numbering { members, spelled }
 import ./prices { NodePrices, Priced, Prices, are_priced, are_within, price_of }
 import ../puzzle { Puzzle, Shape }
 import ../rules/proofs/marks { marks_of }
-import ../rules/start_cost { Progress, StartTracker, change_is_exact, cold }
-import ../unroll { State, TooManyStates, is_short_of, is_unrolled, states_are_few, unroll_layer }
+import ../rules/start_cost { Progress, StartTracker, change_is_exact }
+import ../unroll { State, TooManyStates, Unrolling, are_tracked, is_short_of, widest_unrolled }
 
 part proofs/starts
 
@@ -89,7 +89,7 @@ fn with_start_cost(
   proved require tracker.length == priced.graph.layers.size, priced.sums_at_most(terms)
   proved require every layer in priced.graph.layers { layer.next.size == tracker.group.size }
 
-  spec most_wide = widest(priced.graph.layers) * tracker.memory_count()
+  spec most_wide = widest_unrolled(priced.graph, tracker)
   claim if fails refusal { is_short_of(refusal, max_states, tracker.length * most_wide) }
   claim if succeeds { widest(result.graph.layers) <= most_wide }
   claim before Graph.untrimmed(finished) { has_at_most(finished, max_states) }
@@ -119,63 +119,24 @@ fn with_start_cost(
     stays_on_path(graph.layers, graph.start, row, 0)
   }
 
-  start = graph.start else return priced
-  proof graph_is_linked(graph)
-  var states: List<State<Progress>> = [State { node: start, memory: tracker.start() }]
-  var layers = List<Layer>(), prices = List<NodePrices>(), state_count: i128 = 0
-  spec var history = range_list(0, 1).map(_ => states)
-  for at, layer in graph.layers {
-    invariant layers.size == at, prices.size == at, history.size == at + 1, history[at] == states
-    invariant has_no_orphans(layers, 0), are_linked(layers, states.size), states.size <= node_count
-    invariant 0 <= state_count <= at * node_count, state_count <= at * most_wide
-    invariant state_count == layers.sum(done => done.width), has_at_most(layers, max_states)
+  if graph.start is none { return priced }
+  var unrolling = Unrolling.new(graph, tracker, max_states), node_prices = List<NodePrices>()
+  for at in 0..graph.layers.size {
+    invariant unrolling.layers.size == at, node_prices.size == at, all_have_exits(unrolling.layers)
+    invariant are_priced(unrolling.layers, :by_node(node_prices), (terms + 1) << 63)
+    invariant all_have_paid(priced, tracker, amount, unrolling.layers, node_prices)
 
-    // No two states are alike, which is what limits the width.
-    invariant every done in layers { done.width <= most_wide }
-    invariant states.all_distinct(state => state)
-    invariant every state in states { tracker.can_hold(state.memory, at) }
-    invariant every state in states { state.node < width_at(graph.layers, at, 1) }
-    invariant if at == 0 {
-      states.size == 1
-    } else {
-      every node in 0..states.size { layers[at - 1].leads_to(node) }
-    }
-
-    // The layers and their prices are right, one at a time. The lemmas below follow whole rows.
-    invariant is_unrolling(graph, tracker, layers, history)
-    invariant every i in 0..at {
-      are_charged(prices[i], priced.prices, i, history[i], tracker, amount)
-    }
-
-    proof states_are_few(tracker, states, at, widest(graph.layers))
-    state_count += states.size
-    if max_states is some(most) and state_count > most { fail TooManyStates { max_states: most } }
-    (unrolled, following) = unroll_layer(layer, at, states, tracker)
-    layers.push(unrolled)
-    prices.push(layer_prices(priced.prices, at, states, tracker, amount))
-    states = following
-    spec history = history + [states]
+    spec earlier = node_prices
+    states = unrolling.add_layer()
+    node_prices.push(layer_prices(priced.prices, at, states, tracker, amount))
+    proof no_node_is_stuck(graph, tracker, unrolling.layers, states, unrolling.states)
+    proof charges_are_limited(priced, tracker, amount, unrolling.layers, states, node_prices, terms)
+    proof one_more_charge(priced, tracker, amount, unrolling.layers, states, earlier, node_prices)
   }
 
-  prove if states.size > 1 { states[0] == states[1] }
-  proof nothing_needs_trimming(graph, tracker, layers, history)
-  proof charges_are_limited(priced, tracker, amount, layers, prices, history, terms)
-  prove every row: List<Size> {
-    if row.size == layers.size { (reached(layers, 0, row) is not none) == graph.has(row) }
-  } by {
-    row_is_followed(graph, tracker, layers, history, row, row.size)
-  }
-
-  prove every row: List<Size> {
-    if graph.has(row) {
-      price_of(layers, 0, :by_node(prices), row)
-        == priced.price(row) + amount * start_count(marks_of(row, tracker.group), tracker.shape)
-    }
-  } by {
-    row_is_charged(priced, tracker, amount, layers, prices, history, row, row.size)
-  }
-
-  Priced { graph: Graph.untrimmed(layers), prices: :by_node(prices) }
+  // The tracker forgets everything at the last position, so all rows end at one node.
+  prove if unrolling.states.size > 1 { unrolling.states[0] == unrolling.states[1] }
+  Priced { graph: Graph.untrimmed(unrolling.into_layers()), prices: :by_node(node_prices) }
 }
 
 // Prices the edges that leave these states, given the prices of the nodes that they came from.

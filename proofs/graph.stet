@@ -87,9 +87,8 @@ pub proof fn node_is_reached(layers: [Layer], start: Node?, at: Size, node: Node
   }
 }
 
-proof fn path_goes_on(graph: Graph, prefix: [Size]) {
-  require 0 < prefix.size <= graph.layers.size,
-    reached(graph.layers, graph.start, prefix) is not none
+pub proof fn path_goes_on(graph: Graph, prefix: [Size]) {
+  require prefix.size <= graph.layers.size, reached(graph.layers, graph.start, prefix) is not none
   decreases graph.layers.size - prefix.size
   claim any row: List<Size> { graph.has(row) and prefix.is_prefix_of(row) }
 
@@ -97,8 +96,8 @@ proof fn path_goes_on(graph: Graph, prefix: [Size]) {
 
   layer = graph.layers[prefix.size]
   if reached(graph.layers, graph.start, prefix) is some(node) {
-    // An edge leads to this node.
-    prove graph.layers[prefix.size - 1].leads_to(node)
+    // This node is the start, or an edge leads to it.
+    prove prefix.size == 0 or graph.layers[prefix.size - 1].leads_to(node)
 
     // There are no dead ends, so another edge leaves it.
     prove layer.has_exit(node)

@@ -5,6 +5,17 @@ spec fn can_read_layer<T: Tracker>(tracker: T, layer: Layer, at: Int) -> Bool {
   every symbol in 0..layer.next.size { tracker.can_read(at, symbol) }
 }
 
+// The most states that the tracker can give any position of this graph.
+pub spec fn widest_unrolled<T: Tracker>(graph: Graph, tracker: T) -> Int {
+  widest(graph.layers) * tracker.memory_count()
+}
+
+// Each of the nodes that follow these layers is the start, or has an edge that leads to it.
+spec fn are_all_reached(layers: [Layer], ends: Int) -> Bool {
+  if layers.size == 0 { return ends == 1 }
+  every node in 0..ends { layers[layers.size - 1].leads_to(node) }
+}
+
 spec fn has_edge_to(edges: [Node?], node: Int) -> Bool {
   any from in 0..edges.size { edges[from] is some(to) and to == node }
 }
@@ -36,7 +47,7 @@ spec fn is_edge<T: Tracker>(
   }
 }
 
-pub spec fn is_unrolled<T: Tracker>(
+spec fn is_unrolled<T: Tracker>(
   layer: Layer,
   at: Size,
   states: [State<T.Memory>],
@@ -72,6 +83,17 @@ spec fn is_tracked<T: Tracker>(
   }
 }
 
+pub spec fn are_tracked<T: Tracker>(
+  graph: Graph,
+  tracker: T,
+  layers: [Layer],
+  states: [State<T.Memory>],
+) -> Bool {
+  every row: List<Size> {
+    if row.size == graph.layers.size { is_tracked(graph, tracker, layers, states, row) }
+  }
+}
+
 proof fn one_more_layer<T: Tracker>(
   graph: Graph,
   tracker: T,
@@ -90,12 +112,7 @@ proof fn one_more_layer<T: Tracker>(
 }
 
 // Each state has its own pair of a node and a memory.
-pub proof fn states_are_few<T: Tracker>(
-  tracker: T,
-  states: [State<T.Memory>],
-  at: Size,
-  width: Int,
-) {
+proof fn states_are_few<T: Tracker>(tracker: T, states: [State<T.Memory>], at: Size, width: Int) {
   require width >= 0, states.all_distinct(state => state)
   require every state in states { state.node < width and tracker.can_hold(state.memory, at) }
   claim states.size <= width * tracker.memory_count()

@@ -16,17 +16,17 @@ spec fn is_charged(
 }
 
 spec fn are_charged(
-  prices: NodePrices,
+  charged: NodePrices,
   earlier: Prices,
   at: Int,
   states: [State<Progress>],
   tracker: StartTracker,
   amount: Int,
 ) -> Bool {
-  prices.list_of.size == states.size and every node, state in states {
-    prices.list_of[node] < prices.lists.size
+  charged.list_of.size == states.size and every node, state in states {
+    charged.list_of[node] < charged.lists.size
       and is_charged(
-        prices.lists[prices.list_of[node]],
+        charged.lists[charged.list_of[node]],
         earlier.leaving(at, state.node),
         state.memory,
         at,
@@ -36,137 +36,137 @@ spec fn are_charged(
   }
 }
 
-// These are the graph's first layers, unrolled. `history` has the states before and after each.
-spec fn is_unrolling(
-  graph: Graph,
-  tracker: StartTracker,
-  layers: [Layer],
-  history: [List<State<Progress>>],
-) -> Bool {
-  layers.size <= graph.layers.size
-    and history.size == layers.size + 1
-    and history[0].size == 1
-    and graph.start == history[0][0].node
-    and history[0][0].memory == cold
-    and (every at in 0..layers.size {
-      is_unrolled(graph.layers[at], at, history[at], tracker, layers[at], history[at + 1])
-    })
-    and every at in 0..layers.size {
-      every state in history[at] { state.node < graph.layers[at].width }
-    }
-}
-
-// A row leads to the state that stands for it, for as long as it's on a path of the graph.
-proof fn row_is_followed(
-  graph: Graph,
-  tracker: StartTracker,
-  layers: [Layer],
-  history: [List<State<Progress>>],
-  row: List<Size>,
-  done: Int,
-) {
-  require is_unrolling(graph, tracker, layers, history)
-  require 0 <= done <= layers.size, row.size == layers.size, row.size == tracker.length
-  decreases done
-  claim if reached(layers, 0, row[..done]) is some(node) {
-    node < history[done].size
-      and reached(graph.layers, graph.start, row[..done]) == history[done][node].node
-      and tracker.describes(history[done][node].memory, row, done)
-  } else {
-    reached(graph.layers, graph.start, row[..done]) is none
-  }
-
-  if done > 0 {
-    row_is_followed(graph, tracker, layers, history, row, done - 1)
-  }
-}
-
-proof fn row_is_charged(
+// Over the layers so far, each row has paid its earlier prices, and the amount for each of its
+// runs.
+spec fn all_have_paid(
   priced: Priced,
   tracker: StartTracker,
   amount: Int,
   layers: [Layer],
-  prices: List<NodePrices>,
-  history: [List<State<Progress>>],
-  row: List<Size>,
-  done: Int,
-) {
-  spec graph = priced.graph
-
-  require is_unrolling(graph, tracker, layers, history), prices.size == layers.size
-  require every at in 0..layers.size {
-    are_charged(prices[at], priced.prices, at, history[at], tracker, amount)
-  }
-
-  require every at, layer in graph.layers {
-    every node in 0..layer.width { priced.prices.leaving(at, node).size == layer.next.size }
-  }
-
-  require 0 <= done <= layers.size, row.size == layers.size, row.size == tracker.length
-  require reached(layers, 0, row[..done]) is not none
-  decreases done
-
-  claim price_of(layers, 0, :by_node(prices), row[..done])
-    == price_of(graph.layers, graph.start, priced.prices, row[..done])
-      + amount * tracker.runs_counted(row, done)
-
-  if done == 0 { return }
-  at = done - 1
-  row_is_charged(priced, tracker, amount, layers, prices, history, row, at)
-  row_is_followed(graph, tracker, layers, history, row, at)
-  if reached(layers, 0, row[..at]) is some(node) {
-    state = history[at][node]
-    change_is_exact(tracker, state.memory, row, at)
+  node_prices: List<NodePrices>,
+) -> Bool {
+  every row: List<Size> {
+    if priced.graph.has(row) and layers.size <= row.size {
+      price_of(layers, 0, :by_node(node_prices), row[..layers.size])
+        == priced.price(row[..layers.size]) + amount * tracker.runs_counted(row, layers.size)
+    }
   }
 }
 
-// A node keeps every edge of the one that it came from, and that has at least one.
-proof fn node_has_exit(
+spec fn all_have_exits(layers: [Layer]) -> Bool {
+  every layer in layers {
+    every node: Node {
+      if node < layer.width { layer.has_exit(node) }
+    }
+  }
+}
+
+// Some row of the graph passes each node of the last layer, and a start cost drops no row.
+proof fn no_node_is_stuck(
   graph: Graph,
   tracker: StartTracker,
   layers: List<Layer>,
-  history: [List<State<Progress>>],
-  at: Size,
+  states: [State<Progress>],
+  following: [State<Progress>],
+) {
+  spec at = layers.size - 1
+
+  require 0 <= at < graph.layers.size, has_no_orphans(layers, 0)
+  require are_tracked(graph, tracker, layers[..at], states)
+  require are_tracked(graph, tracker, layers, following)
+
+  claim every node: Node {
+    if node < layers[at].width { layers[at].has_exit(node) }
+  } by {
+    node_is_passed(graph, tracker, layers, states, node)
+  }
+}
+
+proof fn node_is_passed(
+  graph: Graph,
+  tracker: StartTracker,
+  layers: List<Layer>,
+  states: [State<Progress>],
   node: Node,
 ) {
-  require is_unrolling(graph, tracker, layers, history), has_no_orphans(layers, 0)
-  require layers.size == tracker.length, at < layers.size, node < layers[at].width
-  claim layers[at].has_exit(node)
+  spec at = layers.size - 1
+
+  require 0 <= at < graph.layers.size, has_no_orphans(layers, 0), node < layers[at].width
+  require are_tracked(graph, tracker, layers[..at], states)
+
+  claim any row: List<Size> { graph.has(row) and reached(layers, 0, row[..at]) == node }
 
   node_is_reached(layers, 0, at, node)
-  from = history[at][node].node
   prove every prefix: List<Size> {
-    every symbol in 0..graph.layers[at].next.size {
-      if prefix.size == at
-          and reached(layers, 0, prefix) == node
-          and graph.layers[at].step(from, symbol) is not none {
-        layers[at].has_exit(node)
-      }
+    if prefix.size == at and reached(layers, 0, prefix) == node {
+      any row: List<Size> { graph.has(row) and row[..at] == prefix }
     }
   } by {
-    spec row = prefix + range_list(at, layers.size).map(_ => Size(symbol))
-    prove row[..at] == prefix and row[at] == symbol
-    row_is_followed(graph, tracker, layers, history, row, at)
+    spec padded = prefix + range_list(at, graph.layers.size).map(_ => Size(0))
+    prove padded[..at] == prefix
+    prove reached(graph.layers, graph.start, prefix) is not none
+    path_goes_on(graph, prefix)
   }
 }
 
-proof fn nothing_needs_trimming(
-  graph: Graph,
-  tracker: StartTracker,
-  layers: List<Layer>,
-  history: [List<State<Progress>>],
+// A prefix's price doesn't depend on the layers after it.
+proof fn price_is_kept(
+  layers: [Layer],
+  earlier: List<NodePrices>,
+  node_prices: List<NodePrices>,
+  prefix: [Size],
 ) {
-  require is_unrolling(graph, tracker, layers, history), layers.size == tracker.length
-  require has_no_orphans(layers, 0), are_linked(layers, history[layers.size].size)
-  require history[layers.size].size <= 1
-  claim has_no_dead_ends(layers), has_ends(layers, 0)
+  require earlier.is_prefix_of(node_prices), prefix.size <= earlier.size <= layers.size
+  decreases prefix.size
+  claim reached(layers, 0, prefix) == reached(layers[..earlier.size], 0, prefix)
+  claim price_of(layers, 0, :by_node(node_prices), prefix)
+    == price_of(layers[..earlier.size], 0, :by_node(earlier), prefix)
 
-  prove every at in 0..layers.size {
-    every node: Node {
-      if node < layers[at].width { layers[at].has_exit(node) }
+  if prefix.size > 0 {
+    price_is_kept(layers, earlier, node_prices, prefix[..prefix.size - 1])
+  }
+}
+
+// The last of these layers and of `node_prices` are new, and were made from these states.
+proof fn one_more_charge(
+  priced: Priced,
+  tracker: StartTracker,
+  amount: Int,
+  layers: [Layer],
+  states: [State<Progress>],
+  earlier: List<NodePrices>,
+  node_prices: List<NodePrices>,
+) {
+  spec at = earlier.size
+  spec graph = priced.graph
+
+  require at < graph.layers.size, layers.size == at + 1, node_prices.size == at + 1
+  require earlier.is_prefix_of(node_prices), are_tracked(graph, tracker, layers[..at], states)
+  require all_have_paid(priced, tracker, amount, layers[..at], earlier)
+  require are_charged(node_prices[at], priced.prices, at, states, tracker, amount)
+
+  require every node in 0..graph.layers[at].width {
+    priced.prices.leaving(at, node).size == graph.layers[at].next.size
+  }
+
+  claim all_have_paid(priced, tracker, amount, layers, node_prices)
+
+  prove every row: List<Size> {
+    if graph.has(row) {
+      price_of(layers, 0, :by_node(node_prices), row[..at + 1])
+        == priced.price(row[..at + 1]) + amount * tracker.runs_counted(row, at + 1)
     }
   } by {
-    node_has_exit(graph, tracker, layers, history, at, node)
+    price_is_kept(layers, earlier, node_prices, row[..at])
+    stays_on_path(graph.layers, graph.start, row, at + 1)
+    if reached(layers, 0, row[..at]) is some(node) {
+      state = states[node]
+      change_is_exact(tracker, state.memory, row, at)
+      prove row[at] < priced.prices.leaving(at, state.node).size
+      prove amount * tracker.runs_counted(row, at + 1)
+        == amount * tracker.runs_counted(row, at)
+          + amount * tracker.change(state.memory, at, row[at])
+    }
   }
 }
 
@@ -201,15 +201,17 @@ proof fn charges_are_limited(
   tracker: StartTracker,
   amount: Int,
   layers: [Layer],
-  prices: List<NodePrices>,
-  history: [List<State<Progress>>],
+  states: [State<Progress>],
+  node_prices: List<NodePrices>,
   terms: Int,
 ) {
-  require is_unrolling(priced.graph, tracker, layers, history), prices.size == layers.size
-  require every at in 0..layers.size {
-    are_charged(prices[at], priced.prices, at, history[at], tracker, amount)
-  }
+  spec at = layers.size - 1
 
+  require 0 <= at < priced.graph.layers.size, node_prices.size == layers.size
+  require layers[at].width == states.size, layers[at].next.size == priced.graph.layers[at].next.size
+  require every state in states { state.node < priced.graph.layers[at].width }
+  require are_charged(node_prices[at], priced.prices, at, states, tracker, amount)
   require priced.sums_at_most(terms), -(1 << 63) <= amount < 1 << 63
-  claim are_priced(layers, :by_node(prices), (terms + 1) << 63)
+
+  claim Prices.by_node(node_prices).cover(at, layers[at], (terms + 1) << 63)
 }
