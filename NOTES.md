@@ -19,4 +19,4 @@
 - A `from_length` of 0 means the same as 1. So does a run's `min` of 0, unless its `max` is 0. Then `min: 0` is accepted, and bans the group's symbols, while `min: 1` is refused as above the `max`.
 - Of several mistakes, the first is reported. The symbols are checked first, then the known positions, the rules, the costs and the start costs, each in its own order. Within a rule or a cost, names come before numbers. A rule's `min` is checked against its `max`, and then come its width, where 0 is reported ahead of a `min` above it, or its positions in their order. The number of costs, which includes the start costs, is checked last.
 - `max_states` applies to each rule's unrolling separately. A circle's window total is unrolled twice, the second time for the stretches that cross the join. The limit counts the states before each position, including those that are then trimmed, but not those after the last. A window that's left out needs none, and nor does a puzzle with no rules and no start costs.
-- Rules that tie in README.md's order go by kind: `:run_length`, `:after_run`, `:never_next`, `:total`, `:chosen_total` and then `:window_total`. Next they go by their numbers, lowest first, with chosen positions sorted and a `max` of `none` lowest of all. Last they go by their groups, and the one that lacks the first symbol on which they differ goes first.
+- Rules that tie in README.md's order go by kind: `:run_length`, `:after_run`, `:never_next`, `:total`, `:chosen_total` and then `:window_total`. Next they go by their numbers, lowest first, with a `max` of `none` lowest of all. A chosen total's numbers are one list, of its distinct positions, sorted, and then its limits. Last they go by their groups, and the one that lacks the first symbol on which they differ goes first.
