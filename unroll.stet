@@ -163,7 +163,6 @@ internal fn Unrolling.new(graph: Graph, tracker: T, max_states: Size?) -> Unroll
   claim identical(result.graph, graph), identical(result.tracker, tracker)
   claim result.max_states == max_states, result.layers.size == 0
 
-  proof graph_is_linked(graph)
   node = graph.start else panic("a graph with no rows isn't unrolled")
   Unrolling { graph, tracker, max_states, states: [State { node, memory: tracker.start() }] }
 }
@@ -184,10 +183,8 @@ internal fn Unrolling.add_layer(edit self) -> List<State<T.Memory>> fails TooMan
   }
 
   at = @layers.size
-  spec most_wide = widest_unrolled(@graph, @tracker)
   proof graph_is_linked(@graph)
   proof states_are_few(@tracker, @states, at, widest(@graph.layers))
-  prove (at + 1) * most_wide <= @graph.layers.size * most_wide
   state_count = @state_count + @states.size
   if @max_states is some(most) and state_count > most { fail TooManyStates { max_states: most } }
 

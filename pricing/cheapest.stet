@@ -68,6 +68,8 @@ pub fn cheapest_route(graph: Graph, prices: Prices) -> Route? {
     invariant symbols.size == at, reached(graph.layers, start, symbols) == node
     invariant node < history[at].size
     invariant price_of(graph.layers, start, prices, symbols) + history[at][node] == costs[start]
+
+    // Each choice was the lowest symbol of its cost, which is what wins ties.
     invariant follows_choices(graph.layers, start, best_symbols, symbols)
 
     prove are_best(layer, at, prices, history[at + 1], history[at], best_symbols[at])

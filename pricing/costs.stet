@@ -22,7 +22,6 @@ pub fn priced_completions(puzzle: Puzzle, max_states: Size?) -> Priced fails Too
 
   claim if fails refusal { is_short_of(refusal, max_states, enough_states(puzzle)) }
 
-  proof states_are_enough(puzzle, 1)
   graph = completions(puzzle, max_states)
   table = cost_table(puzzle)
   proof states_are_enough(puzzle, widest(graph.layers))

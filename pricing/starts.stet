@@ -124,6 +124,8 @@ fn with_start_cost(
   for at in 0..graph.layers.size {
     invariant unrolling.layers.size == at, node_prices.size == at, all_have_exits(unrolling.layers)
     invariant are_priced(unrolling.layers, :by_node(node_prices), (terms + 1) << 63)
+
+    // Each row has paid for the runs that it has started so far.
     invariant all_have_paid(priced, tracker, amount, unrolling.layers, node_prices)
 
     spec earlier = node_prices

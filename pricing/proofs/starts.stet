@@ -162,10 +162,6 @@ proof fn one_more_charge(
     if reached(layers, 0, row[..at]) is some(node) {
       state = states[node]
       change_is_exact(tracker, state.memory, row, at)
-      prove row[at] < priced.prices.leaving(at, state.node).size
-      prove amount * tracker.runs_counted(row, at + 1)
-        == amount * tracker.runs_counted(row, at)
-          + amount * tracker.change(state.memory, at, row[at])
     }
   }
 }
