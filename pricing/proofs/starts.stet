@@ -117,6 +117,7 @@ proof fn price_is_kept(
   prefix: [Size],
 ) {
   require earlier.is_prefix_of(node_prices), prefix.size <= earlier.size <= layers.size
+  require node_prices.size <= Size.max_items()  // Only a project that imports this needs it.
   decreases prefix.size
   claim reached(layers, 0, prefix) == reached(layers[..earlier.size], 0, prefix)
   claim price_of(layers, 0, :by_node(node_prices), prefix)
