@@ -10,7 +10,6 @@ import ./puzzle { Puzzle, Rule, Shape }
 import ./rules/after_run { AfterTracker }
 import ./rules/chosen_total { ChosenTracker }
 import ./rules/never_next { NeighborTracker }
-import ./rules/proofs/marks as scanning { marks_of }
 import ./rules/run_length { RunTracker }
 import ./rules/total { TotalTracker }
 import ./rules/window_total { with_windows }

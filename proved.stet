@@ -2,8 +2,8 @@
 // can't import this file, which is only here for its proofs.
 import ./meaning {
   are_marked_from, is_completion, is_marked, is_never_next, is_run, is_within, marks, obeys,
-  runs_are_followed, runs_fit, marks_in, chosen_total_fits, is_chosen, stretches_fit, count_from,
-  is_start, start_count, full_cost,
+  runs_are_followed, runs_fit, marks_in, is_chosen, stretches_fit, count_from, is_start,
+  start_count, full_cost,
 }
 import ./puzzle { Puzzle, Rule, Shape, StartCost }
 import ./rules/proofs/marks as scanning {

@@ -1,6 +1,6 @@
 // Tracks where the runs of a group start. It forbids nothing, and only tells apart the rows that
 // will be charged differently.
-import ../meaning { is_marked, is_start, start_count }
+import ../meaning { is_start, start_count }
 import ./proofs/marks { marks_of }
 import ../puzzle { Shape }
 import ../unroll { Tracker }
