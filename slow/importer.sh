@@ -46,8 +46,20 @@ fn cheapest_at(puzzle: Puzzle, max_states: Size?, at: Size) -> Text? {
   (try answer.cheapest).symbols[at]
 }
 
+// README.md offers callers these two methods.
+fn place_of(puzzle: Puzzle, symbol: Str) -> Size? {
+  puzzle.check()
+  if not puzzle.symbols.has(symbol) { return none }
+  puzzle.number_of(symbol)
+}
+
 fn main() {
   Console.print(cheapest_at(Puzzle { symbols: ["day"], known: [none] }, 10, 0) else "none")
+  if place_of(Puzzle { symbols: ["W", "R"], known: [] }, "R") is some(place) {
+    Console.print("{place}")
+  }
 }
 END
 stet release
+stet run > ../printed
+printf 'day\n1\n' | diff - ../printed
